@@ -1,0 +1,180 @@
+// An index of names and aliases, which finds the spans of a query that resemble each one.
+import ./spelling { Likeness, Spelling }
+import ./tree { Id }
+import ./words { Word }
+
+// A number says less than a word does, since many places share it.
+const number_in_name_points = 30
+const in_order_bonus = 5
+const partial_name_penalty = 10
+const spacing_penalty = 15
+
+// The query's words from `start` up to but not including `end`, and how well they fit something.
+pub data Span { start: Size, end: Size, points: Int, is_whole_name: Bool } where start < end
+
+// The spans that resemble one name, and the places that go by it.
+pub data Mention { places: [Id], spans: List<Span> }
+
+type TermId = index of Index.terms
+type NameId = index of Index.names
+
+// A word that's in at least one name.
+type Term { spelling: Spelling, names: List<NameId> = [] }
+
+// Places with the same name share one of these, so that it's only compared once.
+type Name { terms: List<TermId>, places: List<Id> = [] }
+
+pub type Index {
+  terms: List<Term> = [],
+  names: List<Name> = [],
+  term_ids: Map<Text, TermId> = Map(),
+  name_ids: Map<List<TermId>, NameId> = Map(),
+  run_together: Map<Text, List<NameId>> = Map(),
+  longest_run_together: Size = 0,
+}
+
+// The query's word at `position` resembles a term.
+type Hit { position: Size, likeness: Likeness }
+
+// The query's word at `position` could stand for a name's word at `offset`.
+type Pairing { position: Size, offset: Size, likeness: Likeness }
+
+pub fn Index.new() -> Index { Index {} }
+
+// A name that has no words can't be matched, so it's left out.
+pub fn Index.add(edit self, name: Str, place: Id) {
+  name_words = words.split(name)
+  if name_words.is_empty() { return }
+
+  var terms = List<TermId>()
+  for word in name_words { terms.push(@term_id(word.key)) }
+  id = @name_ids.get(terms) else { @add_name(terms, words.run_together(name_words)) }
+  if @names[id].places.last() != place { @names[id].places.push(place) }
+}
+
+fn Index.term_id(edit self, key: Str) -> TermId {
+  if @term_ids.get(key) is some(known) { return known }
+  @terms.push(Term { spelling: Spelling(key) })
+  id = TermId.at(@terms, @terms.size - 1)
+  @term_ids[key] = id
+  id
+}
+
+fn Index.add_name(edit self, terms: [TermId], joined: Str) -> NameId {
+  @names.push(Name { terms })
+  id = NameId.at(@names, @names.size - 1)
+  @name_ids[copy terms] = id
+  for term in terms { @terms[term].names.push(id) }
+  @run_together.get_or_insert(joined, []).push(id)
+  @longest_run_together = max(@longest_run_together, joined.size)
+  id
+}
+
+// Returns every name that some span of `query` resembles. A name may be listed more than once.
+pub fn Index.mentions(self, query: [Word]) -> List<Mention> {
+  from self
+
+  hits = @hits(query)
+  var found = List<Mention>(), is_seen = SideTable<NameId, Bool>.filled(@names, false)
+  for term, term_hits in hits {
+    if not term_hits.any(hit => hit.likeness.stands_alone) { continue }
+    for id in @terms[term].names {
+      if replace(edit is_seen[id], true) { continue }
+      name = @names[id]
+      found.push(Mention { places: name.places, spans: spans_of(name, hits, query) })
+    }
+  }
+
+  for (id, span) in @respaced_names(query) {
+    found.push(Mention { places: @names[id].places, spans: [span] })
+  }
+
+  found
+}
+
+fn Index.hits(self, query: [Word]) -> Map<TermId, List<Hit>> {
+  var positions = Map<Text, List<Size>>()
+  for position, word in query { positions.get_or_insert(word.key, []).push(position) }
+
+  var hits = Map<TermId, List<Hit>>()
+  for key, key_positions in positions {
+    typed = Spelling(key)
+    for id: TermId, term in @terms {
+      likeness = spelling.likeness(typed, term.spelling) else continue
+      hits.get_or_insert(id, []).append(key_positions.map(position => Hit { position, likeness }))
+    }
+  }
+
+  hits
+}
+
+// Returns each span whose words all stand for different words of the name, in any order.
+fn spans_of(name: Name, hits: Map<TermId, List<Hit>>, query: [Word]) -> List<Span> {
+  var pairings = List<Pairing>()
+  for offset, term in name.terms {
+    for hit in hits.get(term) else continue {
+      pairings.push(Pairing { position: hit.position, offset, likeness: hit.likeness })
+    }
+  }
+
+  pairings.sort_by(pairing => (pairing.position, -pairing.likeness.points))
+
+  var spans = List<Span>()
+  for at, pairing in pairings {
+    if at == 0 or pairings[at - 1].position != pairing.position {
+      add_spans(edit spans, pairings[at..], name.terms.size, query)
+    }
+  }
+
+  spans
+}
+
+// Adds the spans that begin at the first pairing's word. The pairings are in the query's order, and
+// each word takes the first of its own that's free, which is the closest.
+fn add_spans(edit spans: List<Span>, pairings: [Pairing], name_size: Size, query: [Word]) {
+  start = pairings[0].position
+  var offsets = List<Size>(), points = 0, stands_alone = false
+  for pairing in pairings {
+    next = start + offsets.size
+    if pairing.position > next { break }
+    if pairing.position < next or offsets.has(pairing.offset) { continue }
+
+    points += word_points(query[next], pairing.likeness)
+    if offsets.last() is some(previous) and previous + 1 == pairing.offset {
+      points += in_order_bonus
+    }
+
+    offsets.push(pairing.offset)
+    if pairing.likeness.stands_alone { stands_alone = true }
+    if stands_alone {
+      is_whole_name = offsets.size == name_size
+      penalty = if is_whole_name { 0 } else { partial_name_penalty }
+      spans.push(Span { start, end: next + 1, points: points - penalty, is_whole_name })
+    }
+  }
+}
+
+// Returns the names that a span spells out in full, but with other gaps, as "newyork" does.
+fn Index.respaced_names(self, query: [Word]) -> List<(NameId, Span)> {
+  var found = List<(NameId, Span)>()
+  for start in 0..query.size {
+    for end in start + 1..=query.size {
+      typed = query[start..end]
+      joined = words.run_together(typed)
+      if joined.size > @longest_run_together { break }
+
+      points = typed.sum(word => word_points(word, :same)) - spacing_penalty
+      for id in @run_together.get(joined) else continue {
+        if @names[id].terms.map(term => some(term)) != typed.map(word => @term_ids.get(word.key)) {
+          found.push((id, Span { start, end, points, is_whole_name: true }))
+        }
+      }
+    }
+  }
+
+  found
+}
+
+fn word_points(word: Word, likeness: Likeness) -> Int {
+  if word.is_number() { number_in_name_points } else { likeness.points }
+}

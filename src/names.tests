@@ -1,0 +1,61 @@
+// Returns the spans of `query` that resemble `name`, with their points. A partial one ends in "~".
+fn spans(name: Str, query: Str) -> Text {
+  var index = Index.new(), places = tree.Tree.new()
+  index.add(name, places.add(name, none, none, []) catch _ { panic("a root is never refused") })
+  typed = words.split(query)
+  found = index.mentions(typed).flat_map(mention => mention.spans)
+  found
+    .map(span => {
+      text = typed[span.start..span.end].map(word => word.text).join(" ")
+      "{text} {span.points}{if span.is_whole_name { "" } else { "~" }}"
+    })
+    .join(", ")
+}
+
+test "a span may be all of a name or a part, in any order" {
+  expect spans("Wood Screws", "big wood screws") == "wood 90~, wood screws 205, screws 90~"
+  expect spans("Wood Screws", "screws wod") == "screws 90~, screws wod 170, wod 60~"
+  expect spans("Wood Screws", "nails") == ""
+}
+
+test "a span has no gaps, and uses each word of the name once" {
+  expect spans("Main Street", "main big street") == "main 90~, street 90~"
+  expect spans("Main Street", "main main") == "main 90~, main 90~"
+  expect spans("Bora Bora", "bora bora") == "bora 90~, bora bora 205, bora 90~"
+}
+
+test "an abbreviation only counts beside a closer word" {
+  expect spans("North Road", "n rd") == ""
+  expect spans("North Road", "north rd") == "north 90~, north rd 145"
+  expect spans("North Road", "n road") == "n road 145, road 90~"
+}
+
+test "gaps may be added or left out, except between digits" {
+  expect spans("New York", "newyork") == "newyork 85"
+  expect spans("Oakland", "oak land") == "oak 70, oak land 185"
+  expect spans("A-07", "a7") == "a7 85"
+  expect spans("12", "1 2") == ""
+}
+
+test "a number in a name only matches itself" {
+  expect spans("Route 66", "route 66") == "route 90~, route 66 135, 66 20~"
+  expect spans("Route 66", "route 67") == "route 90~"
+}
+
+test "places with the same name are listed together, once each" {
+  var index = Index.new(), places = tree.Tree.new()
+  first = places.add("", none, none, [])
+  second = places.add("", none, none, [])
+  index.add("St. Paul", first)
+  index.add("ST PAUL", first)
+  index.add("st paul", second)
+  index.add("?", second)
+  expect index.mentions(words.split("st paul ?")).map(mention => copy mention.places)
+    == [[first, second]]
+}
+
+test "any name is a whole match for itself" (name: Text) {
+  if not words.split(name).is_empty() {
+    expect spans(name, name).split(',').any(span => not span.is_empty() and not span.ends_with("~"))
+  }
+}
