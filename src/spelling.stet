@@ -62,6 +62,8 @@ fn is_within_typos(a: [Char], b: [Char], typos: Size) -> Bool {
   if typos == 0 { return false }
 
   is_swap = at + 1 < a.size and at + 1 < b.size and a[at] == b[at + 1] and a[at + 1] == b[at]
+
+  // allow(deep-input): Each level uses up a typo, and at most two are allowed.
   is_within_typos(a[at + 1..], b[at + 1..], typos - 1)
     or is_within_typos(a[at + 1..], b[at..], typos - 1)
     or is_within_typos(a[at..], b[at + 1..], typos - 1)
