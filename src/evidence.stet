@@ -1,0 +1,94 @@
+// What one query says about each place, before any places are combined.
+import ./names { Index, Span }
+import ./tree { Id, Range, Tree }
+import ./words { Word }
+
+// Less than a typo costs, so that "150 maple street" isn't sent to a Marple Street that has a 150.
+const number_in_range_points = 20
+
+// Stands for a list of spans. Equal lists have the same id, so places that the query says the same
+// about can be recognized.
+pub type ListId = index of Evidence.lists
+
+pub type Evidence {
+  pub readonly words: List<Word>,
+  pub readonly numbers: List<Int?>,
+  lists: List<List<Span>>,
+  name_lists: SideTable<Id, ListId?>,
+}
+
+pub fn Evidence.new(tree: Tree, index: Index, query: Str) -> Evidence {
+  query_words = words.split(query)
+  var evidence = Evidence {
+    words: query_words,
+    numbers: query_words.map(word => word.number()),
+    lists: [],
+    name_lists: SideTable.filled(tree.places, none),
+  }
+
+  var ids = Map<List<Span>, ListId>()
+  for mention in index.mentions(query_words) {
+    own_list = evidence.intern(mention.spans, edit ids)
+    for place in mention.places {
+      var list = own_list
+      if evidence.name_lists[place] is some(earlier) {
+        both = evidence.lists[earlier] + mention.spans
+        list = evidence.intern(both, edit ids)
+      }
+
+      evidence.name_lists[place] = list
+    }
+  }
+
+  evidence
+}
+
+// Keeps the best span for each run of words, and puts the best of those first.
+fn Evidence.intern(edit self, take spans: List<Span>, edit ids: Map<List<Span>, ListId>) -> ListId {
+  spans.sort_by(span => (span.start, span.end, -span.points, not span.is_whole_name))
+  spans.dedup_by(span => (span.start, span.end))
+  spans.sort_by(span => -span.points)
+  if ids.get(spans) is some(known) { return known }
+
+  @lists.push(spans)
+  id = ListId.at(@lists, @lists.size - 1)
+  ids[spans] = id
+  id
+}
+
+// Returns none if nothing in the query resembles the place's name or its aliases.
+pub fn Evidence.name_list(self, place: Id) -> ListId? { @name_lists[place] }
+
+pub fn Evidence.name_spans(self, place: Id) -> [Span] { @lists[@name_lists[place] else return []] }
+
+// Returns a span for each number in the query that one of `ranges` contains.
+pub fn Evidence.number_spans(self, ranges: [Range]) -> List<Span> {
+  claim every span in result {
+    span.end == span.start + 1 and @is_in_range(span.start, ranges)
+  }
+
+  var spans = List<Span>()
+  for at, word_number in @numbers {
+    invariant every span in spans {
+      span.end == span.start + 1 and @is_in_range(span.start, ranges)
+    }
+
+    if word_number is some(number) and ranges.any(range => range.contains(number)) {
+      spans.push(Span {
+        start: at,
+        end: at + 1,
+        points: number_in_range_points,
+        is_whole_name: false,
+      })
+    }
+  }
+
+  spans
+}
+
+// Whether the word at `position` is a number that one of `ranges` contains.
+pub spec fn Evidence.is_in_range(self, position: Int, ranges: [Range]) -> Bool {
+  0 <= position < @numbers.size
+    and @numbers[position] is some(number)
+    and any range in ranges { range.contains(number) }
+}
