@@ -1,0 +1,64 @@
+import locate { Hierarchy, Options, TooAmbiguous }
+import ./atlas { atlas, label }
+
+fn ranked(query: Str, max_candidates: Size = 10) -> List<Text> {
+  places = atlas()
+  places.resolve(query, Options { max_candidates }).candidates
+    .map(each => label(places, each.place))
+}
+
+test "order, skipped levels, aliases and typos all lead to the same path" {
+  query = each(
+    "42 Main Street, Springfield, Illinois",
+    "illinois main street",
+    "IL sprngfeild mian st",
+    "street main united states ilinois",
+    "mainstreet spring field illi",
+  )
+
+  expect ranked(query, 1) == ["USA/Illinois/Springfield/Main Street"]
+  expect atlas().resolve(query).unused.is_empty()
+}
+
+test "the parts that agree settle the part that's ambiguous" {
+  expect ranked("springfield mo")
+    == ["USA/Missouri/Springfield", "USA/Illinois/Springfield", "USA/Missouri"]
+  expect ranked("150 main street", 1) == ["USA/Missouri/Springfield/Main Street"]
+  expect ranked("7 mazple", 1) == ["USA/Illinois/Springfield/Maple Street"]
+  expect ranked("8 mazple", 1) == ["USA/Illinois/Springfield/Marple Street"]
+}
+
+test "words from different branches are never combined" {
+  answer = atlas().resolve("Chicago, Missouri")
+  expect answer.candidates.map(each => each.unused.join(" ")) == ["Missouri", "Chicago"]
+  expect answer.candidates.all(each => each.matches.size == 1)
+}
+
+test "a number finds its leaf without a name, but only inside a range" {
+  expect ranked("500") == ["USA/Illinois/Chicago/State Street"]
+  expect ranked(each("0", "1000", "-5", "1,200", "2.5", "99999999999999999999")).is_empty()
+}
+
+test "a number doesn't outweigh a name that's spelled right" {
+  answer = atlas().resolve("8 maple street")
+  expect ranked("8 maple street", 1) == ["USA/Illinois/Springfield/Maple Street"]
+  expect answer.candidates[0].number is none and answer.unused == ["8"]
+}
+
+test "a query that matches nothing has all of its words unused" {
+  answer = atlas().resolve("Narnia, please")
+  expect answer.candidates.is_empty() and answer.unused == ["Narnia", "please"]
+  expect atlas().resolve(each("", " ?! ")).words.is_empty()
+  expect Hierarchy.new().resolve("chicago 7").unused == ["chicago", "7"]
+}
+
+test "the unused words don't depend on how many candidates are listed" {
+  expect atlas().resolve("near MONTREAL", Options { max_candidates: each(0, 1, 9) }).unused
+    == ["near"]
+}
+
+test "a search that's over its limit fails, and doesn't guess" {
+  expect atlas().resolve("main street", Options { max_steps: 3 }) fails TooAmbiguous {
+    max_steps: 3,
+  }
+}
