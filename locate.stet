@@ -41,6 +41,10 @@ pub data Answer {
   words: List<Text>,  // The query's words as they were typed. A Match has positions in this list.
   candidates: List<Candidate>,  // The best first. Ties are in the order the places were added.
   unused: List<Text>,  // The words that the first candidate left over, or all if nothing matched.
+  best: List<Id>,  // Every place that ties for the top score, whether or not it's listed above.
+
+  // The deepest place that's safe to act on, if there is one. It holds all of `best`.
+  confident: Id?,
 }
 
 pub fn Hierarchy.new() -> Hierarchy { Hierarchy { tree: Tree.new(), index: Index.new() } }
@@ -75,6 +79,10 @@ pub fn Hierarchy.full_name(self, id: Id, separator: Str = " > ") -> Text {
   @path(id).map(step => @place(step).name).join(separator)
 }
 
+// Returns the deepest place that holds all of `ids`, where a place also holds itself. It's none if
+// there are no ids, or they're under different roots.
+pub fn Hierarchy.shared_ancestor(self, ids: [Id]) -> Id? { @tree.shared_ancestor(ids) }
+
 // Finds the places that `query` describes. A place is a candidate if its own name or one of its
 // ranges matches, and the words that match its ancestors add to its score.
 pub fn Hierarchy.resolve(self, query: Str, options: Options = Options {}) -> Answer
@@ -86,11 +94,18 @@ pub fn Hierarchy.resolve(self, query: Str, options: Options = Options {}) -> Ans
     .map(each => reading.read_as(@tree, found, each.place, edit budget))
 
   words = found.words.map(word => word.text)
-  unused = if ranked.first() is some(top) {
-    reading.read_as(@tree, found, top.place, edit budget).unused
-  } else {
-    words
-  }
+  first = ranked.first()
+    else return Answer { words, candidates, unused: words, best: [], confident: none }
+  top = reading.read_as(@tree, found, first.place, edit budget)
+  best = ranked.filter(each => each.score == first.score).map(each => each.place)
+  confident = if best.size > 1 { @tree.shared_ancestor(best) } else { trusted_place(top) }
+  Answer { words, candidates, unused: top.unused, best, confident }
+}
 
-  Answer { words, candidates, unused }
+// A word that's left over may be the name of something that the tree lacks. "Elm Street, Chicago"
+// fits Chicago's State Street better than anything else, but isn't it. So then only a place that
+// was named in full is trusted.
+fn trusted_place(candidate: Candidate) -> Id? {
+  if candidate.unused.is_empty() { return candidate.place }
+  candidate.matches.last_where(each => each.kind == :whole_name)?.place
 }
