@@ -10,6 +10,7 @@ pub module
 
 import ./src/evidence { Evidence }
 import ./src/names { Index }
+import ./src/questions
 import ./src/ranking
 import ./src/reading
 import ./src/selection { Budget }
@@ -23,6 +24,8 @@ pub type AddError = tree.AddError
 pub type Candidate = reading.Candidate
 pub type Match = reading.Match
 pub type MatchKind = reading.MatchKind
+pub type Question = questions.Question
+pub type Choice = questions.Choice
 pub type TooAmbiguous = selection.TooAmbiguous
 
 // A tree of places, or several trees. An Id only means something to the hierarchy that gave it out.
@@ -45,6 +48,9 @@ pub data Answer {
 
   // The deepest place that's safe to act on, if there is one. It holds all of `best`.
   confident: Id?,
+
+  // What to ask to tell `best` apart. It's none if there's no tie, or no level would help.
+  question: Question?,
 }
 
 pub fn Hierarchy.new() -> Hierarchy { Hierarchy { tree: Tree.new(), index: Index.new() } }
@@ -83,6 +89,10 @@ pub fn Hierarchy.full_name(self, id: Id, separator: Str = " > ") -> Text {
 // there are no ids, or they're under different roots.
 pub fn Hierarchy.shared_ancestor(self, ids: [Id]) -> Id? { @tree.shared_ancestor(ids) }
 
+// Returns the level whose name would leave the fewest of `ids` on average, or none if no level
+// tells them apart. To go on after a reply, call it again with that choice's places.
+pub fn Hierarchy.question(self, ids: [Id]) -> Question? { questions.best_question(@tree, ids) }
+
 // Finds the places that `query` describes. A place is a candidate if its own name or one of its
 // ranges matches, and the words that match its ancestors add to its score.
 pub fn Hierarchy.resolve(self, query: Str, options: Options = Options {}) -> Answer
@@ -94,12 +104,19 @@ pub fn Hierarchy.resolve(self, query: Str, options: Options = Options {}) -> Ans
     .map(each => reading.read_as(@tree, found, each.place, edit budget))
 
   words = found.words.map(word => word.text)
-  first = ranked.first()
-    else return Answer { words, candidates, unused: words, best: [], confident: none }
+  first = ranked.first() else return Answer {
+    words,
+    candidates,
+    unused: words,
+    best: [],
+    confident: none,
+    question: none,
+  }
+
   top = reading.read_as(@tree, found, first.place, edit budget)
   best = ranked.filter(each => each.score == first.score).map(each => each.place)
   confident = if best.size > 1 { @tree.shared_ancestor(best) } else { trusted_place(top) }
-  Answer { words, candidates, unused: top.unused, best, confident }
+  Answer { words, candidates, unused: top.unused, best, confident, question: @question(best) }
 }
 
 // A word that's left over may be the name of something that the tree lacks. "Elm Street, Chicago"

@@ -1,0 +1,73 @@
+// Chooses the level to ask about, to tell some places apart.
+import ./tree { Id, Tree }
+import ./words
+
+// One possible reply, and the places that it would leave. `name` is none for "none of these", which
+// leaves the places whose paths skip the level or end above it.
+pub data Choice { name: Text?, places: List<Id> }
+
+// There are at least two choices, with the one that leaves the most places first.
+pub data Question { level: Size, choices: List<Choice> }
+
+// Returns the question that leaves the fewest of `ids` on average, and of those the one nearest the
+// root. It's none if no level tells them apart.
+//
+// A person replies with a name, so places are grouped by name and not by identity. Asking "which
+// street?" is no help when they're all Main Street.
+pub fn best_question(tree: Tree, ids: [Id]) -> Question? {
+  var replies = Replies {}
+  var counts = Map<(Size, Reply), Int>()
+  for id in ids {
+    for step in tree.path(id) {
+      place = tree.places[step]
+      counts.increment((place.level, replies.for_name(place.name)))
+    }
+  }
+
+  var group_sizes = Map<Size, List<Int>>()
+  for (level, _), count in counts { group_sizes.get_or_insert(level, []).push(count) }
+
+  levels = group_sizes.keys()
+  level = try levels.min_by(each => (places_left(group_sizes[each], ids.size), each))
+  choices = choices_at(tree, ids, level, edit replies)
+  if choices.size < 2 { none } else { Question { level, choices } }
+}
+
+// Adds up, over all `total` places, how many would be left if that place were the one meant. Those
+// in none of the named groups make one more group.
+fn places_left(named_sizes: [Int], total: Size) -> Int {
+  unnamed = total - named_sizes.sum()
+  named_sizes.sum(size => size * size) + unnamed * unnamed
+}
+
+fn choices_at(tree: Tree, ids: [Id], level: Size, edit replies: Replies) -> List<Choice> {
+  var by_reply = Map<Reply?, Choice>()
+  for id in ids {
+    path = tree.path(id)
+    name =
+      path.first_where(step => tree.places[step].level == level).map(step => tree.places[step].name)
+    reply = name.map(text => replies.for_name(text))
+    by_reply.get_or_insert_by(reply, () => Choice { name, places: [] }).places.push(id)
+  }
+
+  var choices = by_reply.values()
+  choices.sort_by_int(choice => -choice.places.size)
+  choices
+}
+
+// Names that differ only in case, accents, punctuation or spacing are the same reply.
+type Reply = Size
+
+type Replies { by_name: Map<Text, Reply> = Map(), by_key: Map<Text, Reply> = Map() }
+
+fn Replies.for_name(edit self, name: Str) -> Reply {
+  if @by_name.get(name) is some(known) { return known }
+
+  // A name with no words, such as an emoji, can still be shown as a choice of its own.
+  name_words = words.split(name)
+  key = if name_words.is_empty() { copy name } else { words.run_together(name_words) }
+  fresh = @by_key.size
+  reply = @by_key.get_or_insert(key, fresh)
+  @by_name[name] = reply
+  reply
+}
