@@ -3,10 +3,10 @@
 // Refers to a place. Places are numbered from 0, in the order that they were added.
 pub type Id = index of Tree.places
 
-pub type Parity = all | odd | even
+pub type Parity = both | odd | even
 
 // The numbers from `first` to `last`, including both. A parity keeps one side of a street.
-pub data Range { first: Int, last: Int, parity: Parity = :all }
+pub data Range { first: Int, last: Int, parity: Parity = :both }
 
 pub fn Range.contains(self, number: Int) -> Bool {
   claim if result { @first <= number <= @last }
@@ -15,7 +15,7 @@ pub fn Range.contains(self, number: Int) -> Bool {
   }
 
   @first <= number <= @last and match @parity {
-    :all => true
+    :both => true
     :odd => number % 2 != 0
     :even => number % 2 == 0
   }
