@@ -1,0 +1,83 @@
+// Resolves ordinary and hostile queries in a million places, checks the answers and prints the
+// times.
+import locate { Answer, Hierarchy, Id, Range }
+import random
+
+const syllables: List<Text> = [
+  "al", "ber", "cas", "dor", "el", "fen", "gar", "hol", "is", "jun", "kel", "lan", "mor", "nor",
+  "os", "pen", "quin", "ros", "sal", "tor", "ul", "ven", "wes", "yar", "zan", "by", "ton", "ley",
+]
+
+const street_kinds: List<Text> = ["Street", "Avenue", "Road", "Lane"]
+
+fn made_up_name(edit rng: random.Rng) -> Text {
+  List.filled_by(rng.between(2, 4), _ => syllables[rng.below(syllables.size)]).join("")
+}
+
+// 50 states have 200 cities each. Every city has a Main Street and 99 others.
+fn country() -> Hierarchy {
+  var rng = random.new(1), places = Hierarchy.new()
+  root = places.add("Utopia")
+  for state_number in 0..50 {
+    state = places.add(if state_number == 7 { "Illinois" } else { made_up_name(edit rng) }, root)
+    for city_number in 0..200 {
+      city =
+        places.add(if city_number == 3 { "Springfield" } else { made_up_name(edit rng) }, state)
+      _ = places.add("Main Street", city, ranges: [Range { first: 1, last: 99 }])
+      for _ in 0..99 {
+        name = "{made_up_name(edit rng)} {street_kinds[rng.below(street_kinds.size)]}"
+        _ = places.add(name, city, ranges: [Range { first: 1, last: rng.between(1, 500) }])
+      }
+    }
+  }
+
+  places
+}
+
+fn timed(places: Hierarchy, query: Str) -> Answer {
+  start = Clock.monotonic()
+  answer = places.resolve(query)
+  time = Clock.monotonic() - start
+  Console.print(
+    "{time.ms()} ms, {answer.words.size} words, {answer.best.size} best: {query.first_bytes(50)}"
+  )
+  answer
+}
+
+data WrongAnswer { query: Text, found: Text }
+
+fn check(places: Hierarchy, query: Str, confident: Str, best_count: Int) {
+  answer = timed(places, query)
+  found = answer.confident.map(id => places.full_name(id)) else "none"
+  if found != confident or answer.best.size != best_count { fail WrongAnswer { query, found } }
+}
+
+fn check_wide_tree() {
+  start = Clock.monotonic()
+  places = country()
+  Console.print("{(Clock.monotonic() - start).ms()} ms to add the places")
+
+  city = "Utopia > Illinois > Springfield"
+  check(places, "sprngfield ilinois", city, 1)
+  check(places, "42 main st springfield illinois", "{city} > Main Street", 1)
+  check(places, "main street", "Utopia", 10_000)
+  check(places, "1", "Utopia", 1_000_000)
+  check(places, "42 main street springfield illinois ".repeat(40), "{city} > Main Street", 1)
+
+  var rng = random.new(2)
+  _ = timed(places, List.filled_by(50, _ => made_up_name(edit rng)).join(" ") + " street 12 400")
+}
+
+fn check_deep_tree() {
+  var places = Hierarchy.new(), last: Id? = none
+  for depth in 0..100_000 { last = places.add("d{depth}", last) }
+  answer = timed(places, "d99999 d5 d70000")
+  if answer.confident != last {
+    fail WrongAnswer { query: "d99999", found: "{answer.best.size} best" }
+  }
+}
+
+fn main() {
+  check_wide_tree()
+  check_deep_tree()
+}
