@@ -8,12 +8,12 @@
 
 pub module
 
+import ./src/budget { Budget }
 import ./src/evidence { Evidence }
 import ./src/names { Index }
 import ./src/questions
 import ./src/ranking
 import ./src/reading
-import ./src/selection { Budget }
 import ./src/tree { Tree }
 
 pub type Id = tree.Id
@@ -26,7 +26,7 @@ pub type Match = reading.Match
 pub type MatchKind = reading.MatchKind
 pub type Question = questions.Question
 pub type Choice = questions.Choice
-pub type TooAmbiguous = selection.TooAmbiguous
+pub type TooMuchWork = budget.TooMuchWork
 
 // A tree of places, or several trees. An Id only means something to the hierarchy that gave it out.
 pub type Hierarchy { tree: Tree, index: Index }
@@ -35,8 +35,8 @@ pub data Options {
   // How many candidates to list. Nothing else in the answer depends on it.
   max_candidates: Size = 10,
 
-  // Limits the search for the best way to share out the words. The default takes about a second,
-  // and ordinary queries need a few thousand steps.
+  // Limits a query's work, which grows with its words and with the places that they mention. Five
+  // words in a million places take a few million steps.
   max_steps: Size = 100_000_000,
 }
 
@@ -96,9 +96,9 @@ pub fn Hierarchy.question(self, ids: [Id]) -> Question? { questions.best_questio
 // Finds the places that `query` describes. A place is a candidate if its own name or one of its
 // ranges matches, and the words that match its ancestors add to its score.
 pub fn Hierarchy.resolve(self, query: Str, options: Options = Options {}) -> Answer
-    fails TooAmbiguous {
-  found = Evidence(@tree, @index, query)
+    fails TooMuchWork {
   var budget = Budget(options.max_steps)
+  found = Evidence(@tree, @index, query, edit budget)
   ranked = ranking.rank(@tree, found, edit budget)
   candidates = ranked.first_items(options.max_candidates)
     .map(each => reading.read_as(@tree, found, each.place, edit budget))

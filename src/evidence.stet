@@ -1,4 +1,5 @@
 // What one query says about each place, before any places are combined.
+import ./budget { Budget }
 import ./names { Index, Span }
 import ./tree { Id, Range, Tree }
 import ./words { Word }
@@ -12,35 +13,47 @@ pub type ListId = index of Evidence.lists
 
 pub type Evidence {
   pub readonly words: List<Word>,
-  pub readonly numbers: List<Int?>,
+  number_positions: List<Size>,
   lists: List<List<Span>>,
   name_lists: SideTable<Id, ListId?>,
 }
 
-pub fn Evidence.new(tree: Tree, index: Index, query: Str) -> Evidence {
+pub fn Evidence.new(tree: Tree, index: Index, query: Str, edit budget: Budget) -> Evidence {
   query_words = words.split(query)
+  var number_positions = List<Size>()
+  for at, word in query_words {
+    if word.number is not none { number_positions.push(at) }
+  }
+
   var evidence = Evidence {
     words: query_words,
-    numbers: query_words.map(word => word.number()),
+    number_positions,
     lists: [],
     name_lists: SideTable.filled(tree.places, none),
   }
 
   var ids = Map<List<Span>, ListId>()
-  for mention in index.mentions(query_words) {
-    own_list = evidence.intern(mention.spans, edit ids)
-    for place in mention.places {
-      var list = own_list
-      if evidence.name_lists[place] is some(earlier) {
-        both = evidence.lists[earlier] + mention.spans
-        list = evidence.intern(both, edit ids)
-      }
-
-      evidence.name_lists[place] = list
-    }
-  }
+  index.each_mention(query_words, edit budget, (places, spans) => {
+    evidence.add_mention(places, spans, edit ids)
+  })
 
   evidence
+}
+
+fn Evidence.add_mention(edit self, places: [Id], spans: [Span], edit ids: Map<List<Span>, ListId>) {
+  own_list = @intern(spans, edit ids)
+  var merged = Map<ListId, ListId>()
+  for place in places {
+    var list = own_list
+    if @name_lists[place] is some(earlier) {
+      list = merged.get_or_insert_by(earlier, () => {
+        both = @lists[earlier] + spans
+        @intern(both, edit ids)
+      })
+    }
+
+    @name_lists[place] = list
+  }
 }
 
 // Keeps the best span for each run of words, and puts the best of those first.
@@ -62,18 +75,21 @@ pub fn Evidence.name_list(self, place: Id) -> ListId? { @name_lists[place] }
 pub fn Evidence.name_spans(self, place: Id) -> [Span] { @lists[@name_lists[place] else return []] }
 
 // Returns a span for each number in the query that one of `ranges` contains.
-pub fn Evidence.number_spans(self, ranges: [Range]) -> List<Span> {
-  claim every span in result {
-    span.end == span.start + 1 and @is_in_range(span.start, ranges)
+pub fn Evidence.number_spans(self, ranges: [Range], edit budget: Budget) -> List<Span> {
+  claim if succeeds {
+    every span in result {
+      span.end == span.start + 1 and @is_in_range(span.start, ranges)
+    }
   }
 
+  budget.spend(@number_positions.size * ranges.size)
   var spans = List<Span>()
-  for at, word_number in @numbers {
+  for at in @number_positions {
     invariant every span in spans {
       span.end == span.start + 1 and @is_in_range(span.start, ranges)
     }
 
-    if word_number is some(number) and ranges.any(range => range.contains(number)) {
+    if @words[at].number is some(number) and ranges.any(range => range.contains(number)) {
       spans.push(Span {
         start: at,
         end: at + 1,
@@ -88,7 +104,7 @@ pub fn Evidence.number_spans(self, ranges: [Range]) -> List<Span> {
 
 // Whether the word at `position` is a number that one of `ranges` contains.
 pub spec fn Evidence.is_in_range(self, position: Int, ranges: [Range]) -> Bool {
-  0 <= position < @numbers.size
-    and @numbers[position] is some(number)
+  0 <= position < @words.size
+    and @words[position].number is some(number)
     and any range in ranges { range.contains(number) }
 }

@@ -1,4 +1,5 @@
 // An index of names and aliases, which finds the spans of a query that resemble each one.
+import ./budget { Budget }
 import ./spelling { Likeness, Spelling }
 import ./tree { Id }
 import ./words { Word }
@@ -11,9 +12,6 @@ const spacing_penalty = 15
 
 // The query's words from `start` up to but not including `end`, and how well they fit something.
 pub data Span { start: Size, end: Size, points: Int, is_whole_name: Bool } where start < end
-
-// The spans that resemble one name, and the places that go by it.
-pub data Mention { places: [Id], spans: List<Span> }
 
 type TermId = index of Index.terms
 type NameId = index of Index.names
@@ -33,8 +31,8 @@ pub type Index {
   longest_run_together: Size = 0,
 }
 
-// The query's word at `position` resembles a term.
-type Hit { position: Size, likeness: Likeness }
+// A word that resembles a term, and each position that it has in the query.
+type Hit { positions: [Size], likeness: Likeness }
 
 // The query's word at `position` could stand for a name's word at `offset`.
 type Pairing { position: Size, offset: Size, likeness: Likeness }
@@ -70,38 +68,38 @@ fn Index.add_name(edit self, terms: [TermId], joined: Str) -> NameId {
   id
 }
 
-// Returns every name that some span of `query` resembles. A name may be listed more than once.
-pub fn Index.mentions(self, query: [Word]) -> List<Mention> {
-  from self
+// Calls `visit` with the places that go by a name and the spans of `query` that resemble it, for
+// each name that has such spans. A name may be visited more than once.
+pub fn Index.each_mention(self, query: [Word], edit budget: Budget, visit: fn([Id], [Span])) {
+  var positions = Map<Text, List<Size>>()
+  for position, word in query { positions.get_or_insert(word.key, []).push(position) }
 
-  hits = @hits(query)
-  var found = List<Mention>(), is_seen = SideTable<NameId, Bool>.filled(@names, false)
+  budget.spend(positions.size * @terms.size)
+  hits = @hits(positions)
+  var is_seen = SideTable<NameId, Bool>.filled(@names, false)
   for term, term_hits in hits {
     if not term_hits.any(hit => hit.likeness.stands_alone) { continue }
     for id in @terms[term].names {
       if replace(edit is_seen[id], true) { continue }
-      name = @names[id]
-      found.push(Mention { places: name.places, spans: spans_of(name, hits, query) })
+      visit(@names[id].places, spans_of(@names[id], hits, query, edit budget))
     }
   }
 
   for (id, span) in @respaced_names(query) {
-    found.push(Mention { places: @names[id].places, spans: [span] })
+    budget.spend(@names[id].places.size)
+    visit(@names[id].places, [span])
   }
-
-  found
 }
 
-fn Index.hits(self, query: [Word]) -> Map<TermId, List<Hit>> {
-  var positions = Map<Text, List<Size>>()
-  for position, word in query { positions.get_or_insert(word.key, []).push(position) }
+fn Index.hits(self, positions: Map<Text, List<Size>>) -> Map<TermId, List<Hit>> {
+  from positions
 
   var hits = Map<TermId, List<Hit>>()
   for key, key_positions in positions {
     typed = Spelling(key)
     for id: TermId, term in @terms {
       likeness = spelling.likeness(typed, term.spelling) else continue
-      hits.get_or_insert(id, []).append(key_positions.map(position => Hit { position, likeness }))
+      hits.get_or_insert(id, []).push(Hit { positions: key_positions, likeness })
     }
   }
 
@@ -109,11 +107,20 @@ fn Index.hits(self, query: [Word]) -> Map<TermId, List<Hit>> {
 }
 
 // Returns each span whose words all stand for different words of the name, in any order.
-fn spans_of(name: Name, hits: Map<TermId, List<Hit>>, query: [Word]) -> List<Span> {
+fn spans_of(
+  name: Name,
+  hits: Map<TermId, List<Hit>>,
+  query: [Word],
+  edit budget: Budget,
+) -> List<Span> {
   var pairings = List<Pairing>()
   for offset, term in name.terms {
     for hit in hits.get(term) else continue {
-      pairings.push(Pairing { position: hit.position, offset, likeness: hit.likeness })
+      // A pairing is looked at for each span that it could be in.
+      budget.spend(hit.positions.size * name.terms.size)
+      for position in hit.positions {
+        pairings.push(Pairing { position, offset, likeness: hit.likeness })
+      }
     }
   }
 

@@ -3,7 +3,8 @@ fn spans(name: Str, query: Str) -> Text {
   var index = Index.new(), places = tree.Tree.new()
   index.add(name, places.add(name, none, none, []) catch _ { panic("a root is never refused") })
   typed = words.split(query)
-  found = index.mentions(typed).flat_map(mention => mention.spans)
+  var found = List<Span>(), budget = Budget(1_000_000)
+  index.each_mention(typed, edit budget, (_, each_spans) => found.extend(each_spans))
   found
     .map(span => {
       text = typed[span.start..span.end].map(word => word.text).join(" ")
@@ -50,8 +51,10 @@ test "places with the same name are listed together, once each" {
   index.add("ST PAUL", first)
   index.add("st paul", second)
   index.add("?", second)
-  expect index.mentions(words.split("st paul ?")).map(mention => copy mention.places)
-    == [[first, second]]
+
+  var listed = List<List<Id>>(), budget = Budget(100)
+  index.each_mention(words.split("st paul ?"), edit budget, (ids, _) => listed.push(ids))
+  expect listed == [[first, second]]
 }
 
 test "any name is a whole match for itself" (name: Text) {

@@ -1,8 +1,8 @@
 // Scores every place that a query mentions, and puts the best first.
+import ./budget { Budget }
 import ./evidence { Evidence, ListId }
 import ./names { Span }
 import ./reading
-import ./selection { Budget }
 import ./tree { Id, Tree }
 
 pub data Ranked { place: Id, score: Int }
@@ -29,7 +29,7 @@ pub fn rank(tree: Tree, evidence: Evidence, edit budget: Budget) -> List<Ranked>
       trails[id] = longer_trails.get_or_insert((above, list), fresh)
     }
 
-    numbers = evidence.number_spans(place.ranges)
+    numbers = evidence.number_spans(place.ranges, edit budget)
     if name is none and numbers.is_empty() { continue }
 
     score = scores.get_or_insert_by(

@@ -1,7 +1,8 @@
 // Reads a query as a description of one particular place.
+import ./budget { Budget }
 import ./evidence { Evidence }
 import ./words { Word }
-import ./selection { Budget, Pick }
+import ./selection { Pick }
 import ./tree { Id, Tree }
 
 pub type MatchKind = whole_name | partial_name | number
@@ -25,8 +26,10 @@ const own_slots = 2
 // Returns the reading with the most points, among those that match something of the place's own.
 pub fn read_as(tree: Tree, evidence: Evidence, place: Id, edit budget: Budget) -> Candidate {
   path = tree.path(place)
+  budget.spend(path.size + evidence.words.size)
+
   owners = [place] + path.reversed()
-  slots = [evidence.number_spans(tree.places[place].ranges)]
+  slots = [evidence.number_spans(tree.places[place].ranges, edit budget)]
     + owners[1..].map(id => copy evidence.name_spans(id))
   picks = selection.best_picks(slots, own_slots, edit budget)
 
@@ -40,7 +43,7 @@ pub fn read_as(tree: Tree, evidence: Evidence, place: Id, edit budget: Budget) -
   })
 
   number = if picks.first() is some(pick) and pick.slot == number_slot {
-    evidence.numbers[pick.span.start]
+    evidence.words[pick.span.start].number
   } else {
     none
   }

@@ -11,7 +11,8 @@ fn read_chain(names: [Str], query: Str) -> Candidate {
     last = id
   }
 
-  read_as(places, Evidence(places, index, query), last else panic("there's a name"), edit budget)
+  found = Evidence(places, index, query, edit budget)
+  read_as(places, found, last else panic("there's a name"), edit budget)
 }
 
 test "spans are combined along the path, in any order and with levels skipped" {

@@ -3,27 +3,10 @@
 // A slot is one part, such as a place's name, and lists the spans that could fill it. Taking each
 // slot's best span won't do, since two slots may want the same word. The problem is NP-hard, so
 // this is a branch-and-bound search with a limit on its work.
+import ./budget { Budget }
 import ./names { Span }
 
 pub data Pick { slot: Size, span: Span }
-
-pub data TooAmbiguous { max_steps: Size }
-
-TooAmbiguous is Shown {
-  fn text(self) -> Text {
-    "the query can be read in too many ways to compare within max_steps ({@max_steps})"
-  }
-}
-
-// The work that one query may do, over all of its searches.
-pub type Budget { max_steps: Size, spent: Int = 0 }
-
-pub fn Budget.new(max_steps: Size) -> Budget { Budget { max_steps } }
-
-pub fn Budget.spend(edit self, steps: Size) {
-  if steps > @max_steps - @spent { fail TooAmbiguous { max_steps: @max_steps } }
-  @spent += steps
-}
 
 // Upper bounds on what's still to be won. `from_slot[i]` is the total of the best spans of slot i
 // and those after it. `per_word` is the most that each word earns in any span, rounded up.

@@ -1,4 +1,5 @@
 import random
+import ./budget { TooMuchWork }
 
 fn span(start: Size, end: Size, points: Int) -> Span {
   Span { start, end, points, is_whole_name: true }
@@ -22,7 +23,7 @@ test "a leading slot is filled, even at a cost" {
 test "many slots that all want the same words are settled quickly" {
   slots = List.filled(40, List.filled_by(25, at => span(at, at + 1, 100)))
   expect total(slots, 1) == 2500
-  expect total(slots, 1, max_steps: 1500) fails TooAmbiguous { max_steps: 1500 }
+  expect total(slots, 1, max_steps: 1500) fails TooMuchWork { max_steps: 1500 }
 }
 
 // Tries every span in every slot. `used` has a bit for each word.

@@ -3,16 +3,18 @@ import text_search
 import unicode
 
 // `text` is the word as it was written, and `key` is what it's compared by.
-pub data Word { text: Text, key: Text }
+// `number` is its value, if it's a whole number that fits in an Int.
+pub data Word { text: Text, key: Text, number: Int? }
+
+fn Word.new(text: Str) -> Word {
+  key = key_of(text)
+  Word { text, key, number: key.to_int() }
+}
 
 // Whether the word is a whole number, even one that's too large for an Int.
 pub fn Word.is_number(self) -> Bool {
   digits = @key.trim_prefix("-")
   not digits.is_empty() and digits.bytes.all(byte => byte.is_digit())
-}
-
-pub fn Word.number(self) -> Int? {
-  if @is_number() { @key.to_int() } else { none }
 }
 
 pub fn split(text: Str) -> List<Word> {
@@ -22,12 +24,12 @@ pub fn split(text: Str) -> List<Word> {
     if is_word_char(c) or joins_word(chars, at, is_in_word: not current.is_empty()) {
       current.push_char(c)
     } else if not current.is_empty() {
-      words.push(Word { text: current, key: key_of(current) })
+      words.push(Word(current))
       current = ""
     }
   }
 
-  if not current.is_empty() { words.push(Word { text: current, key: key_of(current) }) }
+  if not current.is_empty() { words.push(Word(current)) }
   words
 }
 

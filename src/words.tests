@@ -17,9 +17,9 @@ test "digits of any script are read, without their leading zeros" {
 }
 
 test "only a whole number is a number" {
-  numbers = split("42 -1 −2 3-4 (5) 6,").map(word => word.number() else 0)
+  numbers = split("42 -1 −2 3-4 (5) 6,").map(word => word.number else 0)
   expect numbers == [42, -1, -2, 3, 4, 5, 6]
-  expect split("5th 221b 3.5 1,200 1/2 ½ 99999999999999999999").all(word => word.number() is none)
+  expect split("5th 221b 3.5 1,200 1/2 ½ 99999999999999999999").all(word => word.number is none)
 }
 
 test "words run together, but numbers don't" {

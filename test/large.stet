@@ -1,6 +1,6 @@
 // Resolves ordinary and hostile queries in a million places, checks the answers and prints the
 // times.
-import locate { Answer, Hierarchy, Id, Range }
+import locate { Answer, Hierarchy, Id, Options, Range }
 import random
 
 const syllables: List<Text> = [
@@ -52,6 +52,16 @@ fn check(places: Hierarchy, query: Str, confident: Str, best_count: Int) {
   if found != confident or answer.best.size != best_count { fail WrongAnswer { query, found } }
 }
 
+fn check_refused(places: Hierarchy, query: Str) {
+  start = Clock.monotonic()
+  _ = places.resolve(query) catch _ {
+    Console.print("{(Clock.monotonic() - start).ms()} ms, refused: {query.first_bytes(50)}")
+    return
+  }
+
+  fail WrongAnswer { query: query.first_bytes(50), found: "an answer" }
+}
+
 fn check_wide_tree() {
   start = Clock.monotonic()
   places = country()
@@ -60,12 +70,17 @@ fn check_wide_tree() {
   city = "Utopia > Illinois > Springfield"
   check(places, "sprngfield ilinois", city, 1)
   check(places, "42 main st springfield illinois", "{city} > Main Street", 1)
+  _ = places.resolve("42 main street springfield illinois", Options { max_steps: 5_000_000 })
   check(places, "main street", "Utopia", 10_000)
   check(places, "1", "Utopia", 1_000_000)
   check(places, "42 main street springfield illinois ".repeat(40), "{city} > Main Street", 1)
 
   var rng = random.new(2)
   _ = timed(places, List.filled_by(50, _ => made_up_name(edit rng)).join(" ") + " street 12 400")
+  check_refused(places, "street ".repeat(10_000))
+  check_refused(places, "1 ".repeat(10_000))
+  check_refused(places, List.filled_by(10_000, _ => made_up_name(edit rng)).join(" "))
+  check(places, "x".repeat(1_000_000), "none", 0)
 }
 
 fn check_deep_tree() {
@@ -77,7 +92,18 @@ fn check_deep_tree() {
   }
 }
 
+// Every level wants every word, and no reading reaches the search's upper bounds.
+fn check_tangled_tree() {
+  var places = Hierarchy.new(), last: Id? = none
+  for depth in 0..40 {
+    last = places.add(if depth % 4 == 0 { "oak" } else { "oak elm" }, last)
+  }
+
+  check_refused(places, "oak ".repeat(25))
+}
+
 fn main() {
   check_wide_tree()
   check_deep_tree()
+  check_tangled_tree()
 }

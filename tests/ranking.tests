@@ -1,4 +1,4 @@
-import locate { Hierarchy, Options, TooAmbiguous }
+import locate { Hierarchy, Options, TooMuchWork }
 import ./atlas { atlas, label }
 
 fn ranked(query: Str, max_candidates: Size = 10) -> List<Text> {
@@ -58,7 +58,5 @@ test "the unused words don't depend on how many candidates are listed" {
 }
 
 test "a search that's over its limit fails, and doesn't guess" {
-  expect atlas().resolve("main street", Options { max_steps: 3 }) fails TooAmbiguous {
-    max_steps: 3,
-  }
+  expect atlas().resolve("main street", Options { max_steps: 3 }) fails TooMuchWork { max_steps: 3 }
 }
