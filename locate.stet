@@ -15,6 +15,7 @@ import ./src/questions
 import ./src/ranking
 import ./src/reading
 import ./src/tree { Tree }
+import ./src/words
 
 pub type Id = tree.Id
 pub type Place = tree.Place
@@ -97,17 +98,40 @@ pub fn Hierarchy.question(self, ids: [Id]) -> Question? { questions.best_questio
 // ranges matches, and the words that match its ancestors add to its score.
 pub fn Hierarchy.resolve(self, query: Str, options: Options = Options {}) -> Answer
     fails TooMuchWork {
+  claim if succeeds {
+    every candidate in result.candidates {
+      reading.lies_on_one_path(candidate, @tree)
+        and reading.uses_no_word_twice(candidate)
+        and reading.keeps_numbers_in_range(candidate, @tree, words.split(query))
+        and candidate.unused == reading.left_over(words.split(query), candidate.matches)
+    }
+  }
+
+  // The confident answer never leaves out one of the best places, and with a tie it's the deepest
+  // place that doesn't.
+  claim if succeeds and result.confident is some(confident) {
+    every id in result.best { @tree.holds(confident, id) }
+  }
+
+  claim if succeeds and result.best.size > 1 {
+    every other: Id {
+      if every id in result.best { @tree.holds(other, id) } {
+        result.confident is some(confident) and @tree.holds(other, confident)
+      }
+    }
+  }
+
   var budget = Budget(options.max_steps)
   found = Evidence(@tree, @index, query, edit budget)
   ranked = ranking.rank(@tree, found, edit budget)
   candidates = ranked.first_items(options.max_candidates)
     .map(each => reading.read_as(@tree, found, each.place, edit budget))
 
-  words = found.words.map(word => word.text)
+  typed = found.words.map(word => word.text)
   first = ranked.first() else return Answer {
-    words,
+    words: typed,
     candidates,
-    unused: words,
+    unused: typed,
     best: [],
     confident: none,
     question: none,
@@ -115,8 +139,17 @@ pub fn Hierarchy.resolve(self, query: Str, options: Options = Options {}) -> Ans
 
   top = reading.read_as(@tree, found, first.place, edit budget)
   best = ranked.filter(each => each.score == first.score).map(each => each.place)
+  prove best.has(top.place)
+  proof tree.path_holds_its_end(@tree, top.path)
   confident = if best.size > 1 { @tree.shared_ancestor(best) } else { trusted_place(top) }
-  Answer { words, candidates, unused: top.unused, best, confident, question: @question(best) }
+  Answer {
+    words: typed,
+    candidates,
+    unused: top.unused,
+    best,
+    confident,
+    question: @question(best),
+  }
 }
 
 // A word that's left over may be the name of something that the tree lacks. "Elm Street, Chicago"

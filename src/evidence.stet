@@ -19,6 +19,8 @@ pub type Evidence {
 }
 
 pub fn Evidence.new(tree: Tree, index: Index, query: Str, edit budget: Budget) -> Evidence {
+  claim if succeeds { result.words == words.split(query) }
+
   query_words = words.split(query)
   var number_positions = List<Size>()
   for at, word in query_words {

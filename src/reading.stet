@@ -25,6 +25,11 @@ const own_slots = 2
 
 // Returns the reading with the most points, among those that match something of the place's own.
 pub fn read_as(tree: Tree, evidence: Evidence, place: Id, edit budget: Budget) -> Candidate {
+  claim if succeeds { result.place == place and lies_on_one_path(result, tree) }
+  claim if succeeds { uses_no_word_twice(result) }
+  claim if succeeds { keeps_numbers_in_range(result, tree, evidence.words) }
+  claim if succeeds { result.unused == left_over(evidence.words, result.matches) }
+
   path = tree.path(place)
   budget.spend(path.size + evidence.words.size)
 
@@ -64,10 +69,55 @@ fn kind_of(pick: Pick) -> MatchKind {
 }
 
 fn unused_words(query: [Word], matches: [Match]) -> List<Text> {
+  claim result == left_over(query, matches)
+
   var unused = List<Text>()
   for at, word in query {
+    invariant unused == left_over(query[..at], matches)
+
     if not matches.any(each => each.start <= at < each.end) { unused.push(word.text) }
   }
 
   unused
+}
+
+// The path is a real one that ends at the place, and every match is to a place on it.
+pub spec fn lies_on_one_path(candidate: Candidate, tree: Tree) -> Bool {
+  tree.is_path(candidate.path)
+    and candidate.path.last() == candidate.place
+    and every each in candidate.matches { candidate.path.has(each.place) }
+}
+
+pub spec fn uses_no_word_twice(candidate: Candidate) -> Bool {
+  every i in 0..candidate.matches.size {
+    every j in 0..i {
+      candidate.matches[i].end <= candidate.matches[j].start
+        or candidate.matches[j].end <= candidate.matches[i].start
+    }
+  }
+}
+
+// A number match is of one word, whose value is `number`, and a range of the place's contains that.
+pub spec fn keeps_numbers_in_range(candidate: Candidate, tree: Tree, query: [Word]) -> Bool {
+  (if candidate.number is some(number) {
+    Int(candidate.place) < tree.places.size
+      and any range in tree.places[Int(candidate.place)].ranges { range.contains(number) }
+  })
+    and every each in candidate.matches {
+      if each.kind == :number {
+        each.place == candidate.place
+          and each.end == each.start + 1
+          and each.start < query.size
+          and candidate.number is not none
+          and query[each.start].number == candidate.number
+      }
+    }
+}
+
+// The words that no match covers, in order.
+pub spec fn left_over(query: [Word], matches: [Match]) -> [Text] {
+  last = query.last() else return []
+  at = query.size - 1
+  earlier = left_over(query[..at], matches)
+  if any each in matches { each.start <= at < each.end } { earlier } else { earlier + [last.text] }
 }

@@ -46,6 +46,13 @@ pub fn Tree.new() -> Tree { Tree {} }
 
 pub fn Tree.add(edit self, name: Str, parent: Id?, level: Size?, ranges: [Range]) -> Id {
   claim if fails { identical(self, old self) }
+  claim if succeeds {
+    Int(result) == old @places.size and @places[..Int(result)] == old @places
+  }
+
+  claim if succeeds {
+    @places[result].parent == parent and @places[result].ranges == ranges
+  }
 
   var least_level = 0
   if parent is some(id) {
@@ -145,4 +152,12 @@ pub spec fn Tree.holds(self, outer: Id, inner: Id) -> Bool {
     or (@places.get(Int(inner))?.parent is some(parent)
       and Int(parent) < Int(inner)
       and @holds(outer, parent))
+}
+
+pub proof fn path_holds_its_end(tree: Tree, path: [Id]) {
+  require tree.is_path(path)
+  claim every id in path { tree.holds(id, path[path.size - 1]) }
+  decreases path.size
+
+  if path.size > 1 { path_holds_its_end(tree, path[..path.size - 1]) }
 }
