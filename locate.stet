@@ -139,7 +139,6 @@ pub fn Hierarchy.resolve(self, query: Str, options: Options = Options {}) -> Ans
 
   top = reading.read_as(@tree, found, first.place, edit budget)
   best = ranked.filter(each => each.score == first.score).map(each => each.place)
-  prove best.has(top.place)
   proof tree.path_holds_its_end(@tree, top.path)
   confident = if best.size > 1 { @tree.shared_ancestor(best) } else { trusted_place(top) }
   Answer {

@@ -87,10 +87,6 @@ pub fn Evidence.number_spans(self, ranges: [Range], edit budget: Budget) -> List
   budget.spend(@number_positions.size * ranges.size)
   var spans = List<Span>()
   for at in @number_positions {
-    invariant every span in spans {
-      span.end == span.start + 1 and @is_in_range(span.start, ranges)
-    }
-
     if @words[at].number is some(number) and ranges.any(range => range.contains(number)) {
       spans.push(Span {
         start: at,

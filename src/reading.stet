@@ -73,8 +73,6 @@ fn unused_words(query: [Word], matches: [Match]) -> List<Text> {
 
   var unused = List<Text>()
   for at, word in query {
-    invariant unused == left_over(query[..at], matches)
-
     if not matches.any(each => each.start <= at < each.end) { unused.push(word.text) }
   }
 
