@@ -17,3 +17,20 @@
 5. A place that fits my words better is never ranked below one that fits them worse, or left out
    for it.
 6. I'm only asked a question whose answer narrows things down, and no other level would do it better.
+
+## Other rules
+- Only exactly equal scores are a tie. Depth and skipped levels don't affect a score.
+- Tied candidates are listed in the order that their places were added.
+- If two levels separate the ties equally well, the question is about the one nearer the root.
+- A question groups places by name, so two Springfields are one choice. Aliases play no part in it.
+- Siblings may have the same name. They tie, and no question is asked if nothing else tells them apart.
+- Words are split at spaces and punctuation, so text in a script without spaces needs them added.
+  Apostrophes are ignored, and a trailing + or # is kept, as in "C++".
+- A name with no letters or digits is accepted, but never matches. Its children and ranges still do.
+- A word with a digit in it is never corrected or completed. Leading zeros are ignored.
+- Only a whole number can match a range. "221b", "5th", "3.5", "1,200" and "1/2" are words, "3-4" is
+  two numbers, and "-1" after a space or at the start is negative.
+- A typo is a letter added, dropped or changed, or two neighbors swapped. The longer of the two words
+  decides how many are allowed.
+- Within a span, each word in turn takes the closest word of the name that's still free.
+- No word is ignored as filler. A caller that expects "the" or "near" should remove them first.
