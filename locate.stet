@@ -47,7 +47,7 @@ pub data Answer {
   unused: List<Text>,  // The words that the first candidate left over, or all if nothing matched.
   best: List<Id>,  // Every place that ties for the top score, whether or not it's listed above.
 
-  // The deepest place that's safe to act on, if there is one. It holds all of `best`.
+  // The deepest place that the query settles, if there is one. It holds all of `best`.
   confident: Id?,
 
   // What to ask to tell `best` apart. It's none if there's no tie, or no level would help.

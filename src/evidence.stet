@@ -35,14 +35,20 @@ pub fn Evidence.new(tree: Tree, index: Index, query: Str, edit budget: Budget) -
   }
 
   var ids = Map<List<Span>, ListId>()
-  index.each_mention(query_words, edit budget, (places, spans) => {
-    evidence.add_mention(places, spans, edit ids)
+  index.each_mention(query_words, edit budget, (places, spans, edit rest) => {
+    evidence.add_mention(places, spans, edit ids, edit rest)
   })
 
   evidence
 }
 
-fn Evidence.add_mention(edit self, places: [Id], spans: [Span], edit ids: Map<List<Span>, ListId>) {
+fn Evidence.add_mention(
+  edit self,
+  places: [Id],
+  spans: [Span],
+  edit ids: Map<List<Span>, ListId>,
+  edit budget: Budget,
+) {
   own_list = @intern(spans, edit ids)
   var merged = Map<ListId, ListId>()
   for place in places {
@@ -50,6 +56,7 @@ fn Evidence.add_mention(edit self, places: [Id], spans: [Span], edit ids: Map<Li
     if @name_lists[place] is some(earlier) {
       list = merged.get_or_insert_by(earlier, () => {
         both = @lists[earlier] + spans
+        budget.spend(both.size)
         @intern(both, edit ids)
       })
     }

@@ -1,5 +1,5 @@
 // An index of names and aliases, which finds the spans of a query that resemble each one.
-import ./budget { Budget }
+import ./budget { Budget, TooMuchWork }
 import ./spelling { Likeness, Spelling }
 import ./tree { Id }
 import ./words { Word }
@@ -28,6 +28,7 @@ pub type Index {
   term_ids: Map<Text, TermId> = Map(),
   name_ids: Map<List<TermId>, NameId> = Map(),
   run_together: Map<Text, List<NameId>> = Map(),
+  run_together_sizes: Set<Size> = Set(),
   longest_run_together: Size = 0,
 }
 
@@ -64,13 +65,19 @@ fn Index.add_name(edit self, terms: [TermId], joined: Str) -> NameId {
   @name_ids[copy terms] = id
   for term in terms { @terms[term].names.push(id) }
   @run_together.get_or_insert(joined, []).push(id)
+  @run_together_sizes.add(joined.size)
   @longest_run_together = max(@longest_run_together, joined.size)
   id
 }
 
 // Calls `visit` with the places that go by a name and the spans of `query` that resemble it, for
 // each name that has such spans. A name may be visited more than once.
-pub fn Index.each_mention(self, query: [Word], edit budget: Budget, visit: fn([Id], [Span])) {
+pub fn Index.each_mention(
+  self,
+  query: [Word],
+  edit budget: Budget,
+  visit: fn([Id], [Span], edit Budget) fails TooMuchWork,
+) {
   var positions = Map<Text, List<Size>>()
   for position, word in query { positions.get_or_insert(word.key, []).push(position) }
 
@@ -81,14 +88,13 @@ pub fn Index.each_mention(self, query: [Word], edit budget: Budget, visit: fn([I
     if not term_hits.any(hit => hit.likeness.stands_alone) { continue }
     for id in @terms[term].names {
       if replace(edit is_seen[id], true) { continue }
-      visit(@names[id].places, spans_of(@names[id], hits, query, edit budget))
+      spans = spans_of(@names[id], hits, query, edit budget)
+      visit(@names[id].places, spans, edit budget)
     }
   }
 
-  for (id, span) in @respaced_names(query) {
-    budget.spend(@names[id].places.size)
-    visit(@names[id].places, [span])
-  }
+  respaced = @respaced_names(query, edit budget)
+  for id, spans in respaced { visit(@names[id].places, spans, edit budget) }
 }
 
 fn Index.hits(self, positions: Map<Text, List<Size>>) -> Map<TermId, List<Hit>> {
@@ -140,40 +146,44 @@ fn spans_of(
 // each word takes the first of its own that's free, which is the closest.
 fn add_spans(edit spans: List<Span>, pairings: [Pairing], name_size: Size, query: [Word]) {
   start = pairings[0].position
-  var offsets = List<Size>(), points = 0, stands_alone = false
+  var is_taken = List.filled(name_size, false), previous: Size? = none
+  var end = start, points = 0, stands_alone = false
   for pairing in pairings {
-    next = start + offsets.size
-    if pairing.position > next { break }
-    if pairing.position < next or offsets.has(pairing.offset) { continue }
+    if pairing.position > end { break }
+    if pairing.position < end or is_taken[pairing.offset] { continue }
 
-    points += word_points(query[next], pairing.likeness)
-    if offsets.last() is some(previous) and previous + 1 == pairing.offset {
-      points += in_order_bonus
-    }
-
-    offsets.push(pairing.offset)
+    points += word_points(query[end], pairing.likeness)
+    if previous is some(offset) and offset + 1 == pairing.offset { points += in_order_bonus }
+    is_taken[pairing.offset] = true
+    previous = pairing.offset
+    end += 1
     if pairing.likeness.stands_alone { stands_alone = true }
     if stands_alone {
-      is_whole_name = offsets.size == name_size
+      is_whole_name = end - start == name_size
       penalty = if is_whole_name { 0 } else { partial_name_penalty }
-      spans.push(Span { start, end: next + 1, points: points - penalty, is_whole_name })
+      spans.push(Span { start, end, points: points - penalty, is_whole_name })
     }
   }
 }
 
 // Returns the names that a span spells out in full, but with other gaps, as "newyork" does.
-fn Index.respaced_names(self, query: [Word]) -> List<(NameId, Span)> {
-  var found = List<(NameId, Span)>()
+fn Index.respaced_names(self, query: [Word], edit budget: Budget) -> Map<NameId, List<Span>> {
+  terms = query.map(word => @term_ids.get(word.key))
+  var found = Map<NameId, List<Span>>()
   for start in 0..query.size {
+    var joined = "", points = -spacing_penalty
     for end in start + 1..=query.size {
-      typed = query[start..end]
-      joined = words.run_together(typed)
+      budget.spend(1)
+      words.run_on(edit joined, query[end - 1])
+      points += word_points(query[end - 1], :same)
       if joined.size > @longest_run_together { break }
+      if not @run_together_sizes.has(joined.size) { continue }
 
-      points = typed.sum(word => word_points(word, :same)) - spacing_penalty
+      budget.spend(end - start)
       for id in @run_together.get(joined) else continue {
-        if @names[id].terms.map(term => some(term)) != typed.map(word => @term_ids.get(word.key)) {
-          found.push((id, Span { start, end, points, is_whole_name: true }))
+        budget.spend(@names[id].terms.size)
+        if @names[id].terms.map(term => some(term)) != terms[start..end] {
+          found.get_or_insert(id, []).push(Span { start, end, points, is_whole_name: true })
         }
       }
     }

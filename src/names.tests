@@ -3,8 +3,8 @@ fn spans(name: Str, query: Str) -> Text {
   var index = Index.new(), places = tree.Tree.new()
   index.add(name, places.add(name, none, none, []) catch _ { panic("a root is never refused") })
   typed = words.split(query)
-  var found = List<Span>(), budget = Budget(1_000_000)
-  index.each_mention(typed, edit budget, (_, each_spans) => found.extend(each_spans))
+  var found = List<Span>(), budget = Budget(100_000_000)
+  index.each_mention(typed, edit budget, (_, each_spans, edit _) => found.extend(each_spans))
   found
     .map(span => {
       text = typed[span.start..span.end].map(word => word.text).join(" ")
@@ -53,11 +53,15 @@ test "places with the same name are listed together, once each" {
   index.add("?", second)
 
   var listed = List<List<Id>>(), budget = Budget(100)
-  index.each_mention(words.split("st paul ?"), edit budget, (ids, _) => listed.push(ids))
+  index.each_mention(words.split("st paul ?"), edit budget, (ids, _, edit _) => listed.push(ids))
   expect listed == [[first, second]]
 }
 
-test "any name is a whole match for itself" (name: Text) {
+// Comparing a name with itself can take the cube of its words, so tests/limits.tests has longer
+// ones.
+type ShortText = Text where it.size <= 200
+
+test "any name is a whole match for itself" (name: ShortText) {
   if not words.split(name).is_empty() {
     expect spans(name, name).split(',').any(span => not span.is_empty() and not span.ends_with("~"))
   }

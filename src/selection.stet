@@ -21,7 +21,7 @@ pub fn best_picks(slots: [List<Span>], leading: Size, edit budget: Budget) -> Li
   require leading <= slots.size
   claim if succeeds { is_selection(slots, result) }
 
-  budget.spend(slots.sum(spans => spans.size))
+  budget.spend(slots.sum(spans => spans.sum(span => span.end - span.start)))
   ceilings = ceilings_of(slots)
   var best = Best {}
   search(slots, ceilings, [], 0, leading, edit best, edit budget)

@@ -33,17 +33,18 @@ pub fn split(text: Str) -> List<Word> {
   words
 }
 
-// Returns the words' keys with nothing between them, so that "New York" equals "Newyork". Digits
-// are kept apart, since "1 2" isn't "12".
+// Returns the words' keys with nothing between them, so that "New York" equals "Newyork".
 pub fn run_together(words: [Word]) -> Text {
   var joined = ""
-  for word in words {
-    ends_in_digit = joined.bytes.last() is some(last) and last.is_digit()
-    if ends_in_digit and word.key.get(0) is some(first) and first.is_digit() { joined.push(' ') }
-    joined.add(word.key)
-  }
-
+  for word in words { run_on(edit joined, word) }
   joined
+}
+
+// Adds one more word to some that were run together. Digits are kept apart, since "1 2" isn't "12".
+pub fn run_on(edit joined: Text, word: Word) {
+  ends_in_digit = joined.bytes.last() is some(last) and last.is_digit()
+  if ends_in_digit and word.key.get(0) is some(first) and first.is_digit() { joined.push(' ') }
+  joined.add(word.key)
 }
 
 fn is_word_char(c: Char) -> Bool {

@@ -178,7 +178,13 @@ test "every part of an answer agrees with the plain version" {
   }
 }
 
-test "any name finds its place, and any query gets an answer" (names: List<Text>, query: Text) {
+// Much longer texts can exceed max_steps. limits.tests has those.
+type ShortText = Text where it.size <= 60
+
+test "any name finds its place, and any query gets an answer" (
+  names: List<ShortText>,
+  query: ShortText,
+) {
   var places = Hierarchy.new(), last: Id? = none
   for name in names.first_items(4) { last = places.add(name, last) }
 

@@ -1,4 +1,4 @@
-import locate { Hierarchy, Options, TooMuchWork }
+import locate { Hierarchy, Options }
 import ./atlas { atlas, label }
 
 fn ranked(query: Str, max_candidates: Size = 10) -> List<Text> {
@@ -55,8 +55,4 @@ test "a query that matches nothing has all of its words unused" {
 test "the unused words don't depend on how many candidates are listed" {
   expect atlas().resolve("near MONTREAL", Options { max_candidates: each(0, 1, 9) }).unused
     == ["near"]
-}
-
-test "a search that's over its limit fails, and doesn't guess" {
-  expect atlas().resolve("main street", Options { max_steps: 3 }) fails TooMuchWork { max_steps: 3 }
 }

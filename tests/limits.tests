@@ -1,0 +1,39 @@
+import locate { Hierarchy, Id, Options, TooMuchWork }
+import ./atlas { atlas }
+
+fn chain(names: [Text]) -> Hierarchy {
+  var places = Hierarchy.new(), last: Id? = none
+  for name in names { last = places.add(name, last) }
+  places
+}
+
+test "a search that's over its limit fails, and doesn't guess" {
+  expect atlas().resolve("main street", Options { max_steps: 3 }) fails TooMuchWork { max_steps: 3 }
+}
+
+test "a long name that repeats its words is found, until that's more work than the limit" {
+  long = "a r aa r ".repeat(40)
+  answer = chain([long]).resolve(long)
+  expect answer.confident is not none and answer.unused.is_empty()
+
+  huge = "a ".repeat(3000)
+  expect chain([huge]).resolve(huge) fails TooMuchWork { max_steps: 100_000_000 }
+}
+
+test "a very long word is found from thousands of pieces" {
+  places = chain(["a".repeat(1500)])
+  expect places.resolve(".@A".repeat(1500)).candidates.map(each => each.unused.size) == [0]
+}
+
+test "a name that's run together thousands of times is used once" {
+  expect atlas().resolve("unitedstates ".repeat(5000)).unused.size == 4999
+}
+
+// Work that max_steps doesn't count shows up here as a test that runs out of time.
+test "texts of any size end promptly under a small limit" (names: List<Text>, query: Text) {
+  places = chain(names.first_items(4))
+  for text in [query] + names.first_items(4) {
+    answer = places.resolve(text, Options { max_steps: 100_000 }) catch TooMuchWork(_) { continue }
+    expect answer.candidates.is_empty() == answer.best.is_empty()
+  }
+}
