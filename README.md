@@ -78,9 +78,10 @@ one span of adjacent words, and the leaf may take one number too. The score is t
 | The span is only part of the name | -10 |
 | The span is the whole name with other gaps, as in "newyork" | -15 |
 
-In a million places, an ordinary query takes 15 to 70 ms, and one that ties with all of them about a
-second. Such a tree takes about a second to build, and under 500 MB. A query that needs more than
-`max_steps` (100 million) fails with `TooMuchWork`, and doesn't return a guess.
+In a million places, an ordinary query takes under 100 ms, and one that ties with all of them about
+a second. Such a tree takes about a second to build, and under 500 MB. A query that needs more than
+`max_steps` (100 million) fails with `TooMuchWork`, and doesn't return a guess. That takes hundreds
+of words, or a path on which dozens of levels compete for the same ones.
 
 ## What's proved
 

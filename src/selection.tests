@@ -5,25 +5,25 @@ fn span(start: Size, end: Size, points: Int) -> Span {
   Span { start, end, points, is_whole_name: true }
 }
 
-fn total(slots: [List<Span>], leading: Size, max_steps: Size = 100_000) -> Int {
+fn best_total(slots: [List<Span>], leading: Size, max_steps: Size = 100_000) -> Int {
   var budget = Budget(max_steps)
   best_picks(slots, leading, edit budget).sum(pick => pick.span.points)
 }
 
 test "a slot gives up its best span when another needs the word" {
-  expect total([[span(0, 1, 100), span(1, 2, 70)], [span(0, 1, 100)]], 1) == 170
+  expect best_total([[span(0, 1, 100), span(1, 2, 70)], [span(0, 1, 100)]], 1) == 170
 }
 
 test "a leading slot is filled, even at a cost" {
   slots: List<List<Span>> = [[span(0, 1, 20)], [span(0, 2, 205)]]
-  expect total(slots, 1) == 20 and total(slots, 2) == 205
-  expect total([[], [span(0, 1, 100)]], 1) == 0
+  expect best_total(slots, 1) == 20 and best_total(slots, 2) == 205
+  expect best_total([[], [span(0, 1, 100)]], 1) == 0
 }
 
 test "many slots that all want the same words are settled quickly" {
   slots = List.filled(40, List.filled_by(25, at => span(at, at + 1, 100)))
-  expect total(slots, 1) == 2500
-  expect total(slots, 1, max_steps: 1500) fails TooMuchWork { max_steps: 1500 }
+  expect best_total(slots, 1) == 2500
+  expect best_total(slots, 1, max_steps: 1500) fails TooMuchWork { max_steps: 1500 }
 }
 
 // Tries every span in every slot. `used` has a bit for each word.
@@ -49,5 +49,5 @@ test "the search finds as many points as trying everything does" (seed: u32) {
   }))
 
   leading = rng.between(1, 2)
-  expect total(slots, leading) == (plain_best(slots, 0, leading) else 0)
+  expect best_total(slots, leading) == (plain_best(slots, 0, leading) else 0)
 }

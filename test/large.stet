@@ -92,7 +92,7 @@ fn check_deep_tree() {
   }
 }
 
-// Every level wants every word, and no reading reaches the search's upper bounds.
+// Every level wants every word, and there are too many sets of levels to compare.
 fn check_tangled_tree() {
   var places = Hierarchy.new(), last: Id? = none
   for depth in 0..40 {

@@ -20,6 +20,13 @@ test "a long name that repeats its words is found, until that's more work than t
   expect chain([huge]).resolve(huge) fails TooMuchWork { max_steps: 100_000_000 }
 }
 
+test "long names that overlap all along a path are shared out" {
+  own = "az zz 0 z a a 9a a z z 9 9 a 0 a"
+  places = chain(["az zz 0 z a a 9a a z z 9 9", "az zz 0 z a a 9a z 9", "az zz 0 z 9 a", own])
+  answer = places.resolve(own, Options { max_steps: 1_000_000 })
+  expect answer.best.map(id => Int(id)) == [3] and answer.unused.is_empty()
+}
+
 test "a very long word is found from thousands of pieces" {
   places = chain(["a".repeat(1500)])
   expect places.resolve(".@A".repeat(1500)).candidates.map(each => each.unused.size) == [0]
