@@ -80,8 +80,8 @@ one span of adjacent words, and the leaf may take one number too. The score is t
 
 In a million places, an ordinary query takes under 100 ms, and one that ties with all of them about
 a second. Such a tree takes about a second to build, and under 500 MB. A query that needs more than
-`max_steps` (100 million) fails with `TooMuchWork`, and doesn't return a guess. That takes hundreds
-of words, or a path on which dozens of levels compete for the same ones.
+`max_steps` (100 million) fails with `TooMuchWork`, and doesn't return a guess. The usual causes
+are a query of hundreds of words, and a path on which many levels compete for the same ones.
 
 ## What's proved
 
