@@ -1,3 +1,5 @@
+import /tests/plain_scores
+
 fn compare(typed: Str, known: Str) -> Likeness? { likeness(Spelling(typed), Spelling(known)) }
 
 test "each kind of likeness" {
@@ -23,33 +25,35 @@ test "a word with a digit has to be exact" {
   expect compare("142nd", "142nd") == :same
 }
 
-// The textbook table of edit distances, with swaps.
-fn distance(a: [Char], b: [Char]) -> Int {
-  var cost = List.filled_by(a.size + 1, i => List.filled_by(b.size + 1, j => i + j))
-  for i in 1..=a.size {
-    for j in 1..=b.size {
-      change = if a[i - 1] == b[j - 1] { 0 } else { 1 }
-      cost[i][j] = min(min(cost[i - 1][j], cost[i][j - 1]) + 1, cost[i - 1][j - 1] + change)
-      if i > 1 and j > 1 and a[i - 1] == b[j - 2] and a[i - 2] == b[j - 1] {
-        cost[i][j] = min(cost[i][j], cost[i - 2][j - 2] + 1)
-      }
-    }
+// Returns every word of up to `longest` of the letters, with the empty one first.
+fn all_words(letters: [Str], longest: Size) -> List<Text> {
+  var all: List<Text> = [""], at = 0
+  while all[at].size < longest {
+    for letter in letters { all.push(all[at] + letter) }
+    at += 1
   }
 
-  cost[a.size][b.size]
+  all
 }
 
 test "typos are counted as the textbook does, for all short words of three letters" {
-  var all: List<Text> = [""]
-  for at in 0..40 {
-    for letter in ["a", "b", "c"] { all.push(all[at] + letter) }
+  all = all_words(["a", "b", "c"], 4)
+  for a in all {
+    for b in all {
+      typos = plain_scores.distance(a, b)
+      for limit in 0..=2 {
+        expect is_within_typos(a.char_list(), b.char_list(), limit) == (typos <= limit)
+      }
+    }
   }
+}
 
-  spellings = all.map(word => word.char_list())
-  for a in spellings {
-    for b in spellings {
-      typos = distance(a, b)
-      for limit in 0..=2 { expect is_within_typos(a, b, limit) == (typos <= limit) }
+test "words earn what the table of scores says, on both sides of each limit on size" {
+  (before, after) = each(("", ""), ("stone", ""), ("", "stone"))
+  all = all_words(["a", "b", "c"], 4)[1..].map(word => "{before}{word}{after}")
+  for typed in all {
+    for known in all {
+      expect (compare(typed, known)?.points else 0) == plain_scores.word_points(typed, known)
     }
   }
 }

@@ -1,0 +1,88 @@
+// README.md's table of scores, worked out in the plainest way, for ASCII words with spaces between
+// them. It shares no code and no constants with the package.
+
+pub data Fit { points: Int, is_whole_name: Bool }
+
+const abbreviation_points = 40
+
+// Returns each way that all of `typed` can stand for `name`.
+pub fn fits(typed: [Text], name: Str) -> List<Fit> {
+  known = words_of(name)
+  [word_by_word(typed, known), with_other_gaps(typed, known)].filter_map(fit => fit)
+}
+
+pub fn words_of(name: Str) -> List<Text> {
+  lower = name.lower_ascii()
+  lower.words().filter(word => word[0].is_letter() or word[0].is_digit()).map(word => copy word)
+}
+
+// Closes every gap, except one between two digits.
+pub fn without_gaps(words: [Text]) -> Text {
+  var text = ""
+  for word in words {
+    if has_digit(text.last_bytes(1)) and word[0].is_digit() { text.add(" ") }
+    text.add(word)
+  }
+
+  text
+}
+
+fn word_by_word(typed: [Text], known: [Text]) -> Fit? {
+  var used = List<Int>(), points = 0, has_close_word = false
+  for word in typed {
+    offers =
+      List.filled_by(known.size, at => if used.has(at) { 0 } else { word_points(word, known[at]) })
+    most = try offers.max()
+    if most == 0 { return none }
+
+    at = try offers.find(most)
+    points += most + if used.last() == at - 1 { 5 } else { 0 }
+    if most != abbreviation_points { has_close_word = true }
+    used.push(at)
+  }
+
+  if not has_close_word { return none }
+  is_whole_name = typed.size == known.size
+  Fit { points: if is_whole_name { points } else { points - 10 }, is_whole_name }
+}
+
+fn with_other_gaps(typed: [Text], known: [Text]) -> Fit? {
+  if typed == known or without_gaps(typed) != without_gaps(known) { return none }
+  Fit { points: typed.sum(word => word_points(word, word)) - 15, is_whole_name: true }
+}
+
+// Returns 0 if the words aren't alike.
+pub fn word_points(typed: Str, known: Str) -> Int {
+  if typed == known {
+    return if typed.to_int() is none { 100 } else { 30 }
+  }
+
+  if has_digit(typed) or has_digit(known) { return 0 }
+  if typed.size >= 3 and known.starts_with(typed) { return 70 }
+
+  size = max(typed.size, known.size)
+  typos = distance(typed, known)
+  if typos == 1 and size >= 4 { return 70 }
+  if typos == 2 and size >= 8 { return 50 }
+
+  // The distance is the difference in size only if dropping letters is enough.
+  if typed[0] == known[0] and typos == known.size - typed.size { abbreviation_points } else { 0 }
+}
+
+fn has_digit(word: Str) -> Bool { word.bytes.any(byte => byte.is_digit()) }
+
+// The textbook table of edit distances, with swaps.
+pub fn distance(a: Str, b: Str) -> Int {
+  var cost = List.filled_by(a.size + 1, i => List.filled_by(b.size + 1, j => i + j))
+  for i in 1..=a.size {
+    for j in 1..=b.size {
+      change = if a[i - 1] == b[j - 1] { 0 } else { 1 }
+      cost[i][j] = min(min(cost[i - 1][j], cost[i][j - 1]) + 1, cost[i - 1][j - 1] + change)
+      if i > 1 and j > 1 and a[i - 1] == b[j - 2] and a[i - 2] == b[j - 1] {
+        cost[i][j] = min(cost[i][j], cost[i - 2][j - 2] + 1)
+      }
+    }
+  }
+
+  cost[a.size][b.size]
+}
