@@ -1,54 +1,12 @@
-// Compares the package with a plain version that tries every reading of every path. The worlds are
-// small and have few words, so that names repeat and compete for the same part of the query.
-import locate { Answer, Candidate, Hierarchy, Id, Options, Parity, Range }
-import random
+// Compares the package with a plain version that tries every reading of every path.
+import locate { Answer, Candidate, Hierarchy, Id, Options, Parity }
+import ./plain_scores { Fit }
+import ./worlds { Node, World, Wording, random_world }
 
-const name_words: List<Text> = ["oak", "elm", "fir", "3"]
-const query_words: List<Text> = ["oak", "elm", "fir", "oaks", "elms", "2", "3", "6", "zzz"]
-
-// `path` has the positions of the place's ancestors and its own, from the root down.
-type Node { path: List<Int>, level: Size, names: List<Text>, ranges: List<Range> }
-type World { nodes: List<Node>, places: Hierarchy, query: List<Text> }
-
-fn pick_words(edit rng: random.Rng, from: [Text], most: Int) -> List<Text> {
-  List.filled_by(rng.between(1, most), _ => from[rng.below(from.size)])
-}
-
-fn random_world(seed: u32) -> World {
-  var rng = random.new(seed), nodes = List<Node>(), places = Hierarchy.new(), ids = List<Id>()
-  for at in 0..rng.between(1, 12) {
-    open = List.filled_by(at, i => i).filter(i => nodes[i].ranges.is_empty())
-    parent = if rng.chance(0.1) { none } else { rng.choice(open) }
-    level = (parent.map(i => nodes[i].level + 1) else 0) + if rng.chance(0.2) { 1 } else { 0 }
-    names = List.filled_by(rng.between(1, 2), _ => pick_words(edit rng, name_words, 2).join(" "))
-    ranges = List.filled_by(max(rng.between(-2, 2), 0), _ => {
-      first = rng.below(5)
-      Range { first, last: first + rng.below(4), parity: Parity.all[rng.below(3)] }
-    })
-
-    ids.push(places.add(names[0], parent.map(i => ids[i]), names[1..], ranges, level))
-    above: List<Int> = if parent is some(i) { nodes[i].path } else { [] }
-    nodes.push(Node { path: above + [at], level, names, ranges })
-  }
-
-  World { nodes, places, query: pick_words(edit rng, query_words, 5) }
-}
-
-// The points that README.md gives, for this file's words. It's none if they don't fit the name.
-fn name_points(typed: [Text], name: Str) -> Int? {
-  known = name.words().list()
-  var used = List<Int>(), points = if typed.size < known.size { -10 } else { 0 }
-  for word in typed {
-    meant = word.trim_suffix("s")
-    at = try List
-      .filled_by(known.size, i => i)
-      .first_where(i => known[i] == meant and not used.has(i))
-    points += if word == "3" { 30 } else if word == meant { 100 } else { 70 }
-    if used.last() == at - 1 { points += 5 }
-    used.push(at)
-  }
-
-  points
+// The best that `typed` does with any of a place's names. At equal points, a whole name is better.
+fn best_fit(node: Node, typed: [Text]) -> Fit? {
+  fits = node.names.flat_map(name => plain_scores.fits(typed, name))
+  fits.max_by(fit => (fit.points, fit.is_whole_name))
 }
 
 fn holds_number(node: Node, word: Str) -> Bool {
@@ -74,9 +32,7 @@ fn plain_score(world: World, target: Int, start: Int, named: [Int], has_number: 
 
   for place in node.path.filter(each => not named.has(each)) {
     for end in start + 1..=world.query.size {
-      typed = world.query[start..end]
-      points =
-        world.nodes[place].names.filter_map(name => name_points(typed, name)).max() else continue
+      points = best_fit(world.nodes[place], world.query[start..end])?.points else continue
       scores.push(
         plain_score(world, target, end, named + [place], has_number).map(rest => rest + points)
       )
@@ -104,11 +60,13 @@ fn expect_sound(world: World, candidate: Candidate) {
       number = typed[0].to_int()
       points += 20
     } else {
-      fits = world.nodes[Int(each.place)].names.filter_map(name => name_points(typed, name))
-      points += fits.max() else panic("a match fits none of its place's names")
+      fit = best_fit(world.nodes[Int(each.place)], typed) else panic("a match fits no name")
+      expect (each.kind == :whole_name) == fit.is_whole_name
+      points += fit.points
     }
   }
 
+  expect candidate.matches.map(each => Int(each.place)).is_sorted()
   expect uses.all(count => count <= 1)
   expect candidate.unused
     == List.filled_by(uses.size, at => at).filter(at => uses[at] == 0).map(at => world.query[at])
@@ -123,7 +81,13 @@ fn pairs_left(world: World, ids: [Id], level: Size) -> Int {
 
 fn reply(world: World, id: Id, level: Size) -> Text? {
   step = try world.nodes[Int(id)].path.first_where(at => world.nodes[at].level == level)
-  world.nodes[step].names[0]
+  as_spoken(world.nodes[step].names[0])
+}
+
+// Names that are spoken alike are one choice. A name with no words is only like itself.
+fn as_spoken(name: Str) -> Text {
+  words = plain_scores.words_of(name)
+  if words.is_empty() { name } else { plain_scores.without_gaps(words) }
 }
 
 fn expect_ranking(world: World, answer: Answer) {
@@ -161,15 +125,18 @@ fn expect_question(world: World, answer: Answer) {
   question = answer.question else panic("a question would have helped")
   expect left.find(least) == question.level
   expect question.choices.flat_map(choice => choice.places).sorted() == answer.best
-  expect Set.of(question.choices.map(choice => choice.name)).size == question.choices.size
-  for choice in question.choices {
-    expect choice.places.all(id => reply(world, id, question.level) == choice.name)
+  replies = question.choices.map(choice => choice.name.map(name => as_spoken(name)))
+  expect Set.of(replies).size == replies.size
+  for at, choice in question.choices {
+    expect choice.places.all(id => reply(world, id, question.level) == replies[at])
   }
 }
 
 test "every part of an answer agrees with the plain version" {
+  set_time_limit(120s)
+  wording = each(Wording.all)
   for seed in 0..3000 {
-    world = random_world(u32(seed))
+    world = random_world(u32(seed), wording)
     answer = world.answer()
     expect_ranking(world, answer)
     expect_confidence(world, answer)

@@ -1,0 +1,103 @@
+// Random trees and queries. They're small and have few words, so that names repeat and compete for
+// the same part of the query.
+import locate { Hierarchy, Id, Parity, Range }
+import random
+import ./plain_scores
+
+// A simple world has the most ties. In a loose one, the words of different names resemble each
+// other, and the query has every kind of slip.
+pub type Wording = simple | loose
+
+const simple_name_words: List<Text> = ["oak", "elm", "fir", "3"]
+const simple_query_words: List<Text> = ["oak", "elm", "fir", "oaks", "elms", "2", "3", "6", "zzz"]
+const loose_names: List<Text> = ["Oak Land", "Oakland", "OAKLAND", "3 3", "33", "?", "!"]
+const loose_name_words: List<Text> = ["oak", "land", "lane", "oakland", "port", "portland", "3"]
+
+// `path` has the positions of the place's ancestors and its own, from the root down.
+pub data Node { path: List<Int>, level: Size, names: List<Text>, ranges: List<Range> }
+pub data World { nodes: List<Node>, places: Hierarchy, query: List<Text> }
+
+pub fn random_world(seed: u32, wording: Wording) -> World {
+  var rng = random.new(seed), nodes = List<Node>(), places = Hierarchy.new(), ids = List<Id>()
+  for at in 0..rng.between(1, 12) {
+    open = List.filled_by(at, i => i).filter(i => nodes[i].ranges.is_empty())
+    parent = if rng.chance(0.1) { none } else { rng.choice(open) }
+    level = (parent.map(i => nodes[i].level + 1) else 0) + if rng.chance(0.2) { 1 } else { 0 }
+    names = List.filled_by(rng.between(1, 2), _ => random_name(edit rng, wording))
+    ranges = List.filled_by(max(rng.between(-2, 2), 0), _ => {
+      first = rng.below(5)
+      Range { first, last: first + rng.below(4), parity: Parity.all[rng.below(3)] }
+    })
+
+    ids.push(places.add(names[0], parent.map(i => ids[i]), names[1..], ranges, level))
+    above: List<Int> = if parent is some(i) { nodes[i].path } else { [] }
+    nodes.push(Node { path: above + [at], level, names, ranges })
+  }
+
+  query = match wording {
+    :simple => pick_words(edit rng, simple_query_words, 5)
+    :loose => loose_query(edit rng, nodes.flat_map(node => node.names))
+  }
+
+  World { nodes, places, query }
+}
+
+fn pick_words(edit rng: random.Rng, from: [Text], most: Int) -> List<Text> {
+  List.filled_by(rng.between(1, most), _ => from[rng.below(from.size)])
+}
+
+fn random_name(edit rng: random.Rng, wording: Wording) -> Text {
+  if wording == :simple { return pick_words(edit rng, simple_name_words, 2).join(" ") }
+  if rng.chance(0.4) { return loose_names[rng.below(loose_names.size)] }
+  pick_words(edit rng, loose_name_words, 3).join(" ")
+}
+
+// Types some of `names` carelessly, and perhaps a number or a stray word.
+fn loose_query(edit rng: random.Rng, names: [Text]) -> List<Text> {
+  var query = List<Text>()
+  for name in pick_words(edit rng, names + ["2", "6", "zzz"], 3) {
+    var words = plain_scores.words_of(name)
+    if rng.chance(0.2) { rng.shuffle(edit words) }
+    typed = if rng.chance(0.2) {
+      words.join("")
+    } else {
+      words.map(word => with_slip(edit rng, word)).join(" ")
+    }
+
+    query.append(plain_scores.words_of(typed))
+  }
+
+  query.truncate(5)
+  query
+}
+
+fn with_slip(edit rng: random.Rng, word: Str) -> Text {
+  if word.size < 3 { return word }
+
+  at = rng.between(1, word.size - 1)
+  match rng.below(10) {
+    0 => ""
+    1 => word[..at]
+    2 => "{word[..1]}{word[at..at + 1]}"
+    3 => "{word[..at]} {word[at..]}"
+    4 => with_typo(edit rng, word)
+    5 => {
+      once = with_typo(edit rng, word)
+      with_typo(edit rng, once)
+    }
+    else => word
+  }
+}
+
+fn with_typo(edit rng: random.Rng, word: Str) -> Text {
+  var letters = copy word.bytes
+  at = rng.below(letters.size - 1)
+  match rng.below(4) {
+    0 => letters.insert(at, 'x')
+    1 => _ = letters.remove(at)
+    2 => letters[at] = 'x'
+    else => letters.swap(at, at + 1)
+  }
+
+  letters.utf8_lossy()
+}
