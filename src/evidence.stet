@@ -65,17 +65,34 @@ fn Evidence.add_mention(
   }
 }
 
-// Keeps the best span for each run of words, and puts the best of those first.
 fn Evidence.intern(edit self, take spans: List<Span>, edit ids: Map<List<Span>, ListId>) -> ListId {
-  spans.sort_by(span => (span.start, span.end, -span.points, not span.is_whole_name))
-  spans.dedup_by(span => (span.start, span.end))
-  spans.sort_by(span => -span.points)
+  keep_best_spans(edit spans)
   if ids.get(spans) is some(known) { return known }
 
   @lists.push(spans)
   id = ListId.at(@lists, @lists.size - 1)
   ids[spans] = id
   id
+}
+
+// Keeps the best span for each run of words, and puts the best of those first.
+fn keep_best_spans(edit spans: List<Span>) {
+  claim every kept in spans { (old spans).has(kept) }
+  claim every span in old spans {
+    any kept in spans { can_replace(kept, span) }
+  }
+
+  spans.sort_by(span => (span.start, span.end, -span.points, not span.is_whole_name))
+  spans.dedup_by(span => (span.start, span.end))
+  spans.sort_by(span => -span.points)
+}
+
+// At equal points a whole name is better than a part, since it lets the confident answer go deeper.
+spec fn can_replace(kept: Span, other: Span) -> Bool {
+  kept.start == other.start
+    and kept.end == other.end
+    and kept.points >= other.points
+    and (kept.points > other.points or kept.is_whole_name or not other.is_whole_name)
 }
 
 // Returns none if nothing in the query resembles the place's name or its aliases.

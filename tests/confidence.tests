@@ -1,4 +1,4 @@
-import locate { Options }
+import locate { Hierarchy, Options }
 import ./atlas { atlas, label }
 
 fn confident(query: Str, max_candidates: Size = 10) -> Text {
@@ -39,4 +39,15 @@ test "a street that the tree lacks isn't taken for another" {
     == "USA/Illinois/Chicago"
   expect confident("500 elm") == "none"
   expect confident("near state street") == "USA/Illinois/Chicago/State Street"
+}
+
+test "a place is named in full even if part of another of its names fits as well" {
+  // Two prefixes out of order earn 140, as do a word and a double typo in part of a name.
+  (whole, partial) = ("Oakland Portlandia", "Oak Purtlend Road")
+  (name, alias) = each((whole, partial), (partial, whole))
+  var places = Hierarchy.new()
+  city = places.add("Salem")
+  street = places.add(name, city, aliases: [alias])
+  answer = places.resolve("portland oak salem please")
+  expect answer.candidates[0].score == 140 + 100 and answer.confident == street
 }
