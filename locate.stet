@@ -92,7 +92,11 @@ pub fn Hierarchy.shared_ancestor(self, ids: [Id]) -> Id? { @tree.shared_ancestor
 
 // Returns the level whose name would leave the fewest of `ids` on average, or none if no level
 // tells them apart. To go on after a reply, call it again with that choice's places.
-pub fn Hierarchy.question(self, ids: [Id]) -> Question? { questions.best_question(@tree, ids) }
+pub fn Hierarchy.question(self, ids: [Id]) -> Question? {
+  claim if result is some(question) { questions.narrows_down(question, ids) }
+
+  questions.best_question(@tree, ids)
+}
 
 // Finds the places that `query` describes. A place is a candidate if its own name or one of its
 // ranges matches, and the words that match its ancestors add to its score.
@@ -119,6 +123,10 @@ pub fn Hierarchy.resolve(self, query: Str, options: Options = Options {}) -> Ans
         result.confident is some(confident) and @tree.holds(other, confident)
       }
     }
+  }
+
+  claim if succeeds and result.question is some(question) {
+    questions.narrows_down(question, result.best)
   }
 
   var budget = Budget(options.max_steps)

@@ -15,6 +15,8 @@ pub data Question { level: Size, choices: List<Choice> }
 // A person replies with a name, so places are grouped by name and not by identity. Asking "which
 // street?" is no help when they're all Main Street.
 pub fn best_question(tree: Tree, ids: [Id]) -> Question? {
+  claim if result is some(question) { narrows_down(question, ids) }
+
   var replies = Replies {}
   var counts = Map<(Size, Reply), Int>()
   for id in ids {
@@ -41,8 +43,12 @@ fn places_left(named_sizes: [Int], total: Size) -> Int {
 }
 
 fn choices_at(tree: Tree, ids: [Id], level: Size, edit replies: Replies) -> List<Choice> {
+  claim shares_out(result, ids) and is_largest_first(result)
+
   var by_reply = Map<Reply?, Choice>()
-  for id in ids {
+  for at, id in ids {
+    invariant shares_out(by_reply.values(), ids[..at])
+
     path = tree.path(id)
     name =
       path.first_where(step => tree.places[step].level == level).map(step => tree.places[step].name)
@@ -70,4 +76,24 @@ fn Replies.for_name(edit self, name: Str) -> Reply {
   reply = @by_key.get_or_insert(key, fresh)
   @by_name[name] = reply
   reply
+}
+
+// Whatever the reply is, it leaves some of `ids` and rules out some others.
+pub spec fn narrows_down(question: Question, ids: [Id]) -> Bool {
+  question.choices.size >= 2
+    and shares_out(question.choices, ids)
+    and is_largest_first(question.choices)
+}
+
+// Each of `ids` is in just one choice. No choice is empty, or has any other place.
+spec fn shares_out(choices: [Choice], ids: [Id]) -> Bool {
+  (every choice in choices { choice.places.size > 0 }) and every id: Id {
+    choices.sum(choice => choice.places.count_of(id)) == ids.count_of(id)
+  }
+}
+
+spec fn is_largest_first(choices: [Choice]) -> Bool {
+  every i in 0..choices.size {
+    every j in 0..i { choices[j].places.size >= choices[i].places.size }
+  }
 }

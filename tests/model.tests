@@ -125,6 +125,8 @@ fn expect_question(world: World, answer: Answer) {
   question = answer.question else panic("a question would have helped")
   expect left.find(least) == question.level
   expect question.choices.flat_map(choice => choice.places).sorted() == answer.best
+  expect question.choices.map(choice => -choice.places.size).is_sorted()
+
   replies = question.choices.map(choice => choice.name.map(name => as_spoken(name)))
   expect Set.of(replies).size == replies.size
   for at, choice in question.choices {

@@ -61,3 +61,32 @@ test "a branch that skips a level is still compared city with city" {
 
   expect show(places.resolve("main").question) == "2: Vienna 1, Reston 1, Salem 1"
 }
+
+// Asks which of some cities is meant, each of which is a root.
+fn asked_among(names: [Text]) -> Text {
+  var places = Hierarchy.new()
+  for name in names {
+    city = places.add(name)
+    _ = places.add("Main Street", city)
+  }
+
+  show(places.resolve("main street").question)
+}
+
+test "the choice that leaves the most places comes first" {
+  expect asked_among(["Salem", "Dover", "Paris", "Paris", "Dover", "Paris"])
+    == "0: Paris 3, Dover 2, Salem 1"
+}
+
+test "names that differ only in case, accents, punctuation or gaps are one choice" {
+  expect asked_among(["New York", "Newyork", "NEW-YÖRK", "Salem"]) == "0: New York 3, Salem 1"
+  expect asked_among(["New York", "Newyork"]) == "none"
+}
+
+test "a gap between digits makes a different choice" {
+  expect asked_among(["Bay 1 2", "Bay 12"]) == "0: Bay 1 2 1, Bay 12 1"
+}
+
+test "different names that have no words are different choices" {
+  expect asked_among(["🌲", "🌲", "🌵", "?"]) == "0: 🌲 2, 🌵 1, ? 1"
+}
