@@ -11,7 +11,8 @@ const partial_name_penalty = 10
 const spacing_penalty = 15
 
 // The query's words from `start` up to but not including `end`, and how well they fit something.
-pub data Span { start: Size, end: Size, points: Int, is_whole_name: Bool } where start < end
+pub data Span { start: Size, end: Size, points: Int, is_whole_name: Bool }
+  where start < end and points > 0
 
 type TermId = index of Index.terms
 type NameId = index of Index.names
