@@ -17,6 +17,7 @@ pub type Evidence {
   lists: List<List<Span>>,
   name_lists: SideTable<Id, ListId?>,
 }
+  claim @number_positions == number_positions_of(@words, @words.size)
 
 pub fn Evidence.new(tree: Tree, index: Index, query: Str, edit budget: Budget) -> Evidence {
   claim if succeeds { result.words == words.split(query) }
@@ -24,6 +25,8 @@ pub fn Evidence.new(tree: Tree, index: Index, query: Str, edit budget: Budget) -
   query_words = words.split(query)
   var number_positions = List<Size>()
   for at, word in query_words {
+    invariant number_positions == number_positions_of(query_words, at)
+
     if word.number is not none { number_positions.push(at) }
   }
 
@@ -96,9 +99,17 @@ spec fn can_replace(kept: Span, other: Span) -> Bool {
 }
 
 // Returns none if nothing in the query resembles the place's name or its aliases.
-pub fn Evidence.name_list(self, place: Id) -> ListId? { @name_lists[place] }
+pub fn Evidence.name_list(self, place: Id) -> ListId? {
+  claim result == @list_for(place)
 
-pub fn Evidence.name_spans(self, place: Id) -> [Span] { @lists[@name_lists[place] else return []] }
+  @name_lists[place]
+}
+
+pub fn Evidence.name_spans(self, place: Id) -> [Span] {
+  claim result == @spans_in(@list_for(place))
+
+  @lists[@name_lists[place] else return []]
+}
 
 // Returns a span for each number in the query that one of `ranges` contains.
 pub fn Evidence.number_spans(self, ranges: [Range], edit budget: Budget) -> List<Span> {
@@ -108,9 +119,13 @@ pub fn Evidence.number_spans(self, ranges: [Range], edit budget: Budget) -> List
     }
   }
 
+  claim if succeeds { result == @numbers_in(ranges) }
+
   budget.spend(@number_positions.size * ranges.size)
   var spans = List<Span>()
-  for at in @number_positions {
+  for done, at in @number_positions {
+    invariant spans == @numbers_among(@number_positions[..done], ranges)
+
     if @words[at].number is some(number) and ranges.any(range => range.contains(number)) {
       spans.push(Span {
         start: at,
@@ -129,4 +144,31 @@ pub spec fn Evidence.is_in_range(self, position: Int, ranges: [Range]) -> Bool {
   0 <= position < @words.size
     and @words[position].number is some(number)
     and any range in ranges { range.contains(number) }
+}
+
+// A span for each of the query's words that's a number in one of `ranges`.
+pub spec fn Evidence.numbers_in(self, ranges: [Range]) -> List<Span> {
+  @numbers_among(number_positions_of(@words, @words.size), ranges)
+}
+
+spec fn Evidence.numbers_among(self, positions: [Size], ranges: [Range]) -> List<Span> {
+  at = positions.last() else return []
+  earlier = @numbers_among(positions[..positions.size - 1], ranges)
+  if not @is_in_range(at, ranges) { return earlier }
+  earlier + [Span { start: at, end: at + 1, points: number_in_range_points, is_whole_name: false }]
+}
+
+// Where the numbers are, among the first `count` words.
+spec fn number_positions_of(query: [Word], count: Size) -> List<Size> {
+  if count == 0 { return [] }
+  earlier = number_positions_of(query, count - 1)
+  if query.get(count - 1)?.number is none { earlier } else { earlier + [count - 1] }
+}
+
+pub spec fn Evidence.list_for(self, place: Id) -> ListId? {
+  @name_lists.items.get(Int(place)) else none
+}
+
+pub spec fn Evidence.spans_in(self, list: ListId?) -> List<Span> {
+  if list is some(id) and Int(id) < @lists.size { @lists[Int(id)] } else { [] }
 }

@@ -1,6 +1,7 @@
 // Reads a query as a description of one particular place.
 import ./budget { Budget }
 import ./evidence { Evidence }
+import ./names { Span }
 import ./words { Word }
 import ./selection { Pick }
 import ./tree { Id, Tree }
@@ -20,6 +21,7 @@ pub data Candidate {
 }
 
 // A place's slots are its number, its own name, and then its ancestors' names from the nearest up.
+// An ancestor that the query says nothing about has no slot.
 const number_slot = 0
 const own_slots = 2
 
@@ -29,13 +31,20 @@ pub fn read_as(tree: Tree, evidence: Evidence, place: Id, edit budget: Budget) -
   claim if succeeds { uses_no_word_twice(result) }
   claim if succeeds { keeps_numbers_in_range(result, tree, evidence.words) }
   claim if succeeds { result.unused == left_over(evidence.words, result.matches) }
+  claim if succeeds and is_mentioned(tree, evidence, place) {
+    is_best_reading(result, tree, evidence)
+  }
 
   path = tree.path(place)
   budget.spend(path.size + evidence.words.size)
 
-  owners = [place] + path.reversed()
+  named = path[..path.size - 1].filter(id => evidence.name_list(id) is not none)
+  owners = [place, place] + named.reversed()
+  proof path_has_named_ancestors(tree, evidence, path)
+  prove owners == owners_for(tree, evidence, place)
   slots = [evidence.number_spans(tree.places[place].ranges, edit budget)]
     + owners[1..].map(id => copy evidence.name_spans(id))
+  prove slots == slots_for(tree, evidence, place)
   picks = selection.best_picks(slots, own_slots, edit budget)
 
   matches = picks.reversed().map(pick => {
@@ -46,6 +55,8 @@ pub fn read_as(tree: Tree, evidence: Evidence, place: Id, edit budget: Budget) -
       kind: kind_of(pick),
     }
   })
+
+  prove reports(matches, picks, owners)
 
   number = if picks.first() is some(pick) and pick.slot == number_slot {
     evidence.words[pick.span.start].number
@@ -118,4 +129,64 @@ pub spec fn left_over(query: [Word], matches: [Match]) -> [Text] {
   at = query.size - 1
   earlier = left_over(query[..at], matches)
   if any each in matches { each.start <= at < each.end } { earlier } else { earlier + [last.text] }
+}
+
+// Whether the query matches one of the place's own names or ranges.
+pub spec fn is_mentioned(tree: Tree, evidence: Evidence, place: Id) -> Bool {
+  selection.can_lead(slots_for(tree, evidence, place), own_slots)
+}
+
+// No other way to share out the words has more points, and the score is what the matches earn.
+pub spec fn is_best_reading(candidate: Candidate, tree: Tree, evidence: Evidence) -> Bool {
+  any picks: List<Pick> {
+    selection.is_best(slots_for(tree, evidence, candidate.place), own_slots, picks)
+      and candidate.score == selection.points_of(picks)
+      and reports(candidate.matches, picks, owners_for(tree, evidence, candidate.place))
+  }
+}
+
+// Whether `matches` has one for each pick, from the root down.
+spec fn reports(matches: [Match], picks: [Pick], owners: [Id]) -> Bool {
+  matches.size == picks.size and every at, each in matches {
+    pick = picks[picks.size - 1 - at]
+    owners.get(pick.slot) == each.place
+      and (each.start, each.end) == (pick.span.start, pick.span.end)
+      and (each.kind == :number) == (pick.slot == number_slot)
+      and (each.kind == :number or (each.kind == :whole_name) == pick.span.is_whole_name)
+  }
+}
+
+// The spans that could fill each of a place's slots.
+pub spec fn slots_for(tree: Tree, evidence: Evidence, place: Id) -> [List<Span>] {
+  ranges = tree.places.get(Int(place))?.ranges else return []
+  [evidence.numbers_in(ranges), evidence.spans_in(evidence.list_for(place))]
+    + slots_above(tree, evidence, place)
+}
+
+pub spec fn slots_above(tree: Tree, evidence: Evidence, place: Id) -> [List<Span>] {
+  named_ancestors(tree, evidence, place).map(id => evidence.spans_in(evidence.list_for(id)))
+}
+
+spec fn owners_for(tree: Tree, evidence: Evidence, place: Id) -> [Id] {
+  [place, place] + named_ancestors(tree, evidence, place)
+}
+
+// The ancestors whose names the query resembles, from the nearest up.
+spec fn named_ancestors(tree: Tree, evidence: Evidence, place: Id) -> [Id] {
+  decreases Int(place)
+
+  parent = tree.places.get(Int(place))?.parent else return []
+  further = named_ancestors(tree, evidence, parent)
+  if evidence.list_for(parent) is none { further } else { [parent] + further }
+}
+
+proof fn path_has_named_ancestors(tree: Tree, evidence: Evidence, path: [Id]) {
+  require tree.is_path(path)
+  claim path[..path.size - 1].filter(id => evidence.list_for(id) is not none).reversed()
+    == named_ancestors(tree, evidence, path[path.size - 1])
+  decreases path.size
+
+  if path.size > 1 {
+    path_has_named_ancestors(tree, evidence, path[..path.size - 1])
+  }
 }
