@@ -136,6 +136,17 @@ pub spec fn is_mentioned(tree: Tree, evidence: Evidence, place: Id) -> Bool {
   selection.can_lead(slots_for(tree, evidence, place), own_slots)
 }
 
+// Whether `score` is the most that the query's words can earn for the place.
+pub spec fn has_score(tree: Tree, evidence: Evidence, place: Id, score: Int) -> Bool {
+  is_most_for(slots_for(tree, evidence, place), score)
+}
+
+pub spec fn is_most_for(slots: [List<Span>], score: Int) -> Bool {
+  any picks: List<Pick> {
+    selection.is_best(slots, own_slots, picks) and score == selection.points_of(picks)
+  }
+}
+
 // No other way to share out the words has more points, and the score is what the matches earn.
 pub spec fn is_best_reading(candidate: Candidate, tree: Tree, evidence: Evidence) -> Bool {
   any picks: List<Pick> {
