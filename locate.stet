@@ -111,6 +111,23 @@ pub fn Hierarchy.resolve(self, query: Str, options: Options = Options {}) -> Ans
     }
   }
 
+  // Given the spans that were found for each name, every score is the most that its place can earn,
+  // no better place is left out, and `best` has all the ties. Finding the spans is only tested.
+  claim if succeeds {
+    spans = @evidence_for(query, options.max_steps)
+    (every candidate in result.candidates { reading.is_best_reading(candidate, @tree, spans) })
+      and ranking.lists_the_best(result.candidates, options.max_candidates, @tree, spans)
+      and ranking.has_just_the_best(result.best, @tree, spans)
+  }
+
+  // Whatever the scores mean, the confident answer never rules out a candidate that none outscores.
+  claim if succeeds and result.confident is some(confident) {
+    every candidate in result.candidates {
+      @tree.holds(confident, candidate.place)
+        or any other in result.candidates { other.score > candidate.score }
+    }
+  }
+
   // The confident answer never leaves out one of the best places, and with a tie it's the deepest
   // place that doesn't.
   claim if succeeds and result.confident is some(confident) {
@@ -134,19 +151,21 @@ pub fn Hierarchy.resolve(self, query: Str, options: Options = Options {}) -> Ans
   ranked = ranking.rank(@tree, found, edit budget)
   candidates = ranked.first_items(options.max_candidates)
     .map(each => reading.read_as(@tree, found, each.place, edit budget))
+  proof ranking.first_places_are_best(candidates, options.max_candidates, ranked, @tree, found)
+  best = ranking.tied_for_first(ranked)
+  proof ranking.ties_fit_best(best, ranked, @tree, found)
 
   typed = found.words.map(word => word.text)
   first = ranked.first() else return Answer {
     words: typed,
     candidates,
     unused: typed,
-    best: [],
+    best,
     confident: none,
     question: none,
   }
 
   top = reading.read_as(@tree, found, first.place, edit budget)
-  best = ranked.filter(each => each.score == first.score).map(each => each.place)
   proof tree.path_holds_its_end(@tree, top.path)
   confident = if best.size > 1 { @tree.shared_ancestor(best) } else { trusted_place(top) }
   Answer {
@@ -165,4 +184,10 @@ pub fn Hierarchy.resolve(self, query: Str, options: Options = Options {}) -> Ans
 fn trusted_place(candidate: Candidate) -> Id? {
   if candidate.unused.is_empty() { return candidate.place }
   candidate.matches.last_where(each => each.kind == :whole_name)?.place
+}
+
+// What `resolve` finds in a query, in a form that its claims can call.
+fn Hierarchy.evidence_for(self, query: Str, max_steps: Size) -> Evidence {
+  var budget = Budget(max_steps)
+  Evidence(@tree, @index, query, edit budget)
 }

@@ -1,8 +1,10 @@
 // Scores every place that a query mentions, and puts the best first.
+part proofs/ranking
+
 import ./budget { Budget }
 import ./evidence { Evidence, ListId }
 import ./names { Span }
-import ./reading
+import ./reading { Candidate }
 import ./tree { Id, Tree }
 
 pub data Ranked { place: Id, score: Int }
@@ -16,9 +18,7 @@ type Trail = Size
 // A word such as "street" can mention most of a tree. But places with the same trail and the same
 // numbers have the same score, so only the first of them is searched.
 pub fn rank(tree: Tree, evidence: Evidence, edit budget: Budget) -> List<Ranked> {
-  claim if succeeds { has_right_scores(result, tree, evidence) }
-  claim if succeeds { has_all_mentioned(result, tree, evidence, tree.places.size) }
-  claim if succeeds { is_in_order(result) }
+  claim if succeeds { is_ranking(result, tree, evidence) }
 
   var trails = SideTable<Id, Trail>.filled(tree.places, 0)
   var longer_trails = Map<(Trail, ListId), Trail>()
@@ -71,17 +71,68 @@ pub fn rank(tree: Tree, evidence: Evidence, edit budget: Budget) -> List<Ranked>
   ranked
 }
 
-pub spec fn has_right_scores(ranked: [Ranked], tree: Tree, evidence: Evidence) -> Bool {
+// Returns the places that have the first one's score.
+pub fn tied_for_first(ranked: [Ranked]) -> List<Id> {
+  claim are_tied_for_first(result, ranked)
+
+  first = ranked.first() else return []
+  ranked.filter(each => each.score == first.score).map(each => each.place)
+}
+
+// Whether the query fits `place`, and fits no other place better.
+spec fn fits_best(tree: Tree, evidence: Evidence, place: Id) -> Bool {
+  any score: Int {
+    reading.has_score(tree, evidence, place, score) and every other: Ranked {
+      if reading.has_score(tree, evidence, other.place, other.score) { other.score <= score }
+    }
+  }
+}
+
+// Whether `best` has each place that fits best, just once, and no others.
+pub spec fn has_just_the_best(best: [Id], tree: Tree, evidence: Evidence) -> Bool {
+  (every id: Id { best.has(id) == fits_best(tree, evidence, id) }) and every i in 0..best.size {
+    every j in 0..i { best[j] < best[i] }
+  }
+}
+
+// The candidates are in order, and a place that fits is only left out for `limit` better ones.
+pub spec fn lists_the_best(
+  candidates: [Candidate],
+  limit: Int,
+  tree: Tree,
+  evidence: Evidence,
+) -> Bool {
+  listed = candidates.map(each => Ranked { place: each.place, score: each.score })
+  listed.size <= limit and is_in_order(listed) and every other: Ranked {
+    if reading.has_score(tree, evidence, other.place, other.score) and not listed.has(other) {
+      listed.size == limit and every each in listed { comes_before(each, other) }
+    }
+  }
+}
+
+spec fn is_ranking(ranked: [Ranked], tree: Tree, evidence: Evidence) -> Bool {
+  has_right_scores(ranked, tree, evidence)
+    and has_all_mentioned(ranked, tree, evidence, tree.places.size)
+    and is_in_order(ranked)
+}
+
+spec fn are_tied_for_first(ids: [Id], ranked: [Ranked]) -> Bool {
+  (every id: Id {
+    ids.has(id) == any each in ranked { each.place == id and each.score == ranked[0].score }
+  })
+    and if is_in_order(ranked) {
+      every i in 0..ids.size {
+        every j in 0..i { ids[j] < ids[i] }
+      }
+    }
+}
+
+spec fn has_right_scores(ranked: [Ranked], tree: Tree, evidence: Evidence) -> Bool {
   every each in ranked { reading.has_score(tree, evidence, each.place, each.score) }
 }
 
 // Whether `ranked` has each of the first `count` places that the query mentions.
-pub spec fn has_all_mentioned(
-  ranked: [Ranked],
-  tree: Tree,
-  evidence: Evidence,
-  count: Int,
-) -> Bool {
+spec fn has_all_mentioned(ranked: [Ranked], tree: Tree, evidence: Evidence, count: Int) -> Bool {
   every id: Id {
     if Int(id) < count and reading.is_mentioned(tree, evidence, id) {
       any each in ranked { each.place == id }
@@ -89,45 +140,13 @@ pub spec fn has_all_mentioned(
   }
 }
 
-pub spec fn is_in_order(ranked: [Ranked]) -> Bool {
+spec fn is_in_order(ranked: [Ranked]) -> Bool {
   every i in 0..ranked.size {
     every j in 0..i { comes_before(ranked[j], ranked[i]) }
   }
 }
 
 // The higher score comes first, and of two that tie, the place that was added first.
-pub spec fn comes_before(a: Ranked, b: Ranked) -> Bool {
+spec fn comes_before(a: Ranked, b: Ranked) -> Bool {
   a.score > b.score or (a.score == b.score and a.place < b.place)
-}
-
-// The slots that a place and its ancestors give to the places inside it.
-spec fn slots_through(tree: Tree, evidence: Evidence, place: Id) -> [List<Span>] {
-  above = reading.slots_above(tree, evidence, place)
-  if evidence.list_for(place) is some(list) { [evidence.spans_in(list)] + above } else { above }
-}
-
-spec fn explains_trails(
-  trail_slots: [List<List<Span>>],
-  longer_trails: Map<(Trail, ListId), Trail>,
-  evidence: Evidence,
-) -> Bool {
-  trail_slots.size == longer_trails.size + 1
-    and trail_slots[0].is_empty()
-    and every key, trail in longer_trails {
-      (above, list) = key
-      above < trail < trail_slots.size
-        and trail_slots[trail] == [evidence.spans_in(list)] + trail_slots[above]
-    }
-}
-
-spec fn explains_scores(
-  trail_slots: [List<List<Span>>],
-  scores: Map<(Trail, ListId?, List<Span>), Int>,
-  evidence: Evidence,
-) -> Bool {
-  every key, score in scores {
-    (above, name, numbers) = key
-    above < trail_slots.size
-      and reading.is_most_for([numbers, evidence.spans_in(name)] + trail_slots[above], score)
-  }
 }
