@@ -120,6 +120,19 @@ pub fn Hierarchy.resolve(self, query: Str, options: Options = Options {}) -> Ans
       and ranking.has_just_the_best(result.best, @tree, spans)
   }
 
+  claim if succeeds { result.words == words.split(query).map(word => word.text) }
+  claim if succeeds and result.best.is_empty() {
+    result.unused == result.words and result.confident is none
+  }
+
+  // The answer rests on a best reading of the top place, even if no candidates are listed.
+  claim if succeeds and not result.best.is_empty() {
+    spans = @evidence_for(query, options.max_steps)
+    any top: Candidate {
+      reading.is_best_reading(top, @tree, spans) and rests_on(result, top, words.split(query))
+    }
+  }
+
   // Whatever the scores mean, the confident answer never rules out a candidate that none outscores.
   claim if succeeds and result.confident is some(confident) {
     every candidate in result.candidates {
@@ -165,9 +178,20 @@ pub fn Hierarchy.resolve(self, query: Str, options: Options = Options {}) -> Ans
     question: none,
   }
 
-  top = reading.read_as(@tree, found, first.place, edit budget)
+  top = candidates.first() else reading.read_as(@tree, found, first.place, edit budget)
+  prove best.first() == top.place and reading.is_best_reading(top, @tree, found)
+  prove reading.goes_downward(top.matches) and reading.lies_on_one_path(top, @tree)
   proof tree.path_holds_its_end(@tree, top.path)
   confident = if best.size > 1 { @tree.shared_ancestor(best) } else { trusted_place(top) }
+  prove if confident is some(outer) {
+    every id in best { @tree.holds(outer, id) }
+  }
+
+  prove best.size > 1 or is_trusted(confident, top)
+  prove top.unused == reading.left_over(words.split(query), top.matches)
+  prove identical(found, @evidence_for(query, options.max_steps))
+  prove every each in candidates { best.has(each.place) or each.score < candidates[0].score }
+
   Answer {
     words: typed,
     candidates,
@@ -182,6 +206,8 @@ pub fn Hierarchy.resolve(self, query: Str, options: Options = Options {}) -> Ans
 // fits Chicago's State Street better than anything else, but isn't it. So then only a place that
 // was named in full is trusted.
 fn trusted_place(candidate: Candidate) -> Id? {
+  claim if reading.goes_downward(candidate.matches) { is_trusted(result, candidate) }
+
   if candidate.unused.is_empty() { return candidate.place }
   candidate.matches.last_where(each => each.kind == :whole_name)?.place
 }
@@ -190,4 +216,22 @@ fn trusted_place(candidate: Candidate) -> Id? {
 fn Hierarchy.evidence_for(self, query: Str, max_steps: Size) -> Evidence {
   var budget = Budget(max_steps)
   Evidence(@tree, @index, query, edit budget)
+}
+
+spec fn rests_on(answer: Answer, top: Candidate, query: [words.Word]) -> Bool {
+  answer.best.first() == top.place
+    and (answer.candidates.is_empty() or answer.candidates[0] == top)
+    and answer.unused == top.unused
+    and answer.unused == reading.left_over(query, top.matches)
+    and (answer.best.size > 1 or is_trusted(answer.confident, top))
+}
+
+// Whether `place` is the candidate's own if it used every word, or else the deepest one that was
+// named in full. On one path, a deeper place has a greater id.
+spec fn is_trusted(place: Id?, candidate: Candidate) -> Bool {
+  if candidate.unused.is_empty() { return place == candidate.place }
+
+  id = place else return every each in candidate.matches { each.kind != :whole_name }
+  (any each in candidate.matches { each.kind == :whole_name and each.place == id })
+    and every each in candidate.matches { each.kind != :whole_name or each.place <= id }
 }

@@ -90,6 +90,8 @@ spec fn fits_best(tree: Tree, evidence: Evidence, place: Id) -> Bool {
 
 // Whether `best` has each place that fits best, just once, and no others.
 pub spec fn has_just_the_best(best: [Id], tree: Tree, evidence: Evidence) -> Bool {
+  opaque
+
   (every id: Id { best.has(id) == fits_best(tree, evidence, id) }) and every i in 0..best.size {
     every j in 0..i { best[j] < best[i] }
   }
@@ -102,6 +104,8 @@ pub spec fn lists_the_best(
   tree: Tree,
   evidence: Evidence,
 ) -> Bool {
+  opaque
+
   listed = candidates.map(each => Ranked { place: each.place, score: each.score })
   listed.size <= limit and is_in_order(listed) and every other: Ranked {
     if reading.has_score(tree, evidence, other.place, other.score) and not listed.has(other) {

@@ -28,7 +28,7 @@ const own_slots = 2
 // Returns the reading with the most points, among those that match something of the place's own.
 pub fn read_as(tree: Tree, evidence: Evidence, place: Id, edit budget: Budget) -> Candidate {
   claim if succeeds { result.place == place and lies_on_one_path(result, tree) }
-  claim if succeeds { uses_no_word_twice(result) }
+  claim if succeeds { uses_no_word_twice(result) and goes_downward(result.matches) }
   claim if succeeds { keeps_numbers_in_range(result, tree, evidence.words) }
   claim if succeeds { result.unused == left_over(evidence.words, result.matches) }
   claim if succeeds and is_mentioned(tree, evidence, place) {
@@ -97,6 +97,13 @@ pub spec fn lies_on_one_path(candidate: Candidate, tree: Tree) -> Bool {
     and every each in candidate.matches { candidate.path.has(each.place) }
 }
 
+// A parent's id is less than its children's.
+pub spec fn goes_downward(matches: [Match]) -> Bool {
+  every i in 0..matches.size {
+    every j in 0..i { matches[j].place <= matches[i].place }
+  }
+}
+
 pub spec fn uses_no_word_twice(candidate: Candidate) -> Bool {
   every i in 0..candidate.matches.size {
     every j in 0..i {
@@ -149,6 +156,8 @@ pub spec fn is_most_for(slots: [List<Span>], score: Int) -> Bool {
 
 // No other way to share out the words has more points, and the score is what the matches earn.
 pub spec fn is_best_reading(candidate: Candidate, tree: Tree, evidence: Evidence) -> Bool {
+  opaque
+
   any picks: List<Pick> {
     selection.is_best(slots_for(tree, evidence, candidate.place), own_slots, picks)
       and candidate.score == selection.points_of(picks)
@@ -185,6 +194,9 @@ spec fn owners_for(tree: Tree, evidence: Evidence, place: Id) -> [Id] {
 // The ancestors whose names the query resembles, from the nearest up.
 spec fn named_ancestors(tree: Tree, evidence: Evidence, place: Id) -> [Id] {
   decreases Int(place)
+  claim every i, id in result {
+    id < place and every j in 0..i { id < result[j] }
+  }
 
   parent = tree.places.get(Int(place))?.parent else return []
   further = named_ancestors(tree, evidence, parent)

@@ -42,8 +42,8 @@ fn plain_score(world: World, target: Int, start: Int, named: [Int], has_number: 
   scores.filter_map(score => score).max()
 }
 
-fn World.answer(self) -> Answer {
-  @places.resolve(@query.join(" "), Options { max_candidates: 99 })
+fn World.answer(self, max_candidates: Size = 99) -> Answer {
+  @places.resolve(@query.join(" "), Options { max_candidates })
 }
 
 fn expect_sound(world: World, candidate: Candidate) {
@@ -144,6 +144,13 @@ test "every part of an answer agrees with the plain version" {
     expect_confidence(world, answer)
     expect_question(world, answer)
     for candidate in answer.candidates { expect_sound(world, candidate) }
+    expect answer.words == world.query
+    expect answer.unused == (answer.candidates.first()?.unused else world.query)
+
+    // Listing fewer candidates changes nothing else.
+    listed = seed % 3
+    expect world.answer(listed)
+      == Answer { ..answer, candidates: answer.candidates.first_items(listed) }
   }
 }
 

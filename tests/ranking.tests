@@ -53,6 +53,7 @@ test "a query that matches nothing has all of its words unused" {
 }
 
 test "the unused words don't depend on how many candidates are listed" {
-  expect atlas().resolve("near MONTREAL", Options { max_candidates: each(0, 1, 9) }).unused
-    == ["near"]
+  options = Options { max_candidates: each(0, 1, 9) }
+  expect atlas().resolve("near MONTREAL", options).unused == ["near"]
+  expect atlas().resolve("MONTREAL or Quebec please", options).unused == ["or", "please"]
 }
