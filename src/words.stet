@@ -2,13 +2,15 @@
 import text_search
 import unicode
 
+const raised_digits: List<Char> = "⁰¹²³⁴⁵⁶⁷⁸⁹".char_list()
+
 // `text` is the word as it was written, and `key` is what it's compared by.
 // `number` is its value, if it's a whole number that fits in an Int.
 pub data Word { text: Text, key: Text, number: Int? }
 
 fn Word.new(text: Str) -> Word {
-  key = key_of(text)
-  Word { text, key, number: key.to_int() }
+  chars = visible_chars(text)
+  Word { text, key: key_of(chars), number: whole_number(chars) }
 }
 
 // Whether the word is a whole number, even one that's too large for an Int.
@@ -42,13 +44,15 @@ pub fn run_together(words: [Word]) -> Text {
 
 // Adds one more word to some that were run together. Digits are kept apart, since "1 2" isn't "12".
 pub fn run_on(edit joined: Text, word: Word) {
-  ends_in_digit = joined.bytes.last() is some(last) and last.is_digit()
-  if ends_in_digit and word.key.get(0) is some(first) and first.is_digit() { joined.push(' ') }
+  if ends_in_digit(joined) and word.key.get(0) is some(first) and first.is_digit() {
+    joined.push(' ')
+  }
+
   joined.add(word.key)
 }
 
 fn is_word_char(c: Char) -> Bool {
-  unicode.category(c).label[0] is 'L' | 'M' | 'N' and not unicode.is_default_ignorable(c)
+  unicode.category(c).label[0] is 'L' | 'M' | 'N' and not is_silent(c)
 }
 
 // Whether the punctuation at `at` is part of a word, and not a gap between two.
@@ -67,19 +71,71 @@ fn joins_word(chars: [Char], at: Size, is_in_word: Bool) -> Bool {
 // Apostrophes and invisible characters, which people leave out.
 fn is_silent(c: Char) -> Bool { c is '\'' | '’' | 'ʼ' or unicode.is_default_ignorable(c) }
 
-fn key_of(word: Str) -> Text {
-  var key = ""
-  for c in text_search.fold(unicode.fold_full(unicode.nfkc(word))).chars {
+fn visible_chars(text: Str) -> List<Char> {
+  text.char_list().filter(c => not unicode.is_default_ignorable(c))
+}
+
+// This reads the word as it was typed, since folding it can make digits that weren't there.
+fn whole_number(word: [Char]) -> Int? {
+  if word is [symbol] and symbol_value(symbol) is some(value) { return value }
+
+  is_negative = word.first() is some('-' | '−')
+  digits = if is_negative { word[1..] } else { word }
+  if digits.is_empty() { return none }
+
+  var number = 0
+  for c in digits {
+    digit = try unicode.digit_value(c)
+    tens = try number.checked_mul(10)
+    number = try tens.checked_add(if is_negative { -digit } else { digit })
+  }
+
+  number
+}
+
+// Returns the value of a character that's a whole number by itself, such as ⑫.
+fn symbol_value(c: Char) -> Int? {
+  if unicode.category(c).label == "No" { unicode.nfkc("{c}").to_int() } else { none }
+}
+
+// Digits that weren't typed as one number get a space between them, so that "5'6" isn't "56".
+fn key_of(word: [Char]) -> Text {
+  var key = "", follows_digit = false
+  for c in text_search.fold(unicode.fold_full(unicode.nfkc(with_numbers_closed(word)))).chars {
     if unicode.digit_value(c) is some(digit) {
+      if not follows_digit and ends_in_digit(key) { key.push(' ') }
       if ends_in_leading_zero(key) { _ = key.pop() }
       key.add_int(digit)
     } else if not is_silent(c) {
       key.push_char(if c == '−' { '-' } else { c })
     }
+
+    follows_digit = unicode.is_digit(c)
   }
 
   key
 }
+
+// Puts an apostrophe after each number, or folding would turn "10²" into "102".
+fn with_numbers_closed(word: [Char]) -> Text {
+  var text = ""
+  for at, c in word {
+    text.push_char(c)
+    is_numeral = unicode.category(c).label[0] == 'N'
+    if is_numeral and not are_like_digits(c, word.get(at + 1) else ' ') { text.push('\'') }
+  }
+
+  text
+}
+
+// Whether both are plain digits, both are raised, or both are lowered as in "B₁₂".
+fn are_like_digits(a: Char, b: Char) -> Bool {
+  (unicode.is_digit(a) and unicode.is_digit(b))
+    or (raised_digits.has(a) and raised_digits.has(b))
+    or (a is '₀'..='₉' and b is '₀'..='₉')
+}
+
+fn ends_in_digit(key: Str) -> Bool { key.bytes.last() is some(last) and last.is_digit() }
 
 // Whether a zero at the end of `key` begins a number. One after a decimal point or a comma doesn't.
 fn ends_in_leading_zero(key: Str) -> Bool {

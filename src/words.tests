@@ -1,5 +1,7 @@
 fn keys(text: Str) -> Text { split(text).map(word => word.key).join("|") }
 
+fn numbers(text: Str) -> List<Int> { split(text).filter_map(word => word.number) }
+
 test "words are split at spaces and punctuation, and keep their spelling" {
   expect split(" Saint-Étienne,  (Loire)").map(word => word.text) == ["Saint", "Étienne", "Loire"]
   expect keys("a/b>c_d #4 St. Paul") == "a|b|c|d|4|st|paul"
@@ -17,9 +19,42 @@ test "digits of any script are read, without their leading zeros" {
 }
 
 test "only a whole number is a number" {
-  numbers = split("42 -1 −2 3-4 (5) 6,").map(word => word.number else 0)
-  expect numbers == [42, -1, -2, 3, 4, 5, 6]
+  values = split("42 -1 −2 3-4 (5) 6,").map(word => word.number else 0)
+  expect values == [42, -1, -2, 3, 4, 5, 6]
   expect split("5th 221b 3.5 1,200 1/2 ½ 99999999999999999999").all(word => word.number is none)
+}
+
+test "any number is read back, in any script and with any leading zeros" (number: Int) {
+  zero = each('0', '٠', '०', '０', '𝟎')
+  digits = each("", "0", "0".repeat(30)) + "{number}".trim_prefix("-")
+  var text = if number < 0 { "-" } else { "" }
+  for digit in digits.bytes {
+    text.push_char(try Char.of(u32(Int(zero) + Int(digit - '0'))))
+  }
+
+  expect numbers("at {text}, please") == [number] and keys(text) == "{number}"
+}
+
+test "a number that's too large for an Int has no value" {
+  expect numbers("9223372036854775807 -9223372036854775808") == [Int.max_value(), Int.min_value()]
+  expect numbers("9223372036854775808 -9223372036854775809 18446744073709551621").is_empty()
+}
+
+test "digits that were typed apart don't make one number" {
+  expect numbers(each("5'6", "5’6\"", "5ʼ6", "1'200", "10²", "①②", "1\u{640}2")).is_empty()
+  expect keys("5'6 10² 1½ 90's m² B₁₂ x¹⁰") == "5 6|10 2|1 1\u{2044}2|90s|m2|b12|x10"
+  expect numbers("⑫ 5' 6ʼ 1\u{200b}2") == [12, 5, 6, 12]
+}
+
+test "no visible character vanishes from a number, or turns into one of its digits" {
+  set_time_limit(120s)
+  for code in 0..0x20000 {
+    c = Char.of(u32(code)) else continue
+    if unicode.is_digit(c) or unicode.is_default_ignorable(c) { continue }
+    for word in split("7{c}7") {
+      expect word.number == 7 or (word.number is none and not word.is_number())
+    }
+  }
 }
 
 test "words run together, but numbers don't" {

@@ -1,4 +1,4 @@
-import locate { Hierarchy, Options }
+import locate { Hierarchy, Options, Range }
 import ./atlas { atlas, label }
 
 fn ranked(query: Str, max_candidates: Size = 10) -> List<Text> {
@@ -37,6 +37,12 @@ test "words from different branches are never combined" {
 test "a number finds its leaf without a name, but only inside a range" {
   expect ranked("500") == ["USA/Illinois/Chicago/State Street"]
   expect ranked(each("0", "1000", "-5", "1,200", "2.5", "99999999999999999999")).is_empty()
+}
+
+test "a number that nobody typed matches neither a range nor a name" {
+  var places = Hierarchy.new()
+  _ = places.add("56", aliases: ["102"], ranges: [Range { first: 1, last: 999 }])
+  expect places.resolve(each("5'6", "10²")).candidates.is_empty()
 }
 
 test "a number doesn't outweigh a name that's spelled right" {
