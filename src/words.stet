@@ -8,8 +8,7 @@ const raised_digits: List<Char> = "⁰¹²³⁴⁵⁶⁷⁸⁹".char_list()
 // `number` is its value, if it's a whole number that fits in an Int.
 pub data Word { text: Text, key: Text, number: Int? }
 
-fn Word.new(text: Str) -> Word {
-  chars = visible_chars(text)
+fn Word.new(text: Str, chars: [Char]) -> Word {
   Word { text, key: key_of(chars), number: whole_number(chars) }
 }
 
@@ -20,18 +19,17 @@ pub fn Word.is_number(self) -> Bool {
 }
 
 pub fn split(text: Str) -> List<Word> {
-  chars = text.char_list()
-  var words = List<Word>(), current = ""
-  for at, c in chars {
-    if is_word_char(c) or joins_word(chars, at, is_in_word: not current.is_empty()) {
-      current.push_char(c)
-    } else if not current.is_empty() {
-      words.push(Word(current))
-      current = ""
+  (chars, offsets) = visible_chars(text)
+  var words = List<Word>(), start = 0
+  for at in 0..chars.size + 1 {
+    if at < chars.size and is_in_word(chars, at, follows_word: start < at) { continue }
+    if start < at {
+      words.push(Word(text[offsets[start].0..offsets[at - 1].1], chars[start..at]))
     }
+
+    start = at + 1
   }
 
-  if not current.is_empty() { words.push(Word(current)) }
   words
 }
 
@@ -51,35 +49,60 @@ pub fn run_on(edit joined: Text, word: Word) {
   joined.add(word.key)
 }
 
-fn is_word_char(c: Char) -> Bool {
-  unicode.category(c).label[0] is 'L' | 'M' | 'N' and not is_silent(c)
+// Returns the characters that a reader would see, and where each starts and ends in `text`.
+fn visible_chars(text: Str) -> (List<Char>, List<(Int, Int)>) {
+  var chars = List<Char>(), offsets = List<(Int, Int)>()
+  for (start, c) in unicode.char_indices(text) {
+    if unicode.is_default_ignorable(c) { continue }
+    chars.push(plain_form(c))
+    offsets.push((start, start + c.utf8_size()))
+  }
+
+  (chars, offsets)
 }
 
-// Whether the punctuation at `at` is part of a word, and not a gap between two.
-fn joins_word(chars: [Char], at: Size, is_in_word: Bool) -> Bool {
+// The typeset, full-width and Arabic forms of the marks that can be inside a word or a number.
+table plain_form(c: Char) -> Char {
+  '．' or '\u{66b}'                      => '.'
+  '，' or '\u{66c}'                      => ','
+  '\u{ff0f}' or '\u{2044}' or '\u{2215}' => '/'
+  '－' or '−' or '–'                     => '-'
+  '’' or 'ʼ'                             => '\''
+  else                                   => c
+}
+
+fn is_word_char(c: Char) -> Bool { unicode.category(c).label[0] is 'L' | 'M' | 'N' }
+
+// Whether the character at `at` is part of a word, and not a gap between two.
+fn is_in_word(chars: [Char], at: Size, follows_word: Bool) -> Bool {
   before = chars.get(at - 1) else ' '
   after = chars.get(at + 1) else ' '
   match chars[at] {
-    // Splitting "3.5" or "1,200" would offer the ranges a number that nobody typed.
-    '.' | ',' | '/' => unicode.is_digit(before) and unicode.is_digit(after)
-    '-' | '−' => before.is_space() and unicode.is_digit(after)
-    '+' | '#' => is_in_word and not is_word_char(after)  // C, C++ and C# are different names.
-    c => is_silent(c) and is_in_word and is_word_char(after)
+    // Splitting "3.5", "1,200" or "-5" would offer the ranges a number that nobody typed.
+    '.' => unicode.is_digit(after)
+      and (unicode.is_digit(before) or before == '-' or can_precede_number(before))
+    ',' | '/' => unicode.is_digit(before) and unicode.is_digit(after)
+    '-' => can_precede_number(before) and starts_with_number(chars[at + 1..])
+    '+' | '#' => follows_word and not is_word_char(after)  // C, C++ and C# are different names.
+    '\'' => follows_word and is_word_char(after)
+    c => is_word_char(c)
   }
 }
 
-// Apostrophes and invisible characters, which people leave out.
-fn is_silent(c: Char) -> Bool { c is '\'' | '’' | 'ʼ' or unicode.is_default_ignorable(c) }
+// After anything else, a dash is a hyphen, as in "A-7", and a point is a period, as in "No.5".
+fn can_precede_number(c: Char) -> Bool {
+  c.is_space() or c is '(' | '（' | '[' | ',' | ':' | ';' | '=' | '/' | '>'
+}
 
-fn visible_chars(text: Str) -> List<Char> {
-  text.char_list().filter(c => not unicode.is_default_ignorable(c))
+fn starts_with_number(chars: [Char]) -> Bool {
+  unicode.is_digit(chars.get(if chars.first() == '.' { 1 } else { 0 }) else ' ')
 }
 
 // This reads the word as it was typed, since folding it can make digits that weren't there.
 fn whole_number(word: [Char]) -> Int? {
   if word is [symbol] and symbol_value(symbol) is some(value) { return value }
 
-  is_negative = word.first() is some('-' | '−')
+  is_negative = word.first() == '-'
   digits = if is_negative { word[1..] } else { word }
   if digits.is_empty() { return none }
 
@@ -106,8 +129,8 @@ fn key_of(word: [Char]) -> Text {
       if not follows_digit and ends_in_digit(key) { key.push(' ') }
       if ends_in_leading_zero(key) { _ = key.pop() }
       key.add_int(digit)
-    } else if not is_silent(c) {
-      key.push_char(if c == '−' { '-' } else { c })
+    } else if c != '\'' {
+      key.push_char(plain_form(c))
     }
 
     follows_digit = unicode.is_digit(c)

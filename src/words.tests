@@ -42,7 +42,7 @@ test "a number that's too large for an Int has no value" {
 
 test "digits that were typed apart don't make one number" {
   expect numbers(each("5'6", "5’6\"", "5ʼ6", "1'200", "10²", "①②", "1\u{640}2")).is_empty()
-  expect keys("5'6 10² 1½ 90's m² B₁₂ x¹⁰") == "5 6|10 2|1 1\u{2044}2|90s|m2|b12|x10"
+  expect keys("5'6 10² 1½ 90's m² B₁₂ x¹⁰") == "5 6|10 2|1 1/2|90s|m2|b12|x10"
   expect numbers("⑫ 5' 6ʼ 1\u{200b}2") == [12, 5, 6, 12]
 }
 
@@ -55,6 +55,28 @@ test "no visible character vanishes from a number, or turns into one of its digi
       expect word.number == 7 or (word.number is none and not word.is_number())
     }
   }
+}
+
+test "a decimal, a fraction or a grouped number isn't cut into whole numbers" {
+  expect numbers(
+    each("３．５", "１，２００", "１\u{ff0f}２", "٣٫٥", "١٬٢٠٠", "1\u{2044}2", "1\u{2215}2")
+  ).is_empty()
+  expect numbers(each(".5", "bin .5", "(.5)", "-.5")).is_empty()
+  expect keys("３．５ ٣٫٠٥ ١٬٢٠٠ ½ -.5 1-.5") == "3.5|3.05|1,200|1/2|-.5|1|.5"
+  expect numbers("No.5 6. 7, 8 ...9") == [5, 6, 7, 8, 9]
+}
+
+test "a minus sign is kept wherever it can't be a hyphen" {
+  expect numbers(each("(-5)", "[−5]", "garage,-5", "floor:-5", "garage/-5", "－５", "at –5"))
+    == [-5]
+  expect numbers(each("a-5", "a - 5", "No.-5", "(a)-5", "a--5", "a–5")) == [5]
+}
+
+test "invisible characters change no word, wherever they are" {
+  text = "-12 3.5 O'Fallon C++ 4-5 .5"
+  at = each(0..=text.size)
+  hidden = "{text[..at]}{each("\u{200e}", "\u{200b}\u{ad}")}{text[at..]}"
+  expect keys(hidden) == keys(text) and numbers(hidden) == [-12, 4, 5]
 }
 
 test "words run together, but numbers don't" {
