@@ -111,6 +111,13 @@ pub fn Hierarchy.resolve(self, query: Str, options: Options = Options {}) -> Ans
     }
   }
 
+  // A number that's put in a range is one that the query really has.
+  claim if succeeds {
+    every candidate in result.candidates {
+      if candidate.number is some(number) { words.is_typed_in(query, number) }
+    }
+  }
+
   // Given the spans that were found for each name, every score is the most that its place can earn,
   // no better place is left out, and `best` has all the ties. Finding the spans is only tested.
   claim if succeeds {

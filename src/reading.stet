@@ -117,7 +117,8 @@ pub spec fn uses_no_word_twice(candidate: Candidate) -> Bool {
 pub spec fn keeps_numbers_in_range(candidate: Candidate, tree: Tree, query: [Word]) -> Bool {
   (if candidate.number is some(number) {
     Int(candidate.place) < tree.places.size
-      and any range in tree.places[Int(candidate.place)].ranges { range.contains(number) }
+      and (any range in tree.places[Int(candidate.place)].ranges { range.contains(number) })
+      and any each in candidate.matches { each.kind == :number }
   })
     and every each in candidate.matches {
       if each.kind == :number {

@@ -9,6 +9,8 @@ const raised_digits: List<Char> = "⁰¹²³⁴⁵⁶⁷⁸⁹".char_list()
 pub data Word { text: Text, key: Text, number: Int? }
 
 fn Word.new(text: Str, chars: [Char]) -> Word {
+  claim if result.number is some(number) { spells(chars, number) }
+
   Word { text, key: key_of(chars), number: whole_number(chars) }
 }
 
@@ -19,12 +21,24 @@ pub fn Word.is_number(self) -> Bool {
 }
 
 pub fn split(text: Str) -> List<Word> {
+  claim every word in result {
+    if word.number is some(number) { is_typed_in(text, number) }
+  }
+
   (chars, offsets) = visible_chars(text)
   var words = List<Word>(), start = 0
   for at in 0..chars.size + 1 {
+    invariant every word in words {
+      if word.number is some(number) { has_number(chars, number) }
+    }
+
+    invariant 0 <= start <= at and not joins_number(chars, start - 1)
+
     if at < chars.size and is_in_word(chars, at, follows_word: start < at) { continue }
     if start < at {
-      words.push(Word(text[offsets[start].0..offsets[at - 1].1], chars[start..at]))
+      word = Word(text[offsets[start].0..offsets[at - 1].1], chars[start..at])
+      prove if word.number is some(number) { has_number_at(chars, start, at, number) }
+      words.push(word)
     }
 
     start = at + 1
@@ -75,6 +89,8 @@ fn is_word_char(c: Char) -> Bool { unicode.category(c).label[0] is 'L' | 'M' | '
 
 // Whether the character at `at` is part of a word, and not a gap between two.
 fn is_in_word(chars: [Char], at: Size, follows_word: Bool) -> Bool {
+  claim if joins_number(chars, at) { result }
+
   before = chars.get(at - 1) else ' '
   after = chars.get(at + 1) else ' '
   match chars[at] {
@@ -100,6 +116,11 @@ fn starts_with_number(chars: [Char]) -> Bool {
 
 // This reads the word as it was typed, since folding it can make digits that weren't there.
 fn whole_number(word: [Char]) -> Int? {
+  claim if result is some(number) { spells(word, number) }
+  claim if result is none {
+    every number: Int { not spells(word, number) }
+  }
+
   if word is [symbol] and symbol_value(symbol) is some(value) { return value }
 
   is_negative = word.first() == '-'
@@ -107,7 +128,11 @@ fn whole_number(word: [Char]) -> Int? {
   if digits.is_empty() { return none }
 
   var number = 0
-  for c in digits {
+  for at, c in digits {
+    invariant if at == 0 { number == 0 }
+    invariant at == 0 or value_of(digits[..at]) == if is_negative { -number } else { number }
+
+    proof more_digits_are_no_less(digits, at + 1)
     digit = try unicode.digit_value(c)
     tens = try number.checked_mul(10)
     number = try tens.checked_add(if is_negative { -digit } else { digit })
@@ -163,4 +188,56 @@ fn ends_in_digit(key: Str) -> Bool { key.bytes.last() is some(last) and last.is_
 // Whether a zero at the end of `key` begins a number. One after a decimal point or a comma doesn't.
 fn ends_in_leading_zero(key: Str) -> Bool {
   key.ends_with("0") and key.get(key.size - 2) is not some('0'..='9' | '.' | ',')
+}
+
+// Whether `number` is written in `text`, and not just as a piece of something longer.
+pub spec fn is_typed_in(text: Str, number: Int) -> Bool {
+  has_number(visible_chars(text).0, number)
+}
+
+spec fn has_number(chars: [Char], number: Int) -> Bool {
+  any start in 0..chars.size {
+    any end in start + 1..=chars.size { has_number_at(chars, start, end, number) }
+  }
+}
+
+spec fn has_number_at(chars: [Char], start: Int, end: Int, number: Int) -> Bool {
+  0 <= start < end <= chars.size
+    and spells(chars[start..end], number)
+    and not joins_number(chars, start - 1)
+    and not joins_number(chars, end)
+}
+
+// Whether a number beside the character at `at` would mean something else without it. That's so of
+// a letter, a digit, a mark between two digits, and a sign or a point that has a space before it.
+spec fn joins_number(chars: [Char], at: Int) -> Bool {
+  c = chars.get(at) else return false
+  before = chars.get(at - 1) else ' '
+  has_digit_after = unicode.is_digit(chars.get(at + 1) else ' ')
+  match c {
+    '.' => has_digit_after and (unicode.is_digit(before) or before.is_space())
+    ',' | '/' => has_digit_after and unicode.is_digit(before)
+    '-' => has_digit_after and before.is_space()
+    '+' | '#' | '\'' => false
+    else => is_word_char(c)
+  }
+}
+
+spec fn spells(word: [Char], number: Int) -> Bool {
+  if word.size == 1 and symbol_value(word[0]) is some(value) { return value == number }
+  if word.first() == '-' { value_of(word[1..]) == -number } else { value_of(word) == number }
+}
+
+// It's none unless there's at least one digit, and nothing else.
+spec fn value_of(digits: [Char]) -> Int? {
+  claim if result is some(value) { value >= 0 }
+
+  last = try digits.last()
+  units = try unicode.digit_value(last)
+  if digits.size == 1 { units } else { (try value_of(digits[..digits.size - 1])) * 10 + units }
+}
+
+proof fn more_digits_are_no_less(digits: [Char], count: Int) {
+  require 1 <= count <= digits.size
+  claim if value_of(digits) is some(all) { value_of(digits[..count]) is some(part) and part <= all }
 }
