@@ -149,7 +149,7 @@ fn symbol_value(c: Char) -> Int? {
 // Digits that weren't typed as one number get a space between them, so that "5'6" isn't "56".
 fn key_of(word: [Char]) -> Text {
   var key = "", follows_digit = false
-  for c in text_search.fold(unicode.fold_full(unicode.nfkc(with_numbers_closed(word)))).chars {
+  for c in folded(with_numbers_closed(word)).chars {
     if unicode.digit_value(c) is some(digit) {
       if not follows_digit and ends_in_digit(key) { key.push(' ') }
       if ends_in_leading_zero(key) { _ = key.pop() }
@@ -162,6 +162,11 @@ fn key_of(word: [Char]) -> Text {
   }
 
   key
+}
+
+fn folded(text: Str) -> Text {
+  if text.is_ascii() { return text.lower_ascii() }
+  text_search.fold(unicode.fold_full(unicode.nfkc(text)))
 }
 
 // Puts an apostrophe after each number, or folding would turn "10²" into "102".
