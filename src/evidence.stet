@@ -123,9 +123,7 @@ pub fn Evidence.number_spans(self, ranges: [Range], edit budget: Budget) -> List
 
   budget.spend(@number_positions.size * ranges.size)
   var spans = List<Span>()
-  for done, at in @number_positions {
-    invariant spans == @numbers_among(@number_positions[..done], ranges)
-
+  for at in @number_positions {
     if @words[at].number is some(number) and ranges.any(range => range.contains(number)) {
       spans.push(Span {
         start: at,

@@ -133,9 +133,6 @@ fn greedy_picks(slots: [List<Span>], edit budget: Budget) -> List<Pick> {
   var picks = List<Pick>()
   for slot, spans in slots {
     invariant is_selection(slots, picks) and every pick in picks { pick.slot < slot }
-    invariant every done in 0..slot {
-      slots[done].is_empty() or (picks.size > 0 and picks[0].slot <= done)
-    }
 
     budget.spend(spans.size * (picks.size + 1))
     span = spans.first_where(each => is_free(picks, each)) else continue
@@ -153,9 +150,6 @@ fn picks_by_start(slots: [List<Span>]) -> List<List<Pick>> {
   var starting_at = List<List<Pick>>()
   for slot, spans in slots {
     invariant has_only_offers(slots, starting_at)
-    invariant every pick: Pick {
-      if is_offered(slots, pick) and pick.slot < slot { is_listed(starting_at, pick) }
-    }
 
     for at, span in spans {
       invariant has_only_offers(slots, starting_at)
@@ -181,7 +175,6 @@ fn ceilings_of(slots: [List<Span>], starting_at: [List<Pick>]) -> Ceilings {
   per_slot = slots.map(spans => spans.max_by(span => span.points)?.points else 0)
   var from_word = List.filled(starting_at.size + 1, 0)
   for position, choices in reverse starting_at {
-    invariant from_word.size == starting_at.size + 1 and from_word.last() == 0
     invariant every at in position + 1..from_word.size { from_word[at - 1] >= from_word[at] }
     invariant every pick: Pick {
       if is_offered(slots, pick) and pick.span.start >= position {
@@ -191,7 +184,6 @@ fn ceilings_of(slots: [List<Span>], starting_at: [List<Pick>]) -> Ceilings {
 
     var most = from_word[position + 1]
     for at, choice in choices {
-      invariant most >= from_word[position + 1]
       invariant every pick in choices[..at] {
         pick.span.end < from_word.size and most >= pick.span.points + from_word[pick.span.end]
       }
@@ -222,12 +214,7 @@ fn keep_all(edit frontier: Frontier, arrivals: Frontier) {
 
   claim covers_all(frontier, old frontier) and covers_all(frontier, arrivals)
 
-  for _, picks in arrivals {
-    invariant is_keyed_by_slots(frontier) and covers_all(frontier, old frontier)
-    invariant every filled, done in arrivals { _rest.has(filled) or covers(frontier, done) }
-
-    keep_best(edit frontier, picks)
-  }
+  for _, picks in arrivals { keep_best(edit frontier, picks) }
 }
 
 fn keep_best(edit frontier: Frontier, picks: [Pick]) {

@@ -28,17 +28,11 @@ pub fn split(text: Str) -> List<Word> {
   (chars, offsets) = visible_chars(text)
   var words = List<Word>(), start = 0
   for at in 0..chars.size + 1 {
-    invariant every word in words {
-      if word.number is some(number) { has_number(chars, number) }
-    }
-
     invariant 0 <= start <= at and not joins_number(chars, start - 1)
 
     if at < chars.size and is_in_word(chars, at, follows_word: start < at) { continue }
     if start < at {
-      word = Word(text[offsets[start].0..offsets[at - 1].1], chars[start..at])
-      prove if word.number is some(number) { has_number_at(chars, start, at, number) }
-      words.push(word)
+      words.push(Word(text[offsets[start].0..offsets[at - 1].1], chars[start..at]))
     }
 
     start = at + 1

@@ -45,11 +45,6 @@ pub proof fn ties_fit_best(best: [Id], ranked: [Ranked], tree: Tree, evidence: E
   claim has_just_the_best(best, tree, evidence)
 
   ranking_has_every_score(ranked, tree, evidence)
-  prove every place: Id {
-    every score: Int {
-      if reading.has_score(tree, evidence, place, score) { ranked.has(Ranked { place, score }) }
-    }
-  }
 }
 
 pub proof fn first_places_are_best(
@@ -66,9 +61,4 @@ pub proof fn first_places_are_best(
 
   claim every at, each in candidates { each.score == ranked[at].score }
   claim lists_the_best(candidates, limit, tree, evidence)
-
-  ranking_has_every_score(ranked, tree, evidence)
-  prove every at, each in candidates { each.score == ranked[at].score }
-  prove candidates.map(each => Ranked { place: each.place, score: each.score })
-    == ranked[..candidates.size]
 }

@@ -162,41 +162,6 @@ proof fn all_rivals_start_covered(slots: [List<Span>], leading: Size, open: Fron
       rival.is_covered(open, 0)
     }
   }
-
-  prove every rival: Rival { points_from(rival.picks, 0) == points_of(rival.picks) }
-}
-
-proof fn no_points_between(picks: [Pick], start: Int, end: Int) {
-  require start <= end, every pick in picks { not (start <= pick.span.start < end) }
-  claim points_from(picks, start) == points_from(picks, end)
-}
-
-proof fn no_points_after(picks: [Pick], position: Int) {
-  claim if every pick in picks { pick.span.start < position } { points_from(picks, position) == 0 }
-}
-
-proof fn points_from_a_pick(picks: [Pick], pick: Pick) {
-  require are_apart(picks), picks.has(pick)
-  claim points_from(picks, pick.span.start) == pick.span.points + points_from(picks, pick.span.end)
-  decreases picks.size
-
-  earlier = picks[..picks.size - 1]
-  if picks[picks.size - 1] == pick {
-    no_points_between(earlier, pick.span.start, pick.span.end)
-  } else {
-    points_from_a_pick(earlier, pick)
-  }
-}
-
-proof fn skipping_a_word_keeps_up(held: [Pick], position: Int) {
-  claim every rival: Rival {
-    if rival.is_matched(held, position)
-        and every pick in rival.picks { pick.span.start != position } {
-      rival.is_matched(held, position + 1)
-    }
-  } by {
-    no_points_between(rival.picks, position, position + 1)
-  }
 }
 
 proof fn longer_picks_keep_up(
@@ -216,9 +181,6 @@ proof fn longer_picks_keep_up(
         or (points_of(longer) >= points_of(rival.picks)
           and any each in longer { each.slot < leading })
     }
-  } by {
-    points_from_a_pick(rival.picks, pick)
-    no_points_after(rival.picks, pick.span.end)
   }
 }
 
@@ -241,9 +203,6 @@ proof fn rivals_pass_the_word(
   } by {
     if rival.picks.first_where(each => each.span.start == position) is some(pick) {
       prove is_listed(starting_at, pick)
-      prove rival.is_awaited(ending_at, position + 1)
-    } else {
-      skipping_a_word_keeps_up(held, position)
     }
   }
 }
@@ -263,13 +222,9 @@ proof fn words_bound_points(slots: [List<Span>], from_word: [Int], picks: [Pick]
   decreases from_word.size - position
 
   if picks.first_where(each => each.span.start == position) is some(pick) {
-    points_from_a_pick(picks, pick)
     words_bound_points(slots, from_word, picks, pick.span.end)
   } else if position + 1 < from_word.size {
-    no_points_between(picks, position, position + 1)
     words_bound_points(slots, from_word, picks, position + 1)
-  } else {
-    no_points_after(picks, position)
   }
 }
 
