@@ -51,7 +51,9 @@ pub fn Tree.add(edit self, name: Str, parent: Id?, level: Size?, ranges: [Range]
   }
 
   claim if succeeds {
-    @places[result].parent == parent and @places[result].ranges == ranges
+    @places[result].name == name
+      and @places[result].parent == parent
+      and @places[result].ranges == ranges
   }
 
   var least_level = 0

@@ -4,6 +4,8 @@ fn numbers(text: Str) -> List<Int> { split(text).filter_map(word => word.number)
 
 test "words are split at spaces and punctuation, and keep their spelling" {
   expect split(" Saint-Étienne,  (Loire)").map(word => word.text) == ["Saint", "Étienne", "Loire"]
+  expect split("O’Fallon −３．５ Café 東京").map(word => word.text)
+    == ["O’Fallon", "−３．５", "Café", "東京"]
   expect keys("a/b>c_d #4 St. Paul") == "a|b|c|d|4|st|paul"
   expect split(each("", " ", "?! - ' # +")).is_empty()
 }
@@ -69,6 +71,7 @@ test "a decimal, a fraction or a grouped number isn't cut into whole numbers" {
 test "a minus sign is kept wherever it can't be a hyphen" {
   expect numbers(each("(-5)", "[−5]", "garage,-5", "floor:-5", "garage/-5", "－５", "at –5"))
     == [-5]
+  expect numbers("floor{each(";", "=", ">", "，", "（")}-5") == [-5]
   expect numbers(each("a-5", "a - 5", "No.-5", "(a)-5", "a--5", "a–5")) == [5]
 }
 

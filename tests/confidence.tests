@@ -22,6 +22,17 @@ test "a tie stops at the shared ancestor, however few candidates are listed" {
   expect atlas().resolve("illinois street", Options { max_candidates: listed }).best.size == 4
 }
 
+test "the last of many ties counts, though only ten are listed" {
+  var places = Hierarchy.new()
+  house = places.add("House")
+  attic = places.add("Attic", house)
+  for _ in 0..300 { _ = places.add("Box", attic) }
+  _ = places.add("Box", house)
+
+  answer = places.resolve("box")
+  expect answer.candidates.size == 10 and answer.best.size == 301 and answer.confident == house
+}
+
 test "a tie between a place and one inside it stops at the outer one" {
   expect confident("new york") == "USA/New York"
 }

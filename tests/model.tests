@@ -1,13 +1,7 @@
 // Compares the package with a plain version that tries every reading of every path.
 import locate { Answer, Candidate, Hierarchy, Id, Options, Parity }
-import ./plain_scores { Fit }
+import ./plain_scores
 import ./worlds { Node, World, Wording, random_world }
-
-// The best that `typed` does with any of a place's names. At equal points, a whole name is better.
-fn best_fit(node: Node, typed: [Text]) -> Fit? {
-  fits = node.names.flat_map(name => plain_scores.fits(typed, name))
-  fits.max_by(fit => (fit.points, fit.is_whole_name))
-}
 
 fn holds_number(node: Node, word: Str) -> Bool {
   number = word.to_int() else return false
@@ -32,7 +26,8 @@ fn plain_score(world: World, target: Int, start: Int, named: [Int], has_number: 
 
   for place in node.path.filter(each => not named.has(each)) {
     for end in start + 1..=world.query.size {
-      points = best_fit(world.nodes[place], world.query[start..end])?.points else continue
+      points = plain_scores.best_fit(world.query[start..end], world.nodes[place].names)?.points
+        else continue
       scores.push(
         plain_score(world, target, end, named + [place], has_number).map(rest => rest + points)
       )
@@ -60,7 +55,8 @@ fn expect_sound(world: World, candidate: Candidate) {
       number = typed[0].to_int()
       points += 20
     } else {
-      fit = best_fit(world.nodes[Int(each.place)], typed) else panic("a match fits no name")
+      fit = plain_scores.best_fit(typed, world.nodes[Int(each.place)].names)
+        else panic("a match fits no name")
       expect (each.kind == :whole_name) == fit.is_whole_name
       points += fit.points
     }

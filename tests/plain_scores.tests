@@ -5,8 +5,14 @@ pub data Fit { points: Int, is_whole_name: Bool }
 
 const abbreviation_points = 40
 
+// The best that `typed` does with any of a place's names. At equal points, a whole name is better.
+pub fn best_fit(typed: [Text], names: [Text]) -> Fit? {
+  all = names.flat_map(name => fits(typed, name))
+  all.max_by(fit => (fit.points, fit.is_whole_name))
+}
+
 // Returns each way that all of `typed` can stand for `name`.
-pub fn fits(typed: [Text], name: Str) -> List<Fit> {
+fn fits(typed: [Text], name: Str) -> List<Fit> {
   known = words_of(name)
   [word_by_word(typed, known), with_other_gaps(typed, known)].filter_map(fit => fit)
 }

@@ -20,6 +20,14 @@ test "order, skipped levels, aliases and typos all lead to the same path" {
   expect atlas().resolve(query).unused.is_empty()
 }
 
+test "each of a place's aliases finds it" {
+  aliases: List<Text> = ["NYC", "Gotham", "?", "Big Apple", "Nueva York"]
+  var places = Hierarchy.new()
+  city = places.add("New York", aliases: aliases)
+  answer = places.resolve(each("new york", "nyc", "gotham", "big apple", "nueva york"))
+  expect answer.confident == city and answer.unused.is_empty()
+}
+
 test "the parts that agree settle the part that's ambiguous" {
   expect ranked("springfield mo")
     == ["USA/Missouri/Springfield", "USA/Illinois/Springfield", "USA/Missouri"]
