@@ -7,13 +7,15 @@
 - **May a number match a name?** The spec says "numbers match only ranges that contain them". That's
   read as a rule about ranges, so 66 still matches the same number in the name "Route 66". It never
   matches a different number.
+- **Is "1 200" one number?** Some countries group digits with a space, but "aisle 1 200" may mean two
+  numbers. It's read as two, and so is "12:30", so a range can match either half.
 
 ## Rules that must always hold
 1. Everything in one result lies on one real path of my tree.
 2. No word of mine is used twice in a result, and every word that wasn't used is reported.
 3. When several places fit equally well, the confident answer doesn't pick one. It stops at their
    shared ancestor, however few results I asked to see.
-4. My number is only ever put in a range that contains it.
+4. My number is only ever put in a range that contains it, and is never read as another number.
 5. A place that fits my words better is never ranked below one that fits them worse, or left out
    for it.
 6. I'm only asked a question whose answer narrows things down, and no other level would do it better.
@@ -23,13 +25,21 @@
 - Tied candidates are listed in the order that their places were added.
 - If two levels separate the ties equally well, the question is about the one nearer the root.
 - A question groups places by name, so two Springfields are one choice. Aliases play no part in it.
+  Case, accents, punctuation and gaps are ignored, except a gap between digits. Names that have no
+  words are one choice only if they're identical.
+- If a span earns the same as all of one of a place's names and as part of another, it's a whole name.
 - Siblings may have the same name. They tie, and no question is asked if nothing else tells them apart.
 - Words are split at spaces and punctuation, so text in a script without spaces needs them added.
-  Apostrophes are ignored, and a trailing + or # is kept, as in "C++".
+  Invisible characters are ignored, and so are apostrophes, except that one keeps two digits apart.
+  A trailing + or # is kept, as in "C++".
 - A name with no letters or digits is accepted, but never matches. Its children and ranges still do.
 - A word with a digit in it is never corrected or completed. Leading zeros are ignored.
-- Only a whole number can match a range. "221b", "5th", "3.5", "1,200" and "1/2" are words, "3-4" is
-  two numbers, and "-1" after a space or at the start is negative.
+- Only a whole number can match a range. Its digits may be of any script, or one symbol such as ⑫.
+  "221b", "5th", "3.5", ".5", "1,200", "1/2", "5'6" and "10²" are words, and "3-4" is two numbers.
+- A dash or a point begins a number at the start, after a space, or after one of `( [ , : ; = / >`.
+  So "(-1)" is negative, while "A-7" and "No.7" have a 7. A point does after a dash too, as in "1-.5".
+- Full-width and Arabic points, commas, slashes and minus signs count as the plain ones, as do an en
+  dash and a fraction slash.
 - A typo is a letter added, dropped or changed, or two neighbors swapped. The longer of the two words
   decides how many are allowed.
 - Within a span, each word in turn takes the closest word of the name that's still free.

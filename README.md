@@ -87,16 +87,38 @@ are a query of hundreds of words, and a path on which many levels compete for th
 
 For every answer that `resolve` returns:
 - Each candidate's path is a real one from a root, and all of its matches lie on that path.
-- No word is in two of a candidate's matches, and its `unused` is exactly the other words.
+- No word is in two of a candidate's matches, and its `unused` is exactly the other words. The
+  answer's own `unused` is the top candidate's, listed or not, or every word if nothing matched.
 - A number that's matched to a range is inside one of that place's ranges.
+- That number is written in the query, as digits with any minus sign, or as one symbol such as ⑫.
+  It isn't a piece of a longer run of letters and digits, or of something like "3.5", "1,200" or
+  "1/2". It hasn't lost a sign or a point that came after a space or at the start.
 - The confident answer is at or above every place in `best`. If there are several, it's their
-  deepest shared ancestor, and is none only if they have none.
+  deepest shared ancestor, and is none only if they have none. If there's one, it's that place, or
+  with words left over, the deepest whose match is a whole name.
+- A question has at least two choices, the largest first. None is empty, and each of `best` is in
+  just one, so any reply narrows things down. The same goes for `question(ids)`.
+
+These start from the spans that were found for each place's names, and from their points:
+- A candidate's score is what its matches earn. No other way to share the words along its path, with
+  a match of its own, earns more.
+- Candidates come best first, and ties in the order that they were added. A place that matches is
+  only left out if `max_candidates` others come before it.
+- `best` has exactly the places with the top score in the whole tree, however few are listed.
 
 ## What's only tested
 
-That the right places are found, scored and ranked, that `best` has all the ties, how far a single
-best place is trusted, and the choice of question. All of those are compared with a plain version
-that tries every reading, on 3,000 small random trees. Splitting text into words and numbers, and
-the rules for spelling, have their own tests. test/large.stet runs a million places and some hostile
-queries. Indexes and arithmetic are checked at run time, so an Id from another hierarchy may panic or
-name the wrong place.
+- **Which spans resemble a name, their points, and whether they're the whole name.** Each row of the
+  table has examples. A plain version of the table, which tries every reading, is compared with
+  whole answers on 6,000 small random trees, half of them with every kind of slip.
+- **The choice of question:** that one is asked whenever it would help, that no level would do
+  better, and which names are one choice. Those are compared on the same trees.
+- **Splitting text into words,** beyond what's said of numbers above. That proof reads the query
+  after invisible characters are dropped and typeset or Arabic marks are made plain, and trusts
+  Unicode's tables. That step is tested, as are signs after other punctuation, and that a number
+  that stands alone is always noticed.
+- **That a query gets an answer,** and not `TooMuchWork`, and how long it takes. test/large.stet runs
+  a million places and some hostile queries.
+
+Indexes, arithmetic and that a span has at least one word and one point are checked at run time. An
+Id from another hierarchy may panic or name the wrong place.
