@@ -97,7 +97,7 @@ For every answer that `resolve` returns:
   deepest shared ancestor, and is none only if they have none. If there's one, it's that place, or
   with words left over, the deepest whose match is a whole name.
 - A question has at least two choices, the largest first. None is empty, and each of `best` is in
-  just one, so any reply narrows things down. The same goes for `question(ids)`.
+  just one, so any reply narrows things down. The same goes for `question` on distinct ids.
 
 These start from the spans that were found for each place's names, and from their points:
 - A candidate's score is what its matches earn. No other way to share the words along its path, with
