@@ -71,3 +71,16 @@ test "the unused words don't depend on how many candidates are listed" {
   expect atlas().resolve("near MONTREAL", options).unused == ["near"]
   expect atlas().resolve("MONTREAL or Quebec please", options).unused == ["or", "please"]
 }
+
+test "the st of a street isn't taken for St. Louis" {
+  var places = Hierarchy.new()
+  state = places.add("Missouri")
+  (st_louis, springfield) = (places.add("St. Louis", state), places.add("Springfield", state))
+  mains = [places.add("Main Street", st_louis), places.add("Main Street", springfield)]
+  _ = places.add("Oak Avenue", st_louis)
+  oak_street = places.add("Oak Street", springfield)
+
+  expect places.resolve("main st").confident == state
+  expect places.resolve("oak st missouri").confident == oak_street
+  expect places.resolve("main st st louis").confident == mains[0]
+}
