@@ -1,0 +1,27 @@
+// Types a known name loosely, and checks where it leads. These say nothing about points, so they
+// can find a fault in the table of scores, which model.tests takes as given.
+import locate { Hierarchy }
+import random
+
+const street_words: List<Text> = ["north", "main", "street", "road", "fort", "drive", "улица"]
+
+test "a short abbreviation stays with its name, whatever else has it as a word" (seed: u32) {
+  var rng = random.new(seed), words = copy street_words
+  rng.shuffle(edit words)
+  words.truncate(rng.between(2, 4))
+  letters = words[0].char_list()
+  short = "{letters[0]}{if rng.chance(0.5) { "" } else { "{letters[rng.between(1, 3)]}" }}"
+
+  var typed = [short] + words[1..rng.between(2, words.size)]
+  rng.shuffle(edit typed)
+  rng.shuffle(edit words)
+
+  // Both cities have the street. The abbreviation is also a word above one, and below the other.
+  var places = Hierarchy.new()
+  cities = [places.add("{short} Louis"), places.add("Quincy")]
+  streets = cities.map(city => places.add(words.join(" "), city))
+  _ = places.add("Clinic {short}", streets[1])
+
+  answer = places.resolve(typed.join(" "))
+  expect answer.best == streets and answer.unused.is_empty()
+}
