@@ -42,5 +42,6 @@
   dash and a fraction slash.
 - A typo is a letter added, dropped or changed, or two neighbors swapped. The longer of the two words
   decides how many are allowed.
+- The lower score for one or two letters alone doesn't apply in scripts without capitals, as Chinese.
 - Within a span, each word in turn takes the closest word of the name that's still free.
 - No word is ignored as filler. A caller that expects "the" or "near" should remove them first.

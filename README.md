@@ -72,6 +72,7 @@ one span of adjacent words, and the leaf may take one number too. The score is t
 | A prefix of 3 or more letters, or one typo in a word of 4 or more | 70 |
 | Two typos in a word of 8 or more | 50 |
 | An abbreviation such as "st" or "blvd", beside a closer word of the same name | 40 |
+| One or two letters, alone as part of a name, such as "st" for "St. Louis" | 40 |
 | A number that's in the name, as in "Route 66" | 30 |
 | A number that's in a range | 20 |
 | Each two words that are neighbors in the name too, in the same order | +5 |

@@ -161,10 +161,16 @@ fn add_spans(edit spans: List<Span>, pairings: [Pairing], name_size: Size, query
     if pairing.likeness.stands_alone { stands_alone = true }
     if stands_alone {
       is_whole_name = end - start == name_size
-      penalty = if is_whole_name { 0 } else { partial_name_penalty }
-      spans.push(Span { start, end, points: points - penalty, is_whole_name })
+      earned = if is_whole_name { points } else { points_as_part(query[start..end], points) }
+      spans.push(Span { start, end, points: earned, is_whole_name })
     }
   }
+}
+
+// The "st" of "main st" has to earn less as a part of St. Louis than it does beside Main Street.
+fn points_as_part(typed: [Word], points: Int) -> Int {
+  is_weak = typed is [word] and spelling.looks_abbreviated(word.key)
+  (if is_weak { Likeness.abbreviation.points } else { points }) - partial_name_penalty
 }
 
 // Returns the names that a span spells out in full, but with other gaps, as "newyork" does.

@@ -1,4 +1,5 @@
 // Decides how closely a typed word resembles a word in a name.
+import unicode
 
 // From the closest to the loosest. An abbreviation, such as "st" or "n", resembles so many words
 // that it can't stand alone. It only counts beside a closer word of the same name.
@@ -48,6 +49,12 @@ pub fn likeness(typed: Spelling, known: Spelling) -> Likeness? {
   }
 
   if foreign_letters == 0 and abbreviates(typed.chars, known.chars) { :abbreviation } else { none }
+}
+
+// Whether a word's key is as short as "st" or "n". In a script that has no capitals, such as
+// Chinese, that's the size of an ordinary word.
+pub fn looks_abbreviated(key: Str) -> Bool {
+  key.char_count() < shortest_prefix and key.chars.all(c => unicode.is_lower(c))
 }
 
 // A typo is a letter that's added, dropped or changed, or two neighbors that are swapped.

@@ -48,6 +48,7 @@ fn word_by_word(typed: [Text], known: [Text]) -> Fit? {
   }
 
   if not has_close_word { return none }
+  if typed is [word] and word.size <= 2 and not has_digit(word) and known.size > 1 { points = 40 }
   is_whole_name = typed.size == known.size
   Fit { points: if is_whole_name { points } else { points - 10 }, is_whole_name }
 }

@@ -36,6 +36,13 @@ test "an abbreviation earns 40, beside a closer word" {
   expect score("Sunset Boulevard", each("blvd", "s blvd")) is none
 }
 
+test "one or two letters that are alone as part of a name earn 40" {
+  expect score("St. Louis N Ул", each("st", "n", "ул")) == 40 - 10
+  expect score("St. Louis", "st louis") == 200 + 5
+  expect score("MO", "mo") == 100
+  expect score("Elm B2 東京", each("elm", "b2", "東京")) == 100 - 10
+}
+
 test "a number earns 30 in a name, and 20 in a range" {
   expect score("66", each("66", "066")) == 30
   expect score("-1", "-1") == 30

@@ -11,7 +11,10 @@ pub type Wording = simple | loose
 const simple_name_words: List<Text> = ["oak", "elm", "fir", "3"]
 const simple_query_words: List<Text> = ["oak", "elm", "fir", "oaks", "elms", "2", "3", "6", "zzz"]
 const loose_names: List<Text> = ["Oak Land", "Oakland", "OAKLAND", "3 3", "33", "?", "!"]
-const loose_name_words: List<Text> = ["oak", "land", "lane", "oakland", "port", "portland", "3"]
+
+const loose_name_words: List<Text> = [
+  "oak", "land", "lane", "la", "oakland", "port", "portland", "3",
+]
 
 // `path` has the positions of the place's ancestors and its own, from the root down.
 pub data Node { path: List<Int>, level: Size, names: List<Text>, ranges: List<Range> }
