@@ -84,3 +84,13 @@ test "the st of a street isn't taken for St. Louis" {
   expect places.resolve("oak st missouri").confident == oak_street
   expect places.resolve("main st st louis").confident == mains[0]
 }
+
+test "a shortened word doesn't take the word of a name that a later one needs" {
+  var places = Hierarchy.new()
+  west = places.add("Washington Avenue West")
+  _ = places.add("Washington Avenue East")
+  tools = places.add("Screwdrivers & Screws")
+
+  expect places.resolve(each("washington ave w", "w washington ave")).confident == west
+  expect places.resolve(each("screwdrivers screw", "screw screwdrivers")).confident == tools
+}
