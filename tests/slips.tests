@@ -25,3 +25,32 @@ test "a short abbreviation stays with its name, whatever else has it as a word" 
   answer = places.resolve(typed.join(" "))
   expect answer.best == streets and answer.unused.is_empty()
 }
+
+// Each of these resembles some of the others, as a prefix, a typo or an abbreviation.
+const alike_words: List<Text> = ["w", "wl", "wal", "wall", "well", "west", "wallace", "waterfall"]
+
+fn draw_alike(edit rng: random.Rng, count: Size) -> List<Text> {
+  List.filled_by(count, _ => alike_words[rng.below(alike_words.size)])
+}
+
+// It's none unless one span has all of `typed`.
+fn score_for_all(places: Hierarchy, typed: [Text]) -> Int? {
+  top = try places.resolve(typed.join(" ")).candidates.first()
+  if top.unused.is_empty() { top.score } else { none }
+}
+
+test "the order of a name's words changes nothing but the bonus for neighbors" {
+  for seed in 0..2000 {
+    var rng = random.new(u32(seed)), places = Hierarchy.new()
+    size = rng.between(2, 4)
+    name = draw_alike(edit rng, size + rng.below(2))
+    _ = places.add(name.join(" "))
+
+    var typed = draw_alike(edit rng, size)
+    before = score_for_all(places, typed)
+    rng.shuffle(edit typed)
+    after = score_for_all(places, typed)
+    expect (before is none) == (after is none)
+    expect ((before else 0) - (after else 0)).abs() <= 5 * (size - 1)
+  }
+}
