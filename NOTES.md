@@ -43,5 +43,6 @@
 - A typo is a letter added, dropped or changed, or two neighbors swapped. The longer of the two words
   decides how many are allowed.
 - The lower score for one or two letters alone doesn't apply in scripts without capitals, as Chinese.
-- Within a span, each word in turn takes the closest word of the name that's still free.
+- A span's words are paired with a name's for the most points, before the bonus for neighbors. If
+  several ways tie, the earlier words take the earlier ones of the name, even if that loses a bonus.
 - No word is ignored as filler. A caller that expects "the" or "near" should remove them first.

@@ -1,5 +1,6 @@
 // An index of names and aliases, which finds the spans of a query that resemble each one.
 import ./budget { Budget, TooMuchWork }
+import ./pairing { Assignment, Pairing }
 import ./spelling { Likeness, Spelling }
 import ./tree { Id }
 import ./words { Word }
@@ -35,9 +36,6 @@ pub type Index {
 
 // A word that resembles a term, and each position that it has in the query.
 type Hit { positions: [Size], likeness: Likeness }
-
-// The query's word at `position` could stand for a name's word at `offset`.
-type Pairing { position: Size, offset: Size, likeness: Likeness }
 
 pub fn Index.new() -> Index { Index {} }
 
@@ -131,40 +129,49 @@ fn spans_of(
     }
   }
 
-  pairings.sort_by(pairing => (pairing.position, -pairing.likeness.points))
+  pairings.sort_by(each => (each.position, -each.likeness.points))
+  choices = pairings.chunks_by(each => each.position)
 
   var spans = List<Span>()
-  for at, pairing in pairings {
-    if at == 0 or pairings[at - 1].position != pairing.position {
-      add_spans(edit spans, pairings[at..], name.terms.size, query)
-    }
+  for at in 0..choices.size {
+    add_spans(edit spans, choices[at..], name.terms.size, query, edit budget)
   }
 
   spans
 }
 
-// Adds the spans that begin at the first pairing's word. The pairings are in the query's order, and
-// each word takes the first of its own that's free, which is the closest.
-fn add_spans(edit spans: List<Span>, pairings: [Pairing], name_size: Size, query: [Word]) {
-  start = pairings[0].position
-  var is_taken = List.filled(name_size, false), previous: Size? = none
-  var end = start, points = 0, stands_alone = false
-  for pairing in pairings {
-    if pairing.position > end { break }
-    if pairing.position < end or is_taken[pairing.offset] { continue }
+// Adds the spans that begin at the first of some words. `choices` has the pairings for each.
+fn add_spans(
+  edit spans: List<Span>,
+  choices: [[Pairing]],
+  name_size: Size,
+  query: [Word],
+  edit budget: Budget,
+) {
+  start = choices[0][0].position
+  var assignment = Assignment(name_size)
+  for at, own in choices.first_items(name_size) {
+    if own[0].position != start + at or not assignment.add_word(choices, edit budget) { return }
 
-    points += word_points(query[end], pairing.likeness)
-    if previous is some(offset) and offset + 1 == pairing.offset { points += in_order_bonus }
-    is_taken[pairing.offset] = true
-    previous = pairing.offset
-    end += 1
-    if pairing.likeness.stands_alone { stands_alone = true }
-    if stands_alone {
-      is_whole_name = end - start == name_size
-      earned = if is_whole_name { points } else { points_as_part(query[start..end], points) }
-      spans.push(Span { start, end, points: earned, is_whole_name })
-    }
+    budget.spend(at)
+    if not assignment.chosen.any(each => each.likeness.stands_alone) { continue }
+
+    end = start + at + 1
+    points = points_for(assignment.chosen, query)
+    is_whole_name = end - start == name_size
+    earned = if is_whole_name { points } else { points_as_part(query[start..end], points) }
+    spans.push(Span { start, end, points: earned, is_whole_name })
   }
+}
+
+fn points_for(pairings: [Pairing], query: [Word]) -> Int {
+  var points = 0
+  for at, each in pairings {
+    points += word_points(query[each.position], each.likeness)
+    if at > 0 and pairings[at - 1].offset + 1 == each.offset { points += in_order_bonus }
+  }
+
+  points
 }
 
 // The "st" of "main st" has to earn less as a part of St. Louis than it does beside Main Street.

@@ -1,3 +1,6 @@
+import random
+import /tests/plain_scores
+
 // Returns the spans of `query` that resemble `name`, with their points. A partial one ends in "~".
 fn spans(name: Str, query: Str) -> Text {
   var index = Index.new(), places = tree.Tree.new()
@@ -64,5 +67,24 @@ type ShortText = Text where it.size <= 200
 test "any name is a whole match for itself" (name: ShortText) {
   if not words.split(name).is_empty() {
     expect spans(name, name).split(',').any(span => not span.is_empty() and not span.ends_with("~"))
+  }
+}
+
+test "words that compete for a name's are paired as well as by trying every way" {
+  alike: List<Text> = ["w", "wl", "wal", "wall", "well", "west", "wallace", "waterfall"]
+  for seed in 0..1000 {
+    var rng = random.new(u32(seed)), expected = List<Text>()
+    name = List.filled_by(rng.between(2, 6), _ => alike[rng.below(alike.size)]).join(" ")
+    typed = List.filled_by(rng.between(2, 6), _ => alike[rng.below(alike.size)])
+    for start in 0..typed.size {
+      for end in start + 1..=typed.size {
+        fit = plain_scores.best_fit(typed[start..end], [name]) else continue
+        expected.push(
+          "{typed[start..end].join(" ")} {fit.points}{if fit.is_whole_name { "" } else { "~" }}"
+        )
+      }
+    }
+
+    expect spans(name, typed.join(" ")) == expected.join(", ")
   }
 }

@@ -34,23 +34,35 @@ pub fn without_gaps(words: [Text]) -> Text {
 }
 
 fn word_by_word(typed: [Text], known: [Text]) -> Fit? {
-  var used = List<Int>(), points = 0, has_close_word = false
-  for word in typed {
-    offers =
-      List.filled_by(known.size, at => if used.has(at) { 0 } else { word_points(word, known[at]) })
-    most = try offers.max()
-    if most == 0 { return none }
+  way = try ways_to_pair(typed, known).max_by(each => each.sum(pair => pair.points))
+  if way.all(pair => pair.points == abbreviation_points) { return none }
 
-    at = try offers.find(most)
-    points += most + if used.last() == at - 1 { 5 } else { 0 }
-    if most != abbreviation_points { has_close_word = true }
-    used.push(at)
+  var points = way.sum(pair => pair.points)
+  for at in 1..way.size {
+    if way[at - 1].offset + 1 == way[at].offset { points += 5 }
   }
 
-  if not has_close_word { return none }
   if typed is [word] and word.size <= 2 and not has_digit(word) and known.size > 1 { points = 40 }
   is_whole_name = typed.size == known.size
   Fit { points: if is_whole_name { points } else { points - 10 }, is_whole_name }
+}
+
+data Pair { offset: Int, points: Int }
+
+// Returns every way to give each typed word a known one of its own, those with the earliest first.
+fn ways_to_pair(typed: [Text], known: [Text]) -> List<List<Pair>> {
+  var ways: List<List<Pair>> = [[]]
+  for word in typed {
+    offers =
+      List.filled_by(known.size, at => Pair { offset: at, points: word_points(word, known[at]) })
+    ways = ways.flat_map(way => {
+      free =
+        offers.filter(offer => offer.points > 0 and way.all(pair => pair.offset != offer.offset))
+      free.map(offer => way + [offer])
+    })
+  }
+
+  ways
 }
 
 fn with_other_gaps(typed: [Text], known: [Text]) -> Fit? {

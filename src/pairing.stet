@@ -1,0 +1,70 @@
+// Gives each word of a span a different word of one name, for the most points.
+import ./budget { Budget }
+import ./spelling { Likeness }
+
+// Trying a pairing makes a new list, which costs far more than a comparison.
+const steps_per_try = 20
+
+// The query's word at `position` could stand for a name's word at `offset`.
+pub data Pairing { position: Size, offset: Size, likeness: Likeness }
+
+// `chosen` has a pairing for each word of a span so far, and no other choice of them is closer.
+pub type Assignment { pub readonly chosen: List<Pairing>, is_taken: List<Bool> }
+
+pub fn Assignment.new(name_size: Size) -> Assignment {
+  Assignment { chosen: [], is_taken: List.filled(name_size, false) }
+}
+
+// Adds the span's next word, or returns false if there's no way to fit it in. `choices` has the
+// pairings for each word from the span's first on, the closest first and then in the name's order.
+pub fn Assignment.add_word(edit self, choices: [[Pairing]], edit budget: Budget) -> Bool {
+  own = choices[@chosen.size]
+  if own.first_where(each => not @is_taken[each.offset]) is some(free)
+      and free.likeness.points == own[0].likeness.points {
+    @chosen.push(free)
+    @is_taken[free.offset] = true
+    return true
+  }
+
+  // An earlier word is in the way, as "w" is if it has taken Washington in "w washington ave".
+  @chosen = rearranged(@chosen, choices, edit budget) else return false
+  for each in @chosen { @is_taken[each.offset] = true }
+  true
+}
+
+// Returns the best pairings for one more word than `chosen` has. That word may displace another,
+// which may displace a third, until one of them takes a word of the name that was free.
+fn rearranged(chosen: [Pairing], choices: [[Pairing]], edit budget: Budget) -> List<Pairing>? {
+  var best: List<Pairing>? = none
+
+  // For each word that can be displaced, this has the best pairings of all the others.
+  var best_without = Map<Size, List<Pairing>>(), displaced = Deque<Size>()
+  best_without[chosen.size] = copy chosen
+  displaced.push_back(chosen.size)
+  while displaced.pop_front() is some(word) {
+    budget.spend(choices[word].size * (chosen.size + steps_per_try))
+    for choice in choices[word] {
+      var next = copy best_without[word]
+      next.insert(word, choice)
+      rival = next.find_where(each => each.offset == choice.offset and each != choice) else {
+        if best is not some(known) or is_better(next, known) { best = next }
+        continue
+      }
+
+      _ = next.remove(rival)
+      if best_without.get(rival) is not some(known) or is_better(next, known) {
+        best_without[rival] = next
+        displaced.push_back(rival)
+      }
+    }
+  }
+
+  best
+}
+
+// At equal points, the earlier words of the span get the earlier words of the name.
+fn is_better(a: [Pairing], b: [Pairing]) -> Bool {
+  (-points_of(a), a.map(each => each.offset)) < (-points_of(b), b.map(each => each.offset))
+}
+
+fn points_of(pairings: [Pairing]) -> Int { pairings.sum(each => each.likeness.points) }
