@@ -53,6 +53,15 @@ test "a number that nobody typed matches neither a range nor a name" {
   expect places.resolve(each("5'6", "10²")).candidates.is_empty()
 }
 
+test "a floor below the ground isn't taken for one above it" {
+  var places = Hierarchy.new()
+  _ = places.add("Offices", ranges: [Range { first: 1, last: 9 }])
+  parking = places.add("Parking", ranges: [Range { first: -3, last: -1 }])
+  query = each(`"-1"`, "“-1”", "#-1", "\u{2011}1", "楼层：-1", "floor|-1")
+  expect places.resolve(query).best == [parking]
+  expect places.resolve(each(`".5"`, "-①", "⁻¹", "¹\u{2044}₂")).best.is_empty()
+}
+
 test "a number doesn't outweigh a name that's spelled right" {
   answer = atlas().resolve("8 maple street")
   expect ranked("8 maple street", 1) == ["USA/Illinois/Springfield/Maple Street"]
