@@ -208,18 +208,27 @@ spec fn has_number_at(chars: [Char], start: Int, end: Int, number: Int) -> Bool 
 }
 
 // Whether a number beside the character at `at` would mean something else without it. That's so of
-// a letter, a digit, a mark between two digits, and a sign or a point that has a space before it.
+// a letter, a digit, a mark between two digits, and a sign or a point that hangs on no word.
 spec fn joins_number(chars: [Char], at: Int) -> Bool {
   c = chars.get(at) else return false
-  before = chars.get(at - 1) else ' '
-  has_digit_after = unicode.is_digit(chars.get(at + 1) else ' ')
+  has_digit_before = is_any_digit(chars.get(at - 1) else ' ')
+  has_digit_after = is_any_digit(chars.get(at + 1) else ' ')
   match c {
-    '.' => has_digit_after and (unicode.is_digit(before) or before.is_space())
-    ',' | '/' => has_digit_after and unicode.is_digit(before)
-    '-' => has_digit_after and before.is_space()
+    '.' => has_digit_after and (has_digit_before or ends_in_gap(chars[..at]))
+    ',' | '/' => has_digit_after and has_digit_before
+    '-' => has_digit_after and ends_in_gap(chars[..at])
     '+' | '#' | '\'' => false
     else => is_word_char(c)
   }
+}
+
+spec fn is_any_digit(c: Char) -> Bool { unicode.is_digit(c) or unicode.category(c).label == "No" }
+
+// Whether there's been no letter, digit, point or dash since the last space, or since the start.
+spec fn ends_in_gap(chars: [Char]) -> Bool {
+  c = chars.last() else return true
+  c.is_space()
+    or (not is_word_char(c) and c != '.' and c != '-' and ends_in_gap(chars[..chars.size - 1]))
 }
 
 spec fn spells(word: [Char], number: Int) -> Bool {

@@ -75,6 +75,31 @@ test "a minus sign is kept wherever it can't be a hyphen" {
   expect numbers(each("a-5", "a - 5", "No.-5", "(a)-5", "a--5", "a–5")) == [5]
 }
 
+// Every character that's a mark, a symbol or a space.
+fn all_marks() -> List<Char> {
+  all = List.filled_by(0x20000, code => Char.of(u32(code))).filter_map(c => c)
+  all.filter(c => unicode.category(c).label[0] is 'P' | 'S' | 'Z')
+}
+
+test "no mark before a number takes its sign or its point away" {
+  set_time_limit(120s)
+  for c in all_marks() {
+    expect numbers("at {c}-5") == [-5] or plain_form(c) is '.' | '-'
+    expect numbers("at {c}.5").is_empty() or plain_form(c) == '.'
+  }
+}
+
+test "a wide, small or raised form of a mark does what the plain one does" {
+  set_time_limit(120s)
+  for c in all_marks() {
+    [plain] = unicode.nfkc("{c}").char_list() else continue
+    if not unicode.is_punctuation_or_symbol(plain) { continue }
+    for (before, after) in [("", "5"), ("3", "5"), ("a", "-5"), ("c", ""), ("o", "f")] {
+      expect keys("{before}{c}{after}") == keys("{before}{plain}{after}")
+    }
+  }
+}
+
 test "invisible characters change no word, wherever they are" {
   text = "-12 3.5 O'Fallon C++ 4-5 .5"
   at = each(0..=text.size)
