@@ -36,10 +36,12 @@
 - A word with a digit in it is never corrected or completed. Leading zeros are ignored.
 - Only a whole number can match a range. Its digits may be of any script, or one symbol such as ⑫.
   "221b", "5th", "3.5", ".5", "1,200", "1/2", "5'6" and "10²" are words, and "3-4" is two numbers.
-- A dash or a point begins a number at the start, after a space, or after one of `( [ , : ; = / >`.
-  So "(-1)" is negative, while "A-7" and "No.7" have a 7. A point does after a dash too, as in "1-.5".
-- Full-width and Arabic points, commas, slashes and minus signs count as the plain ones, as do an en
-  dash and a fraction slash.
+- A dash or a point before a digit begins a number, unless it hangs on a word. It does that right
+  after a letter, a digit, a point or a dash, or after closing brackets, quotes or symbols such as %
+  and ° that follow one. So "(-1)" and "floor:-1" are negative, while "A-7", "(A)-7" and "No.7" have
+  a 7. A point begins a number after a dash too, as in "1-.5". "-⑫" and "¹/₂" are words.
+- Full-width, small and raised marks count as the plain ones. So do Arabic points and commas in
+  numbers, a fraction slash, and typeset hyphens, dashes and minus signs.
 - A typo is a letter added, dropped or changed, or two neighbors swapped. The longer of the two words
   decides how many are allowed.
 - The lower score for one or two letters alone doesn't apply in scripts without capitals, as Chinese.

@@ -69,14 +69,25 @@ fn visible_chars(text: Str) -> (List<Char>, List<(Int, Int)>) {
   (chars, offsets)
 }
 
-// The typeset, full-width and Arabic forms of the marks that can be inside a word or a number.
-table plain_form(c: Char) -> Char {
-  '．' or '\u{66b}'                      => '.'
-  '，' or '\u{66c}'                      => ','
-  '\u{ff0f}' or '\u{2044}' or '\u{2215}' => '/'
-  '－' or '−' or '–'                     => '-'
-  '’' or 'ʼ'                             => '\''
-  else                                   => c
+// Returns the ASCII form of a typeset, full-width or Arabic mark, and any other character as it is.
+fn plain_form(c: Char) -> Char {
+  if Int(c) < 128 { return c }
+  if not is_word_char(c) and unicode.nfkc("{c}").char_list() is [mark] and not is_word_char(mark) {
+    return ascii_mark(mark)
+  }
+
+  ascii_mark(c)
+}
+
+// The marks that can be inside a word or a number, which Unicode gives no plainer form.
+table ascii_mark(c: Char) -> Char {
+  '\u{66b}'                => '.'
+  '\u{66c}'                => ','
+  '\u{2044}' or '\u{2215}' => '/'
+  '\u{2010}'..='\u{2015}'  => '-'
+  '\u{2212}' or '\u{2796}' => '-'
+  '’' or 'ʼ'               => '\''
+  else                     => c
 }
 
 fn is_word_char(c: Char) -> Bool { unicode.category(c).label[0] is 'L' | 'M' | 'N' }
@@ -89,23 +100,41 @@ fn is_in_word(chars: [Char], at: Size, follows_word: Bool) -> Bool {
   after = chars.get(at + 1) else ' '
   match chars[at] {
     // Splitting "3.5", "1,200" or "-5" would offer the ranges a number that nobody typed.
-    '.' => unicode.is_digit(after)
-      and (unicode.is_digit(before) or before == '-' or can_precede_number(before))
-    ',' | '/' => unicode.is_digit(before) and unicode.is_digit(after)
-    '-' => can_precede_number(before) and starts_with_number(chars[at + 1..])
+    '.' => is_numeral(after)
+      and (is_numeral(before) or before == '-' or can_begin_number(chars, at))
+    ',' | '/' => is_numeral(before) and is_numeral(after)
+    '-' => starts_with_number(chars[at + 1..]) and can_begin_number(chars, at)
     '+' | '#' => follows_word and not is_word_char(after)  // C, C++ and C# are different names.
     '\'' => follows_word and is_word_char(after)
     c => is_word_char(c)
   }
 }
 
-// After anything else, a dash is a hyphen, as in "A-7", and a point is a period, as in "No.5".
-fn can_precede_number(c: Char) -> Bool {
-  c.is_space() or c is '(' | '（' | '[' | ',' | ':' | ';' | '=' | '/' | '>'
+// Whether `c` is a digit, or a symbol such as ² or ⑫.
+fn is_numeral(c: Char) -> Bool { unicode.is_digit(c) or unicode.category(c).label == "No" }
+
+// A dash that hangs on a word is a hyphen, as in "A-7" or "10%-20%", and such a point is a period,
+// as in "No.5". Any other can begin a number.
+fn can_begin_number(chars: [Char], at: Size) -> Bool {
+  claim if at <= chars.size and ends_in_gap(chars[..at]) { result }
+
+  for c in reverse chars[..at] {
+    if c.is_space() { return true }
+    if is_word_char(c) or c is '.' | '-' { return false }
+    if not can_end_word(c) { return true }
+  }
+
+  true
+}
+
+// Whether `c` is a closing bracket, a quote, a unit or the like.
+fn can_end_word(c: Char) -> Bool {
+  unicode.category(c).label is "Pe" | "Pf" | "Pi" | "Sc" | "Sk" | "So"
+    or c is '\'' | '"' | '′' | '\u{2033}' | '%' | '+' | '#' | '*' | '!' | '?'
 }
 
 fn starts_with_number(chars: [Char]) -> Bool {
-  unicode.is_digit(chars.get(if chars.first() == '.' { 1 } else { 0 }) else ' ')
+  is_numeral(chars.get(if chars.first() == '.' { 1 } else { 0 }) else ' ')
 }
 
 // This reads the word as it was typed, since folding it can make digits that weren't there.
@@ -168,8 +197,8 @@ fn with_numbers_closed(word: [Char]) -> Text {
   var text = ""
   for at, c in word {
     text.push_char(c)
-    is_numeral = unicode.category(c).label[0] == 'N'
-    if is_numeral and not are_like_digits(c, word.get(at + 1) else ' ') { text.push('\'') }
+    is_number = unicode.category(c).label[0] == 'N'
+    if is_number and not are_like_digits(c, word.get(at + 1) else ' ') { text.push('\'') }
   }
 
   text

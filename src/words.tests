@@ -73,6 +73,9 @@ test "a minus sign is kept wherever it can't be a hyphen" {
     == [-5]
   expect numbers("floor{each(";", "=", ">", "，", "（")}-5") == [-5]
   expect numbers(each("a-5", "a - 5", "No.-5", "(a)-5", "a--5", "a–5")) == [5]
+  expect numbers(each(`"a"-5`, "“a”-5", "C++-5", "a—5", "a\u{2011}5")) == [5]
+  expect numbers(each("5%-6%", `5'-6"`, `5"-6"`, "5°-6°", "5€-6€")) == [5, 6]
+  expect numbers(each(`a "-5"`, "a|-5", "a_-5", "a→-5", "a、-5", "a \u{2011}5", "a —5")) == [-5]
 }
 
 // Every character that's a mark, a symbol or a space.
