@@ -103,3 +103,10 @@ test "a shortened word doesn't take the word of a name that a later one needs" {
   expect places.resolve(each("washington ave w", "w washington ave")).confident == west
   expect places.resolve(each("screwdrivers screw", "screw screwdrivers")).confident == tools
 }
+
+test "a tatweel that's used as a dash earns nothing" {
+  var places = Hierarchy.new()
+  _ = places.add("Garage")
+  meant = places.add("Garage Shelves")
+  expect places.resolve(each("garage shelv", "\u{640} garage shelv")).best == [meant]
+}
