@@ -25,6 +25,9 @@ pub fn split(text: Str) -> List<Word> {
     if word.number is some(number) { is_typed_in(text, number) }
   }
 
+  // A word with no key would run together with any name, and earn points for nothing.
+  claim every word in result { not word.key.is_empty() }
+
   (chars, offsets) = visible_chars(text)
   var words = List<Word>(), start = 0
   for at in 0..chars.size + 1 {
