@@ -31,7 +31,7 @@
 - Siblings may have the same name. They tie, and no question is asked if nothing else tells them apart.
 - Words are split at spaces and punctuation, so text in a script without spaces needs them added.
   Invisible characters are ignored, and so are apostrophes, except that one keeps two digits apart.
-  A trailing + or # is kept, as in "C++".
+  A trailing + or # is kept, as in "C++". An accent or an Arabic tatweel by itself isn't a word.
 - A name with no letters or digits is accepted, but never matches. Its children and ranges still do.
 - A word with a digit in it is never corrected or completed. Leading zeros are ignored.
 - Only a whole number can match a range. Its digits may be of any script, or one symbol such as ⑫.

@@ -35,7 +35,8 @@ pub fn split(text: Str) -> List<Word> {
 
     if at < chars.size and is_in_word(chars, at, follows_word: start < at) { continue }
     if start < at {
-      words.push(Word(text[offsets[start].0..offsets[at - 1].1], chars[start..at]))
+      word = Word(text[offsets[start].0..offsets[at - 1].1], chars[start..at])
+      if not word.key.is_empty() { words.push(word) }
     }
 
     start = at + 1

@@ -7,7 +7,7 @@ test "words are split at spaces and punctuation, and keep their spelling" {
   expect split("O’Fallon −３．５ Café 東京").map(word => word.text)
     == ["O’Fallon", "−３．５", "Café", "東京"]
   expect keys("a/b>c_d #4 St. Paul") == "a|b|c|d|4|st|paul"
-  expect split(each("", " ", "?! - ' # +")).is_empty()
+  expect split(each("", " ", "?! - ' # +", "\u{640}\u{640}", " \u{301}")).is_empty()
 }
 
 test "a key ignores case, accents, apostrophes and invisible characters" {
