@@ -44,3 +44,15 @@ test "texts of any size end promptly under a small limit" (names: List<Text>, qu
     expect answer.candidates.is_empty() == answer.best.is_empty()
   }
 }
+
+test "many ties in a deep tree are settled promptly" {
+  var places = Hierarchy.new(), last: Id? = none
+  for _ in 0..50_000 {
+    last = places.add("Level", last)
+    _ = places.add("Box", last)
+  }
+
+  answer = places.resolve("box", Options { max_steps: 1000 })
+  expect answer.best.size == 50_000 and answer.confident.map(id => Int(id)) == 0
+  expect answer.question?.level == 25_000
+}
