@@ -34,6 +34,11 @@ fn country() -> Hierarchy {
   places
 }
 
+// Far more than max_steps should allow, even on a slow machine.
+const longest_query = 20s
+
+data TooSlow { query: Text, seconds: Int }
+
 fn timed(places: Hierarchy, query: Str) -> Answer {
   start = Clock.monotonic()
   answer = places.resolve(query)
@@ -41,6 +46,10 @@ fn timed(places: Hierarchy, query: Str) -> Answer {
   Console.print(
     "{time.ms()} ms, {answer.words.size} words, {answer.best.size} best: {query.first_bytes(50)}"
   )
+  if time > longest_query {
+    fail TooSlow { query: query.first_bytes(50), seconds: time.seconds() }
+  }
+
   answer
 }
 
@@ -102,8 +111,19 @@ fn check_tangled_tree() {
   check_refused(places, "oak ".repeat(25))
 }
 
+// Each place has a run of names of its own, so each is scored afresh, with a huge word left over.
+fn check_varied_tree() {
+  var places = Hierarchy.new(), parents: List<Id?> = [none]
+  for _ in 0..17 {
+    parents = parents.flat_map(id => [some(places.add("oak", id)), some(places.add("elm", id))])
+  }
+
+  check(places, "oak elm {"x".repeat(8_000_000)}", "none", 2.pow(18) - 2 - 2 * 17)
+}
+
 fn main() {
   check_wide_tree()
   check_deep_tree()
   check_tangled_tree()
+  check_varied_tree()
 }

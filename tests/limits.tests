@@ -56,3 +56,24 @@ test "many ties in a deep tree are settled promptly" {
   expect answer.best.size == 50_000 and answer.confident.map(id => Int(id)) == 0
   expect answer.question?.level == 25_000
 }
+
+// A test's own steps are limited, so work that grows as one size times another can't finish.
+test "no shape of tree makes ties cost more than the places on their paths" {
+  (trunks, boxes_per_level, boxes_at_end) = each((1, 0, 40_000), (2, 0, 20_000), (2, 1, 0))
+  var places = Hierarchy.new(), boxes = List<Id>()
+  root = places.add("Root")
+  for trunk in 0..trunks {
+    var last = root
+    for _ in 0..40_000 / trunks {
+      last = places.add("Trunk {trunk}", last)
+      for _ in 0..boxes_per_level { boxes.push(places.add("Box", last)) }
+    }
+
+    for at in 0..boxes_at_end { boxes.push(places.add("Box {at % 2}", last)) }
+  }
+
+  // This one comes first, so every other has to be followed up to the root.
+  boxes.insert(0, places.add("Box", root))
+  expect places.shared_ancestor(boxes) == root and places.question(boxes) is not none
+  expect places.resolve("box").confident is not none
+}
