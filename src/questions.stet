@@ -17,13 +17,17 @@ pub data Question { level: Size, choices: List<Choice> }
 pub fn best_question(tree: Tree, ids: [Id]) -> Question? {
   claim if result is some(question) { narrows_down(question, ids) }
 
+  steps = steps_to(tree, ids)
+  var held = Map<Id, Int>()
+  for id in ids { held.increment(id) }
+
   var replies = Replies {}
   var counts = Map<(Size, Reply), Int>()
-  for id in ids {
-    for step in tree.path(id) {
-      place = tree.places[step]
-      counts.increment((place.level, replies.for_name(place.name)))
-    }
+  for step in reverse steps {
+    place = tree.places[step]
+    count = held[step]
+    counts.get_or_insert((place.level, replies.for_name(place.name)), 0) += count
+    if place.parent is some(parent) { held.get_or_insert(parent, 0) += count }
   }
 
   var group_sizes = Map<Size, List<Int>>()
@@ -31,8 +35,37 @@ pub fn best_question(tree: Tree, ids: [Id]) -> Question? {
 
   levels = group_sizes.keys()
   level = try levels.min_by(each => (places_left(group_sizes[each], ids.size), each))
-  choices = choices_at(tree, ids, level, edit replies)
+  choices = choices_by(tree, ids, holders_at(tree, steps, level), edit replies)
   if choices.size < 2 { none } else { Question { level, choices } }
+}
+
+// Returns each place that's on a path to one of `ids`, just once and after its parent.
+fn steps_to(tree: Tree, ids: [Id]) -> List<Id> {
+  var steps = Set<Id>()
+  for id in ids {
+    var next: Id? = id
+    while next is some(step) and not steps.has(step) {
+      steps.add(step)
+      next = tree.places[step].parent
+    }
+  }
+
+  steps.keys().sorted()
+}
+
+// Returns the place at `level` on the path to each of `steps` that has one.
+fn holders_at(tree: Tree, steps: [Id], level: Size) -> Map<Id, Id> {
+  var holders = Map<Id, Id>()
+  for step in steps {
+    place = tree.places[step]
+    if place.level == level {
+      holders[step] = step
+    } else if place.parent is some(parent) and holders.get(parent) is some(holder) {
+      holders[step] = holder
+    }
+  }
+
+  holders
 }
 
 // Adds up, over all `total` places, how many would be left if that place were the one meant. Those
@@ -42,16 +75,14 @@ fn places_left(named_sizes: [Int], total: Size) -> Int {
   named_sizes.sum(size => size * size) + unnamed * unnamed
 }
 
-fn choices_at(tree: Tree, ids: [Id], level: Size, edit replies: Replies) -> List<Choice> {
+fn choices_by(tree: Tree, ids: [Id], holders: Map<Id, Id>, edit replies: Replies) -> List<Choice> {
   claim shares_out(result, ids) and is_largest_first(result)
 
   var by_reply = Map<Reply?, Choice>()
   for at, id in ids {
     invariant shares_out(by_reply.values(), ids[..at])
 
-    path = tree.path(id)
-    name =
-      path.first_where(step => tree.places[step].level == level).map(step => tree.places[step].name)
+    name = holders.get(id).map(holder => tree.places[holder].name)
     reply = name.map(text => replies.for_name(text))
     by_reply.get_or_insert_by(reply, () => Choice { name, places: [] }).places.push(id)
   }

@@ -62,7 +62,7 @@ pub fn rank(tree: Tree, evidence: Evidence, edit budget: Budget) -> List<Ranked>
 
     score = scores.get_or_insert_by(
       (above, name, numbers),
-      () => reading.read_as(tree, evidence, id, edit budget).score,
+      () => reading.score_of(tree, evidence, id, edit budget),
     )
     ranked.push(Ranked { place: id, score })
   }

@@ -36,16 +36,8 @@ pub fn read_as(tree: Tree, evidence: Evidence, place: Id, edit budget: Budget) -
   }
 
   path = tree.path(place)
-  budget.spend(path.size + evidence.words.size)
-
-  named = path[..path.size - 1].filter(id => evidence.name_list(id) is not none)
-  owners = [place, place] + named.reversed()
-  proof path_has_named_ancestors(tree, evidence, path)
-  prove owners == owners_for(tree, evidence, place)
-  slots = [evidence.number_spans(tree.places[place].ranges, edit budget)]
-    + owners[1..].map(id => copy evidence.name_spans(id))
-  prove slots == slots_for(tree, evidence, place)
-  picks = selection.best_picks(slots, own_slots, edit budget)
+  (owners, picks) = best_picks_for(tree, evidence, path, edit budget)
+  budget.spend(picks.size * evidence.words.size)
 
   matches = picks.reversed().map(pick => {
     Match {
@@ -72,6 +64,47 @@ pub fn read_as(tree: Tree, evidence: Evidence, place: Id, edit budget: Budget) -
     number,
     unused: unused_words(evidence.words, matches),
   }
+}
+
+// Returns the score that `read_as` would give the place, for much less work.
+pub fn score_of(tree: Tree, evidence: Evidence, place: Id, edit budget: Budget) -> Int {
+  claim if succeeds and is_mentioned(tree, evidence, place) {
+    has_score(tree, evidence, place, result)
+  }
+
+  (_, picks) = best_picks_for(tree, evidence, tree.path(place), edit budget)
+  picks.sum(pick => pick.span.points)
+}
+
+// Shares out the words for the last place on `path`. Returns each slot's place, and the picks.
+fn best_picks_for(
+  tree: Tree,
+  evidence: Evidence,
+  path: [Id],
+  edit budget: Budget,
+) -> (List<Id>, List<Pick>) {
+  proved require tree.is_path(path)
+  spec last = path[path.size - 1]
+  claim if succeeds {
+    result.0 == owners_for(tree, evidence, last)
+      and selection.is_selection(slots_for(tree, evidence, last), result.1)
+  }
+
+  claim if succeeds and is_mentioned(tree, evidence, last) {
+    selection.is_best(slots_for(tree, evidence, last), own_slots, result.1)
+  }
+
+  place = path[path.size - 1]
+  budget.spend(path.size + evidence.words.size)
+
+  named = path[..path.size - 1].filter(id => evidence.name_list(id) is not none)
+  owners = [place, place] + named.reversed()
+  proof path_has_named_ancestors(tree, evidence, path)
+  prove owners == owners_for(tree, evidence, place)
+  slots = [evidence.number_spans(tree.places[place].ranges, edit budget)]
+    + owners[1..].map(id => copy evidence.name_spans(id))
+  prove slots == slots_for(tree, evidence, place)
+  (owners, selection.best_picks(slots, own_slots, edit budget))
 }
 
 fn kind_of(pick: Pick) -> MatchKind {

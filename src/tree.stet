@@ -103,38 +103,59 @@ pub fn Tree.shared_ancestor(self, ids: [Id]) -> Id? {
     }
   }
 
-  var shared = try ids.first()
+  var shared = try ids.first(), inside = Set<Id>()
   for at, id in ids {
     invariant every other: Id {
       @holds(other, shared)
         == (@holds(other, ids[0]) and every done in ids[..at] { @holds(other, done) })
     }
 
-    shared = try @meeting_place(shared, id)
+    invariant @all_inside(inside, shared)
+
+    shared = try @meeting_place(shared, id, edit inside)
   }
 
   shared
 }
 
-fn Tree.meeting_place(self, first: Id, second: Id) -> Id? {
+// `inside` has places that `first` is known to hold, so that no path is climbed twice.
+fn Tree.meeting_place(self, first: Id, second: Id, edit inside: Set<Id>) -> Id? {
+  proved require @all_inside(inside, first)
+  claim if result is some(shared) { @all_inside(inside, shared) }
   claim every other: Id {
     (@holds(other, first) and @holds(other, second))
       == (result is some(shared) and @holds(other, shared))
   }
 
   var a = first, b = second
-  while a != b {
+  while a != b and not inside.has(b) {
     invariant every other: Id {
       (@holds(other, first) and @holds(other, second)) == (@holds(other, a) and @holds(other, b))
+    }
+
+    invariant every id in inside {
+      every other: Id {
+        if @holds(other, a) and (id <= b or @holds(other, b)) { @holds(other, id) }
+      }
     }
 
     decreases Int(a) + Int(b)
 
     // The later of the two can't hold the earlier, so it's the one to move up.
+    inside.add(max(a, b))
     if a > b { a = try @places[a].parent } else { b = try @places[b].parent }
   }
 
   a
+}
+
+// Whether everything that holds `outer` also holds each of `ids`.
+spec fn Tree.all_inside(self, ids: Set<Id>, outer: Id) -> Bool {
+  every id in ids {
+    every other: Id {
+      if @holds(other, outer) { @holds(other, id) }
+    }
+  }
 }
 
 // Whether `path` starts at a root, and goes from parent to child at each step.
