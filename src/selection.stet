@@ -152,7 +152,6 @@ fn picks_by_start(slots: [List<Span>]) -> List<List<Pick>> {
     invariant has_only_offers(slots, starting_at)
 
     for at, span in spans {
-      invariant has_only_offers(slots, starting_at)
       invariant every pick: Pick {
         if (is_offered(slots, pick) and pick.slot < slot)
             or (pick.slot == slot and spans[..at].has(pick.span)) {

@@ -110,8 +110,6 @@ pub fn Tree.shared_ancestor(self, ids: [Id]) -> Id? {
         == (@holds(other, ids[0]) and every done in ids[..at] { @holds(other, done) })
     }
 
-    invariant @all_inside(inside, shared)
-
     shared = try @meeting_place(shared, id, edit inside)
   }
 
