@@ -4,11 +4,22 @@
 - **Should a word that contradicts the best path lower the confident answer?** "Elm Street, Chicago"
   fits the only Elm Street, in Springfield, better than it fits Chicago. The spec only asks the
   confident answer to stop at ties, so it's Elm Street, and "Chicago" is reported as unused.
+- **Should a match that isn't trusted still break a tie?** With two Springfields and no Elm Street,
+  "elm springfield" stops above both. But if only one has some other "… Street", "elm street
+  springfield" is confident of that one, with "elm" unused. A house number in one's range does the
+  same. The alternative is to rank again without the words that weren't trusted.
+- **Should a name's own abbreviation beat an exact word elsewhere?** It does if it has one or two
+  letters and is only part of the other name, as in St. Louis. But "oak ave" is confidently Ave
+  Maria's Oak Street and not an Oak Avenue, and "elm ct" is Elm Street in "CT" and not an Elm Court,
+  with nothing unused. The alternative is for near scores to tie, or a list of known abbreviations.
+- **Which number is meant, if several are in range?** "apt 5, 42 main street" gives number 5, and 42
+  is reported as unused. The alternative is the one nearest the name, or neither.
 - **May a number match a name?** The spec says "numbers match only ranges that contain them". That's
   read as a rule about ranges, so 66 still matches the same number in the name "Route 66". It never
   matches a different number.
 - **Is "1 200" one number?** Some countries group digits with a space, but "aisle 1 200" may mean two
-  numbers. It's read as two, and so is "12:30", so a range can match either half.
+  numbers. It's read as two, even with a thin space, and so are "12:30" and "3·5", so a range can
+  match either half.
 
 ## Rules that must always hold
 1. Everything in one result lies on one real path of my tree.
@@ -44,7 +55,9 @@
   numbers, a fraction slash, and typeset hyphens, dashes and minus signs.
 - A typo is a letter added, dropped or changed, or two neighbors swapped. The longer of the two words
   decides how many are allowed.
-- The lower score for one or two letters alone doesn't apply in scripts without capitals, as Chinese.
+- The lower score for one or two letters alone doesn't apply to a script without capitals, such as
+  Chinese.
 - A span's words are paired with a name's for the most points, before the bonus for neighbors. If
   several ways tie, the earlier words take the earlier ones of the name, even if that loses a bonus.
 - No word is ignored as filler. A caller that expects "the" or "near" should remove them first.
+  Any other word ends a span, so "home and garden" matches only one word of "Home & Garden".

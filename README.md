@@ -82,7 +82,8 @@ one span of adjacent words, and the leaf may take one number too. The score is t
 In a million places, an ordinary query takes under 100 ms, and one that ties with all of them about
 a second. Such a tree takes about a second to build, and under 500 MB. A query that needs more than
 `max_steps` (100 million) fails with `TooMuchWork`, and doesn't return a guess. The usual causes
-are a query of hundreds of words, and a path on which many levels compete for the same ones.
+are a query of hundreds of words, and a path on which many levels compete for the same ones. A
+hostile query of 300 KB can take over a gigabyte before it's refused, so limit a stranger's text.
 
 ## What's proved
 
@@ -93,7 +94,8 @@ For every answer that `resolve` returns:
 - A number that's matched to a range is inside one of that place's ranges.
 - That number is written in the query, as digits with any minus sign, or as one symbol such as ⑫.
   It isn't a piece of a longer run of letters and digits, or of something like "3.5", "1,200" or
-  "1/2". It hasn't lost a sign or a point that came after a space or at the start.
+  "1/2". It hasn't lost a sign or a point that came after a space or at the start, even with quotes
+  or brackets in between.
 - The confident answer is at or above every place in `best`. If there are several, it's their
   deepest shared ancestor, and is none only if they have none. If there's one, it's that place, or
   with words left over, the deepest whose match is a whole name.
@@ -111,13 +113,14 @@ These start from the spans that were found for each place's names, and from thei
 
 - **Which spans resemble a name, their points, and whether they're the whole name.** Each row of the
   table has examples. A plain version of the table, which tries every reading, is compared with
-  whole answers on 6,000 small random trees, half of them with every kind of slip.
+  whole answers on 6,000 small random trees, half of them with every kind of slip. Other tests check
+  that shuffling a name's words changes only the bonus, and that "st" stays with its own name.
 - **The choice of question:** that one is asked whenever it would help, that no level would do
-  better, and which names are one choice. Those are compared on the same trees.
+  better, which names are one choice, and what each is called. Those are compared on the same trees.
 - **Splitting text into words,** beyond what's said of numbers above. That proof reads the query
   after invisible characters are dropped and typeset or Arabic marks are made plain, and trusts
-  Unicode's tables. That step is tested, as are signs after other punctuation, and that a number
-  that stands alone is always noticed.
+  Unicode's tables. That step is tested, as are a sign with no space before it ("floor:-1"), digits
+  around an apostrophe ("5'6"), and that a number that stands alone is always noticed.
 - **That a query gets an answer,** and not `TooMuchWork`, and how long it takes. test/large.stet runs
   a million places and some hostile queries.
 
