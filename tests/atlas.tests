@@ -1,4 +1,4 @@
-// A small hierarchy that the tests share.
+// Small hierarchies that the tests share.
 import locate { Hierarchy, Id, Range }
 
 pub fn atlas() -> Hierarchy {
@@ -26,6 +26,26 @@ pub fn atlas() -> Hierarchy {
   _ = places.add("Montréal", quebec)
   ontario = places.add("Ontario", canada)
   _ = places.add("Washington", ontario)
+  places
+}
+
+// Its two Springfields have different streets.
+pub fn midwest() -> Hierarchy {
+  var places = Hierarchy.new()
+  usa = places.add("USA")
+
+  illinois = places.add("Illinois", usa, aliases: ["IL"])
+  capital = places.add("Springfield", illinois)
+  _ = places.add("Main Street", capital, ranges: [Range { first: 1, last: 99 }])
+  _ = places.add("Elm Street", capital, ranges: [Range { first: 1, last: 99 }])
+  chicago = places.add("Chicago", illinois)
+  _ = places.add("Wacker Drive", chicago, ranges: [Range { first: 1, last: 99 }])
+
+  missouri = places.add("Missouri", usa, aliases: ["MO"])
+  ozarks = places.add("Springfield", missouri)
+  _ = places.add("Oak Avenue", ozarks, ranges: [Range { first: 1, last: 199 }])
+
+  _ = places.add("Canada")
   places
 }
 
