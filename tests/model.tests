@@ -98,16 +98,49 @@ fn expect_ranking(world: World, answer: Answer) {
     == expected.filter(each => each.1 == expected[0].1).map(each => each.0)
 }
 
-fn expect_confidence(world: World, answer: Answer) {
-  paths = answer.best.map(id => world.nodes[Int(id)].path)
-  common = paths.flat_map(path => path).filter(at => paths.all(path => path.has(at)))
-  confident = answer.confident.map(id => Int(id))
-  if paths.size == 1 and not answer.unused.is_empty() {
-    named = answer.candidates[0].matches.filter(each => each.kind == :whole_name)
-    expect confident == named.map(each => Int(each.place)).max()
-  } else {
-    expect confident == common.max()
+fn World.all_places(self) -> List<Int> { List.filled_by(@nodes.size, at => at) }
+
+fn plain_ancestor(world: World, places: [Int]) -> Int? {
+  paths = places.map(at => world.nodes[at].path)
+  paths.flat_map(path => path).filter(at => paths.all(path => path.has(at))).max()
+}
+
+fn last_named_in_full(candidate: Candidate) -> Int? {
+  candidate.matches.filter(each => each.kind == :whole_name).map(each => Int(each.place)).max()
+}
+
+// The places that a run of the candidate's unused words names exactly, if none is on its path.
+fn named_by_unused(world: World, candidate: Candidate) -> List<Int> {
+  var rivals = List<Int>()
+  for start in 0..world.query.size {
+    for end in start + 1..=world.query.size {
+      if candidate.matches.any(each => each.start < end and start < each.end) { continue }
+      named = world.all_places().filter(at => {
+        world.nodes[at].names.any(name => plain_scores.words_of(name) == world.query[start..end])
+      })
+
+      if not candidate.path.any(id => named.has(Int(id))) { rivals.append(named) }
+    }
   }
+
+  rivals
+}
+
+fn expect_confidence(world: World, answer: Answer) {
+  tops = answer.candidates[..answer.best.size]
+  settled = if tops is [top] and not top.unused.is_empty() {
+    last_named_in_full(top)
+  } else {
+    plain_ancestor(world, tops.map(top => Int(top.place)))
+  }
+
+  place = settled else {
+    expect answer.confident is none
+    return
+  }
+
+  rivals = tops.flat_map(top => named_by_unused(world, top))
+  expect answer.confident.map(id => Int(id)) == plain_ancestor(world, rivals + [place])
 }
 
 fn expect_question(world: World, answer: Answer) {

@@ -1,6 +1,6 @@
 // Types a known name loosely, and checks where it leads. These say nothing about points, so they
 // can find a fault in the table of scores, which model.tests takes as given.
-import locate { Hierarchy }
+import locate { Hierarchy, Id }
 import random
 
 const street_words: List<Text> = ["north", "main", "street", "road", "fort", "drive", "улица"]
@@ -52,5 +52,30 @@ test "the order of a name's words changes nothing but the bonus for neighbors" {
     after = score_for_all(places, typed)
     expect (before is none) == (after is none)
     expect ((before else 0) - (after else 0)).abs() <= 5 * (size - 1)
+  }
+}
+
+// No word of one of these resembles a word of another.
+const unlike_names: List<Text> = [
+  "Peru", "Costa Rica", "Québec", "New South Wales", "Kyoto", "Addis Ababa", "Москва", "Fiji",
+]
+
+test "words that name two places never settle on just one of them" {
+  for seed in 0..1000 {
+    var rng = random.new(u32(seed)), places = Hierarchy.new(), ids = List<Id>()
+    for name in unlike_names {
+      parent = if rng.chance(0.2) { none } else { rng.choice(ids) }
+      ids.push(places.add(name, parent))
+    }
+
+    (meant, other) = (ids[rng.below(ids.size)], ids[rng.below(ids.size)])
+    named = places.path(meant).filter(id => id == meant or rng.chance(0.5)) + [other]
+    var typed = Set.of(named).map(id => copy places.place(id).name)
+    if rng.chance(0.5) { typed.push("please") }
+    rng.shuffle(edit typed)
+
+    shared = places.shared_ancestor([meant, other])
+    expected = if shared == meant { other } else if shared == other { meant } else { shared }
+    expect places.resolve(typed.join(" ")).confident == expected
   }
 }
