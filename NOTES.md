@@ -1,9 +1,6 @@
 # Notes
 
 ## Open questions
-- **Should a word that contradicts the best path lower the confident answer?** "Elm Street, Chicago"
-  fits the only Elm Street, in Springfield, better than it fits Chicago. The spec only asks the
-  confident answer to stop at ties, so it's Elm Street, and "Chicago" is reported as unused.
 - **Should a match that isn't trusted still break a tie?** With two Springfields and no Elm Street,
   "elm springfield" stops above both. But if only one has some other "… Street", "elm street
   springfield" is confident of that one, with "elm" unused. A house number in one's range does the
@@ -24,8 +21,9 @@
 ## Rules that must always hold
 1. Everything in one result lies on one real path of my tree.
 2. No word of mine is used twice in a result, and every word that wasn't used is reported.
-3. When several places fit equally well, the confident answer doesn't pick one. It stops at their
-   shared ancestor, however few results I asked to see.
+3. The confident answer is at or above every best place and every rival, however few results I asked
+   to see. A rival never takes it deeper. If the best places use every word, there are no rivals, and
+   a tie stops exactly at their shared ancestor.
 4. My number is only ever put in a range that contains it, and is never read as another number.
 5. A place that fits my words better is never ranked below one that fits them worse, or left out
    for it.

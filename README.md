@@ -56,10 +56,25 @@ branch that skips some. `add` fails with an `AddError` if a place doesn't fit, a
 |-|-|
 | `candidates` | The best `max_candidates` (10) places, best first. Each has its `path`, `score`, `matches`, `number` and `unused` words. |
 | `best` | All the places that tie for the top score, listed or not. |
-| `confident` | Their shared ancestor, or the best place if there's just one. But if that one left words over, it's the last place on its path that was named in full. It may be none. |
-| `unused` | The words that the top candidate left over. Show them, since they may contradict it. |
+| `confident` | The deepest place that the words settle, as below. It may be none. |
+| `rivals` | Other places that the words may mean, in the order they were added. Show them, or ask about them. |
+| `unused` | The words that the top candidate left over. Show them, since a misspelled one may contradict it. |
 | `question` | The `level` whose name leaves the fewest of `best` on average, and its `choices`. It's none if no level helps. |
 | `words` | The query's words, which a match's `start` and `end` count. |
+
+## The confident answer
+
+The best places *settle* their shared ancestor, or the best place if there's just one. But if that
+one left words over, they settle the last place on its path that was named in full.
+
+A best place that leaves words over may have *rivals*:
+- If a run of those words is exactly a whole name or alias, word for word, every place of that name
+  is a rival, unless one of them is on the best place's path. So "elm street chicago" isn't confident
+  of Springfield's Elm Street. A misspelled or partial name makes no rival.
+
+`confident` is the shared ancestor of the settled place and all the rivals, and `rivals` lists those
+that lie outside the settled place. If no place is settled, they're none and empty. Rivals have no
+effect on the scores, `best` or the question.
 
 ## Scores
 

@@ -12,8 +12,9 @@ import ./src/budget { Budget }
 import ./src/evidence { Evidence }
 import ./src/names { Index }
 import ./src/questions
-import ./src/ranking
+import ./src/ranking { Ranking }
 import ./src/reading
+import ./src/rivals
 import ./src/tree { Tree }
 import ./src/words
 
@@ -47,8 +48,13 @@ pub data Answer {
   unused: List<Text>,  // The words that the first candidate left over, or all if nothing matched.
   best: List<Id>,  // Every place that ties for the top score, whether or not it's listed above.
 
-  // The deepest place that the query settles, if there is one. It holds all of `best`.
+  // The deepest place that the query settles, if there is one. It holds all of `best`, and all of
+  // `rivals`.
   confident: Id?,
+
+  // The other places that the words may mean, which keep `confident` from going deeper. They're in
+  // the order that they were added.
+  rivals: List<Id>,
 
   // What to ask to tell `best` apart. It's none if there's no tie, or no level would help.
   question: Question?,
@@ -129,14 +135,18 @@ pub fn Hierarchy.resolve(self, query: Str, options: Options = Options {}) -> Ans
 
   claim if succeeds { result.words == words.split(query).map(word => word.text) }
   claim if succeeds and result.best.is_empty() {
-    result.unused == result.words and result.confident is none
+    result.unused == result.words and result.confident is none and result.rivals.is_empty()
   }
 
   // The answer rests on a best reading of the top place, even if no candidates are listed.
   claim if succeeds and not result.best.is_empty() {
     spans = @evidence_for(query, options.max_steps)
     any top: Candidate {
-      reading.is_best_reading(top, @tree, spans) and rests_on(result, top, words.split(query))
+      reading.is_best_reading(top, @tree, spans)
+        and rests_on(result, top, words.split(query))
+        and any settled: Id? {
+          is_settled(settled, result.best, top, @tree) and is_held_back(result, settled, @tree)
+        }
     }
   }
 
@@ -148,17 +158,17 @@ pub fn Hierarchy.resolve(self, query: Str, options: Options = Options {}) -> Ans
     }
   }
 
-  // The confident answer never leaves out one of the best places, and with a tie it's the deepest
-  // place that doesn't.
+  // The confident answer never leaves out one of the best places, or one of their rivals.
   claim if succeeds and result.confident is some(confident) {
-    every id in result.best { @tree.holds(confident, id) }
+    (every id in result.best { @tree.holds(confident, id) })
+      and every id in result.rivals { @tree.holds(confident, id) }
   }
 
-  claim if succeeds and result.best.size > 1 {
-    every other: Id {
-      if every id in result.best { @tree.holds(other, id) } {
-        result.confident is some(confident) and @tree.holds(other, confident)
-      }
+  // Only a word that's left over can make a rival.
+  claim if succeeds {
+    spans = @evidence_for(query, options.max_steps)
+    if every id in result.best { reading.uses_every_word(@tree, spans, id) } {
+      result.rivals.is_empty()
     }
   }
 
@@ -168,7 +178,7 @@ pub fn Hierarchy.resolve(self, query: Str, options: Options = Options {}) -> Ans
 
   var budget = Budget(options.max_steps)
   found = Evidence(@tree, @index, query, edit budget)
-  ranked = ranking.rank(@tree, found, edit budget)
+  Ranking { places: ranked, searched } = ranking.rank(@tree, found, edit budget)
   candidates = ranked.first_items(options.max_candidates)
     .map(each => reading.read_as(@tree, found, each.place, edit budget))
   proof ranking.first_places_are_best(candidates, options.max_candidates, ranked, @tree, found)
@@ -182,6 +192,7 @@ pub fn Hierarchy.resolve(self, query: Str, options: Options = Options {}) -> Ans
     unused: typed,
     best,
     confident: none,
+    rivals: [],
     question: none,
   }
 
@@ -189,12 +200,19 @@ pub fn Hierarchy.resolve(self, query: Str, options: Options = Options {}) -> Ans
   prove best.first() == top.place and reading.is_best_reading(top, @tree, found)
   prove reading.goes_downward(top.matches) and reading.lies_on_one_path(top, @tree)
   proof tree.path_holds_its_end(@tree, top.path)
-  confident = if best.size > 1 { @tree.shared_ancestor(best) } else { trusted_place(top) }
-  prove if confident is some(outer) {
+  settled = if best.size > 1 { @tree.shared_ancestor(best) } else { trusted_place(top) }
+  prove if settled is some(outer) {
     every id in best { @tree.holds(outer, id) }
   }
 
-  prove best.size > 1 or is_trusted(confident, top)
+  var confident: Id? = none, others = List<Id>()
+  if settled is some(place) {
+    samples = searched.filter(each => each.score == first.score).map(each => each.place)
+    others = rivals.outside(place, samples, @tree, @index, found, edit budget)
+    confident = @tree.shared_ancestor(others + [place])
+  }
+
+  prove is_settled(settled, best, top, @tree)
   prove top.unused == reading.left_over(words.split(query), top.matches)
   prove identical(found, @evidence_for(query, options.max_steps))
   prove every each in candidates { best.has(each.place) or each.score < candidates[0].score }
@@ -205,6 +223,7 @@ pub fn Hierarchy.resolve(self, query: Str, options: Options = Options {}) -> Ans
     unused: top.unused,
     best,
     confident,
+    rivals: others,
     question: @question(best),
   }
 }
@@ -230,7 +249,31 @@ spec fn rests_on(answer: Answer, top: Candidate, query: [words.Word]) -> Bool {
     and (answer.candidates.is_empty() or answer.candidates[0] == top)
     and answer.unused == top.unused
     and answer.unused == reading.left_over(query, top.matches)
-    and (answer.best.size > 1 or is_trusted(answer.confident, top))
+}
+
+// Whether `place` is what the best places settle, before any rival is counted.
+spec fn is_settled(place: Id?, best: [Id], top: Candidate, tree: Tree) -> Bool {
+  if best.size > 1 { is_shared_ancestor(place, best, tree) } else { is_trusted(place, top) }
+}
+
+// Whether the confident answer has gone up from `settled` just far enough to hold the rivals.
+spec fn is_held_back(answer: Answer, settled: Id?, tree: Tree) -> Bool {
+  place = settled else return answer.confident is none and answer.rivals.is_empty()
+  tree.lie_outside(answer.rivals, place)
+    and is_shared_ancestor(answer.confident, answer.rivals + [place], tree)
+    and (answer.confident == settled or not answer.rivals.is_empty())
+}
+
+// Whether `place` is the deepest one that holds all of `ids`, and is none only if no place does.
+spec fn is_shared_ancestor(place: Id?, ids: [Id], tree: Tree) -> Bool {
+  (if place is some(shared) {
+    every id in ids { tree.holds(shared, id) }
+  })
+    and every other: Id {
+      if every id in ids { tree.holds(other, id) } {
+        place is some(shared) and tree.holds(other, shared)
+      }
+    }
 }
 
 // Whether `place` is the candidate's own if it used every word, or else the deepest one that was

@@ -15,6 +15,14 @@ const spacing_penalty = 15
 pub data Span { start: Size, end: Size, points: Int, is_whole_name: Bool }
   where start < end and points > 0
 
+// The places that go by a name, in the order they were added, and where each run of the query's
+// words that's exactly that name starts and ends.
+pub data ExactName { places: [Id], runs: List<(Size, Size)> }
+
+pub fn ExactName.belongs_to(self, place: Id) -> Bool {
+  @places.get(@places.partition_point(each => each < place)) == place
+}
+
 type TermId = index of Index.terms
 type NameId = index of Index.names
 
@@ -182,28 +190,53 @@ fn points_as_part(typed: [Word], points: Int) -> Int {
 
 // Returns the names that a span spells out in full, but with other gaps, as "newyork" does.
 fn Index.respaced_names(self, query: [Word], edit budget: Budget) -> Map<NameId, List<Span>> {
-  terms = query.map(word => @term_ids.get(word.key))
   var found = Map<NameId, List<Span>>()
+  @each_spelled_out(query, edit budget, (id, start, end, has_same_gaps) => {
+    if not has_same_gaps {
+      points = query[start..end].sum(word => word_points(word, :same)) - spacing_penalty
+      found.get_or_insert(id, []).push(Span { start, end, points, is_whole_name: true })
+    }
+  })
+
+  found
+}
+
+// Returns the names that are in `query` word for word.
+pub fn Index.exact_names(self, query: [Word], edit budget: Budget) -> List<ExactName> {
+  from self
+
+  var found = Map<NameId, List<(Size, Size)>>()
+  @each_spelled_out(query, edit budget, (id, start, end, has_same_gaps) => {
+    if has_same_gaps { found.get_or_insert(id, []).push((start, end)) }
+  })
+
+  found.map((id, runs) => ExactName { places: @names[id].places, runs })
+}
+
+// Calls `visit` for each run of words that has just the letters of a name, with that name, the
+// run's start and end, and whether the gaps are the same too.
+fn Index.each_spelled_out(
+  self,
+  query: [Word],
+  edit budget: Budget,
+  visit: fn(NameId, Size, Size, Bool),
+) {
+  terms = query.map(word => @term_ids.get(word.key))
   for start in 0..query.size {
-    var joined = "", points = -spacing_penalty
+    var joined = ""
     for end in start + 1..=query.size {
       budget.spend(1)
       words.run_on(edit joined, query[end - 1])
-      points += word_points(query[end - 1], :same)
       if joined.size > @longest_run_together { break }
       if not @run_together_sizes.has(joined.size) { continue }
 
       budget.spend(end - start)
       for id in @run_together.get(joined) else continue {
         budget.spend(@names[id].terms.size)
-        if @names[id].terms.map(term => some(term)) != terms[start..end] {
-          found.get_or_insert(id, []).push(Span { start, end, points, is_whole_name: true })
-        }
+        visit(id, start, end, @names[id].terms.map(term => some(term)) == terms[start..end])
       }
     }
   }
-
-  found
 }
 
 fn word_points(word: Word, likeness: Likeness) -> Int {

@@ -9,6 +9,9 @@ import ./tree { Id, Tree }
 
 pub data Ranked { place: Id, score: Int }
 
+// `searched` has the first of each group of `places` that the query says the same about.
+pub data Ranking { places: List<Ranked>, searched: List<Ranked> }
+
 // Stands for the lists of spans that match the names along a path. Zero is a path with none.
 type Trail = Size
 
@@ -17,13 +20,14 @@ type Trail = Size
 //
 // A word such as "street" can mention most of a tree. But places with the same trail and the same
 // numbers have the same score, so only the first of them is searched.
-pub fn rank(tree: Tree, evidence: Evidence, edit budget: Budget) -> List<Ranked> {
-  claim if succeeds { is_ranking(result, tree, evidence) }
+pub fn rank(tree: Tree, evidence: Evidence, edit budget: Budget) -> Ranking {
+  claim if succeeds { is_ranking(result.places, tree, evidence) }
+  claim if succeeds { has_right_scores(result.searched, tree, evidence) }
 
   var trails = SideTable<Id, Trail>.filled(tree.places, 0)
   var longer_trails = Map<(Trail, ListId), Trail>()
   var scores = Map<(Trail, ListId?, List<Span>), Int>()
-  var ranked = List<Ranked>()
+  var ranked = List<Ranked>(), searched = List<Ranked>()
   spec var trail_slots: List<List<List<Span>>> = [[]]  // What each trail stands for.
   for id: Id, place in tree.places {
     invariant explains_trails(trail_slots, longer_trails, evidence)
@@ -35,6 +39,7 @@ pub fn rank(tree: Tree, evidence: Evidence, edit budget: Budget) -> List<Ranked>
 
     invariant explains_scores(trail_slots, scores, evidence)
     invariant has_right_scores(ranked, tree, evidence)
+    invariant has_right_scores(searched, tree, evidence)
     invariant has_all_mentioned(ranked, tree, evidence, Int(id))
     invariant every i, each in ranked {
       Int(each.place) < Int(id) and every j in 0..i { ranked[j].place < each.place }
@@ -60,15 +65,17 @@ pub fn rank(tree: Tree, evidence: Evidence, edit budget: Budget) -> List<Ranked>
     if evidence.name_spans(id).is_empty() and numbers.is_empty() { continue }
     prove reading.is_mentioned(tree, evidence, id)
 
-    score = scores.get_or_insert_by(
-      (above, name, numbers),
-      () => reading.score_of(tree, evidence, id, edit budget),
-    )
+    score = scores.get_or_insert_by((above, name, numbers), () => {
+      first = Ranked { place: id, score: reading.score_of(tree, evidence, id, edit budget) }
+      searched.push(first)
+      first.score
+    })
+
     ranked.push(Ranked { place: id, score })
   }
 
   ranked.sort_by_int(each => -each.score)
-  ranked
+  Ranking { places: ranked, searched }
 }
 
 // Returns the places that have the first one's score.

@@ -39,17 +39,7 @@ pub fn read_as(tree: Tree, evidence: Evidence, place: Id, edit budget: Budget) -
   (owners, picks) = best_picks_for(tree, evidence, path, edit budget)
   budget.spend(picks.size * evidence.words.size)
 
-  matches = picks.reversed().map(pick => {
-    Match {
-      place: owners[pick.slot],
-      start: pick.span.start,
-      end: pick.span.end,
-      kind: kind_of(pick),
-    }
-  })
-
-  prove reports(matches, picks, owners)
-
+  matches = matches_of(picks, owners)
   number = if picks.first() is some(pick) and pick.slot == number_slot {
     evidence.words[pick.span.start].number
   } else {
@@ -64,6 +54,16 @@ pub fn read_as(tree: Tree, evidence: Evidence, place: Id, edit budget: Budget) -
     number,
     unused: unused_words(evidence.words, matches),
   }
+}
+
+// Returns the matches that `read_as` would give the place, and copies none of the words.
+pub fn matches_for(tree: Tree, evidence: Evidence, place: Id, edit budget: Budget) -> List<Match> {
+  claim if succeeds and is_mentioned(tree, evidence, place) {
+    are_best_matches(result, tree, evidence, place)
+  }
+
+  (owners, picks) = best_picks_for(tree, evidence, tree.path(place), edit budget)
+  matches_of(picks, owners)
 }
 
 // Returns the score that `read_as` would give the place, for much less work.
@@ -105,6 +105,19 @@ fn best_picks_for(
     + owners[1..].map(id => copy evidence.name_spans(id))
   prove slots == slots_for(tree, evidence, place)
   (owners, selection.best_picks(slots, own_slots, edit budget))
+}
+
+fn matches_of(picks: [Pick], owners: [Id]) -> List<Match> {
+  claim reports(result, picks, owners)
+
+  picks.reversed().map(pick => {
+    Match {
+      place: owners[pick.slot],
+      start: pick.span.start,
+      end: pick.span.end,
+      kind: kind_of(pick),
+    }
+  })
 }
 
 fn kind_of(pick: Pick) -> MatchKind {
@@ -196,6 +209,26 @@ pub spec fn is_best_reading(candidate: Candidate, tree: Tree, evidence: Evidence
     selection.is_best(slots_for(tree, evidence, candidate.place), own_slots, picks)
       and candidate.score == selection.points_of(picks)
       and reports(candidate.matches, picks, owners_for(tree, evidence, candidate.place))
+  }
+}
+
+// Whether the query mentions the place, and no best way to share out the words leaves one over.
+pub spec fn uses_every_word(tree: Tree, evidence: Evidence, place: Id) -> Bool {
+  is_mentioned(tree, evidence, place) and every matches: List<Match> {
+    if are_best_matches(matches, tree, evidence, place) {
+      every at in 0..evidence.words.size {
+        any each in matches { each.start <= at < each.end }
+      }
+    }
+  }
+}
+
+spec fn are_best_matches(matches: [Match], tree: Tree, evidence: Evidence, place: Id) -> Bool {
+  opaque
+
+  any picks: List<Pick> {
+    selection.is_best(slots_for(tree, evidence, place), own_slots, picks)
+      and reports(matches, picks, owners_for(tree, evidence, place))
   }
 }
 

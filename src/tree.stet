@@ -147,6 +147,29 @@ fn Tree.meeting_place(self, first: Id, second: Id, edit inside: Set<Id>) -> Id? 
   a
 }
 
+// Returns those of `ids` that `outer` doesn't hold, in the order that they were added.
+pub fn Tree.outside(self, outer: Id, ids: Set<Id>) -> List<Id> {
+  claim @lie_outside(result, outer)
+  claim every id: Id {
+    result.has(id) == (ids.has(id) and Int(id) < @places.size and not @holds(outer, id))
+  }
+
+  var is_inside = SideTable<Id, Bool>.filled(@places, false), found = List<Id>()
+  for id: Id, place in @places {
+    is_inside[id] = id == outer or (place.parent is some(parent) and is_inside[parent])
+    if not is_inside[id] and ids.has(id) { found.push(id) }
+  }
+
+  found
+}
+
+// Whether `outer` holds none of `ids`, and each of them comes once, in the order they were added.
+pub spec fn Tree.lie_outside(self, ids: [Id], outer: Id) -> Bool {
+  every i, id in ids {
+    not @holds(outer, id) and every j in 0..i { ids[j] < id }
+  }
+}
+
 // Whether everything that holds `outer` also holds each of `ids`.
 spec fn Tree.all_inside(self, ids: Set<Id>, outer: Id) -> Bool {
   every id in ids {

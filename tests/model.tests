@@ -135,12 +135,14 @@ fn expect_confidence(world: World, answer: Answer) {
   }
 
   place = settled else {
-    expect answer.confident is none
+    expect answer.confident is none and answer.rivals.is_empty()
     return
   }
 
   rivals = tops.flat_map(top => named_by_unused(world, top))
   expect answer.confident.map(id => Int(id)) == plain_ancestor(world, rivals + [place])
+  expect answer.rivals.map(id => Int(id))
+    == world.all_places().filter(at => rivals.has(at) and not world.nodes[at].path.has(place))
 }
 
 fn expect_question(world: World, answer: Answer) {

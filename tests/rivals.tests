@@ -1,18 +1,22 @@
 // What the words that a best place leaves over do to the confident answer.
-import locate { Options }
-import ./atlas { label, midwest }
+import locate { Hierarchy, Options }
+import ./atlas { atlas, label, midwest }
 
 const elm_street = "USA/Illinois/Springfield/Elm Street"
+const capital = "USA/Illinois/Springfield"
+const ozarks = "USA/Missouri/Springfield"
 
 fn best(query: Str) -> List<Text> {
   places = midwest()
   places.resolve(query).best.map(id => label(places, id))
 }
 
-fn confident(query: Str) -> Text {
-  places = midwest()
-  answer = places.resolve(query, Options { max_candidates: each(0, 1, 10) })
-  label(places, answer.confident)
+// The confident answer and then the rivals, however few candidates are listed.
+fn verdict(query: Str, places: Hierarchy = midwest()) -> List<Text> {
+  answer = places.resolve(query, Options { max_candidates: 0 })
+  listed = places.resolve(query)
+  expect listed.confident == answer.confident and listed.rivals == answer.rivals
+  [label(places, answer.confident)] + answer.rivals.map(id => label(places, id))
 }
 
 test "a word that names a place elsewhere holds the confident answer back" {
@@ -20,14 +24,33 @@ test "a word that names a place elsewhere holds the confident answer back" {
   top = midwest().resolve("elm street springfield mo").candidates[0]
   expect top.score == 305 and top.unused == ["mo"]
 
-  expect confident("elm street springfield mo") == "USA"
-  expect confident("elm street chicago") == "USA/Illinois"
-  expect confident("elm street canada") == "none"
+  expect verdict("elm street springfield mo") == ["USA", "USA/Missouri"]
+  expect verdict("elm street chicago") == ["USA/Illinois", "USA/Illinois/Chicago"]
+  expect verdict("elm street canada") == ["none", "Canada"]
 }
 
-test "every place of that name counts" { expect confident("wacker drive springfield") == "USA" }
+test "every place of that name counts" {
+  expect verdict("wacker drive springfield") == ["USA", capital, ozarks]
+}
 
 test "a stray word, a misspelled name or a name on the path holds nothing back" {
   query = each("elm street please", "elm street chicgo", "springfield elm street springfield")
-  expect confident(query) == elm_street
+  expect verdict(query) == [elm_street]
+}
+
+test "a name is found among other unused words, but only word for word" {
+  street = "USA/Illinois/Chicago/State Street"
+  expect verdict("state street chicago near MONTREAL please", atlas())
+    == ["none", "Canada/Québec/Montréal"]
+  expect verdict("state street chicago illinois in new york or ny", atlas())
+    == ["USA", "USA/New York", "USA/New York/New York"]
+
+  name = each("york", "york new", "newyork", "new big york", "mont real")
+  expect verdict("state street chicago {name}", atlas()) == [street]
+}
+
+test "rivals are only listed outside a place that the best ones settle" {
+  expect verdict("chicago missouri") == ["USA"]
+  expect verdict("chicago missouri canada") == ["none"]
+  expect verdict("chicago springfield il") == ["USA", ozarks]
 }
