@@ -54,3 +54,24 @@ test "rivals are only listed outside a place that the best ones settle" {
   expect verdict("chicago missouri canada") == ["none"]
   expect verdict("chicago springfield il") == ["USA", ozarks]
 }
+
+test "a match that isn't trusted doesn't break a tie" {
+  query = each("pine avenue springfield", "150 pine springfield")
+  expect best(query) == ["{ozarks}/Oak Avenue"]
+  expect verdict(query) == ["USA", capital]
+}
+
+test "nor do several that tie with each other" {
+  expect best("pine street springfield") == ["{capital}/Main Street", elm_street]
+  expect verdict("pine street springfield") == ["USA", ozarks]
+  expect verdict("pine street springfield il") == [capital]
+}
+
+test "a number is trusted if every word is used, or its place is named in full" {
+  query = each("150 springfield", "150 oak avenue please")
+  expect verdict(query) == ["{ozarks}/Oak Avenue"]
+  expect midwest().resolve(query).candidates[0].number == 150
+
+  // Only the number tells the two Main Streets apart.
+  expect verdict("150 main street please", atlas()) == ["{ozarks}/Main Street"]
+}
