@@ -86,16 +86,25 @@ fn as_spoken(name: Str) -> Text {
   if words.is_empty() { name } else { plain_scores.without_gaps(words) }
 }
 
-fn expect_ranking(world: World, answer: Answer) {
-  var expected = List<(Int, Int)>()
+// Each place that matches, and its score.
+fn plain_ranking(world: World) -> List<(Int, Int)> {
+  var ranking = List<(Int, Int)>()
   for at in 0..world.nodes.size {
-    if plain_score(world, at, 0, [], false) is some(score) { expected.push((at, score)) }
+    if plain_score(world, at, 0, [], false) is some(score) { ranking.push((at, score)) }
   }
 
-  expected.sort_by(((_, score)) => -score)
+  ranking.sort_by(((_, score)) => -score)
+  ranking
+}
+
+fn plain_best(ranking: [(Int, Int)]) -> List<Int> {
+  ranking.filter(each => each.1 == ranking[0].1).map(each => each.0)
+}
+
+fn expect_ranking(world: World, answer: Answer) {
+  expected = plain_ranking(world)
   expect answer.candidates.map(each => (Int(each.place), each.score)) == expected
-  expect answer.best.map(id => Int(id))
-    == expected.filter(each => each.1 == expected[0].1).map(each => each.0)
+  expect answer.best.map(id => Int(id)) == plain_best(expected)
 }
 
 fn World.all_places(self) -> List<Int> { List.filled_by(@nodes.size, at => at) }
@@ -126,6 +135,19 @@ fn named_by_unused(world: World, candidate: Candidate) -> List<Int> {
   rivals
 }
 
+// The places that would be best if only the words that the candidate trusts matched anything.
+fn best_for_trusted_words(world: World, candidate: Candidate) -> List<Int> {
+  if candidate.unused.is_empty() { return [] }
+  last = last_named_in_full(candidate) else return []
+
+  var query: List<Text> = world.query.map(_ => "zzz")
+  for each in candidate.matches.filter(each => world.nodes[last].path.has(Int(each.place))) {
+    for at in each.start..each.end { query[at] = world.query[at] }
+  }
+
+  plain_best(plain_ranking(World { ..world, query }))
+}
+
 fn expect_confidence(world: World, answer: Answer) {
   tops = answer.candidates[..answer.best.size]
   settled = if tops is [top] and not top.unused.is_empty() {
@@ -139,7 +161,7 @@ fn expect_confidence(world: World, answer: Answer) {
     return
   }
 
-  rivals = tops.flat_map(top => named_by_unused(world, top))
+  rivals = tops.flat_map(top => named_by_unused(world, top) + best_for_trusted_words(world, top))
   expect answer.confident.map(id => Int(id)) == plain_ancestor(world, rivals + [place])
   expect answer.rivals.map(id => Int(id))
     == world.all_places().filter(at => rivals.has(at) and not world.nodes[at].path.has(place))

@@ -1,6 +1,6 @@
 // Types a known name loosely, and checks where it leads. These say nothing about points, so they
 // can find a fault in the table of scores, which model.tests takes as given.
-import locate { Hierarchy, Id }
+import locate { Hierarchy, Id, Range }
 import random
 
 const street_words: List<Text> = ["north", "main", "street", "road", "fort", "drive", "улица"]
@@ -77,5 +77,29 @@ test "words that name two places never settle on just one of them" {
     shared = places.shared_ancestor([meant, other])
     expected = if shared == meant { other } else if shared == other { meant } else { shared }
     expect places.resolve(typed.join(" ")).confident == expected
+  }
+}
+
+test "a street that the tree lacks never makes the answer surer of its town" {
+  towns: List<Text> = ["Salem", "Dover", "Fort Wayne"]
+  kinds: List<Text> = ["Street", "Avenue", "Road"]
+  for seed in 0..1000 {
+    var rng = random.new(u32(seed)), places = Hierarchy.new()
+    root = places.add("Utopia")
+    for state_name in unlike_names[..3] {
+      state = places.add(state_name, root)
+      for town_name in towns.filter(_ => rng.chance(0.7)) {
+        town = places.add(town_name, state)
+        for kind in kinds.filter(_ => rng.chance(0.4)) {
+          _ = places.add("Oak {kind}", town, ranges: [Range { first: 1, last: rng.between(1, 9) }])
+        }
+      }
+    }
+
+    known = "{towns[rng.below(3)]} {if rng.chance(0.3) { unlike_names[rng.below(3)] } else { "" }}"
+    lacking = "{rng.between(1, 12)} Pine {if rng.chance(0.7) { kinds[rng.below(3)] } else { "" }}"
+    before = places.resolve(known).confident else continue
+    after = places.resolve("{lacking} {known}").confident else continue
+    expect places.path(before).has(after)
   }
 }
