@@ -1,10 +1,6 @@
 # Notes
 
 ## Open questions
-- **Should a match that isn't trusted still break a tie?** With two Springfields and no Elm Street,
-  "elm springfield" stops above both. But if only one has some other "… Street", "elm street
-  springfield" is confident of that one, with "elm" unused. A house number in one's range does the
-  same. The alternative is to rank again without the words that weren't trusted.
 - **Should a name's own abbreviation beat an exact word elsewhere?** It does if it has one or two
   letters and is only part of the other name, as in St. Louis. But "oak ave" is confidently Ave
   Maria's Oak Street and not an Oak Avenue, and "elm ct" is Elm Street in "CT" and not an Elm Court,

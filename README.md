@@ -71,6 +71,9 @@ A best place that leaves words over may have *rivals*:
 - If a run of those words is exactly a whole name or alias, word for word, every place of that name
   is a rival, unless one of them is on the best place's path. So "elm street chicago" isn't confident
   of Springfield's Elm Street. A misspelled or partial name makes no rival.
+- If a place on its path was named in full, keep just the words that were matched at the last such
+  place or above it, with that place's own number. The places that would be best for those words are
+  rivals. So "pine avenue springfield" doesn't pick the Springfield that has some other avenue.
 
 `confident` is the shared ancestor of the settled place and all the rivals, and `rivals` lists those
 that lie outside the settled place. If no place is settled, they're none and empty. Rivals have no

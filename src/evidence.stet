@@ -23,6 +23,39 @@ pub fn Evidence.new(tree: Tree, index: Index, query: Str, edit budget: Budget) -
   claim if succeeds { result.words == words.split(query) }
 
   query_words = words.split(query)
+  var evidence = Evidence.without_names(tree, query_words)
+  var ids = Map<List<Span>, ListId>()
+  index.each_mention(query_words, edit budget, (places, spans, edit rest) => {
+    evidence.add_mention(places, spans, edit ids, edit rest)
+  })
+
+  evidence
+}
+
+// Returns what the query would say if only the words that `is_kept` marks matched anything. It's
+// only for ranking, so it leaves out the words' text, which may be huge.
+pub fn Evidence.keeping(self, tree: Tree, is_kept: [Bool], edit budget: Budget) -> Evidence {
+  budget.spend(@words.size + tree.places.size)
+  budget.spend(@lists.sum(spans => spans.sum(span => span.end - span.start)))
+
+  kept_words = List.filled_by(@words.size, at => {
+    Word { text: "", key: "", number: if is_kept[at] { @words[at].number } else { none } }
+  })
+
+  var evidence = Evidence.without_names(tree, kept_words)
+  var ids = Map<List<Span>, ListId>()
+  kept_lists = SideTable<ListId, ListId?>.filled_by(@lists, spans => {
+    kept = spans.filter(span => not is_kept[span.start..span.end].has(false))
+    if kept.is_empty() { none } else { evidence.intern(kept, edit ids) }
+  })
+
+  evidence.name_lists.items = @name_lists.items.map(list => kept_lists[try list])
+  evidence
+}
+
+fn Evidence.without_names(tree: Tree, take query_words: List<Word>) -> Evidence {
+  claim result.words == old query_words
+
   var number_positions = List<Size>()
   for at, word in query_words {
     invariant number_positions == number_positions_of(query_words, at)
@@ -30,19 +63,12 @@ pub fn Evidence.new(tree: Tree, index: Index, query: Str, edit budget: Budget) -
     if word.number is not none { number_positions.push(at) }
   }
 
-  var evidence = Evidence {
+  Evidence {
     words: query_words,
     number_positions,
     lists: [],
     name_lists: SideTable.filled(tree.places, none),
   }
-
-  var ids = Map<List<Span>, ListId>()
-  index.each_mention(query_words, edit budget, (places, spans, edit rest) => {
-    evidence.add_mention(places, spans, edit ids, edit rest)
-  })
-
-  evidence
 }
 
 fn Evidence.add_mention(

@@ -2,8 +2,12 @@
 import ./budget { Budget }
 import ./evidence { Evidence }
 import ./names { ExactName, Index }
+import ./ranking
 import ./reading { Match }
 import ./tree { Id, Tree }
+
+// Ranking a place that's mentioned takes several lookups, which cost far more than a comparison.
+const steps_per_ranked_place = 20
 
 // A best place that leaves words over.
 data Doubt { place: Id, matches: List<Match> }
@@ -35,6 +39,14 @@ pub fn outside(
       budget.spend(name.places.size)
       rivals.extend(name.places)
     }
+  }
+
+  var tried = Set<List<Bool>>()
+  for doubt in doubts {
+    is_kept = words_in(doubt.trusted_part() else continue, evidence, edit budget)
+    if tried.has(is_kept) { continue }
+    rivals.extend(best_for(tree, evidence.keeping(tree, is_kept, edit budget), edit budget))
+    tried.add(is_kept)
   }
 
   if rivals.is_empty() { return [] }
@@ -73,4 +85,17 @@ fn Doubt.is_contradicted_by(self, name: ExactName, tree: Tree, edit budget: Budg
   path = tree.path(@place)
   budget.spend(path.size)
   not path.any(id => name.belongs_to(id))
+}
+
+// Returns the matches down to the last place that was named in full, or none if there's no such
+// place. It's also none if that's all of them, since only the best places fit those words as well.
+fn Doubt.trusted_part(self) -> [Match]? {
+  last = try @matches.find_last_where(each => each.kind == :whole_name)
+  if @matches[last].place == @place { none } else { @matches[..=last] }
+}
+
+fn best_for(tree: Tree, evidence: Evidence, edit budget: Budget) -> List<Id> {
+  ranked = ranking.rank(tree, evidence, edit budget).places
+  budget.spend(ranked.size * steps_per_ranked_place)
+  ranking.tied_for_first(ranked)
 }
