@@ -1,5 +1,5 @@
 import locate { Hierarchy, Options, Range }
-import ./atlas { atlas, label }
+import ./atlas { atlas, label, midwest }
 
 fn ranked(query: Str, max_candidates: Size = 10) -> List<Text> {
   places = atlas()
@@ -109,4 +109,18 @@ test "a tatweel that's used as a dash earns nothing" {
   _ = places.add("Garage")
   meant = places.add("Garage Shelves")
   expect places.resolve(each("garage shelv", "\u{640} garage shelv")).best == [meant]
+}
+
+fn number_for(query: Str) -> Int? { midwest().resolve(query).candidates[0].number }
+
+test "the apartment isn't taken for the house" {
+  top = midwest().resolve("apt 5, 42 main street").candidates[0]
+  expect top.score == 225 and top.number == 42 and top.unused == ["apt", "5"]
+  expect number_for("main street 42 apt 5") == 42
+}
+
+test "the earlier number is taken if two are as near, or the name isn't matched" {
+  expect number_for("5 main street 42") == 5
+  top = midwest().resolve("chicago 5 42").candidates[0]
+  expect label(midwest(), top.place) == "USA/Illinois/Chicago/Wacker Drive" and top.number == 5
 }
