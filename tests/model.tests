@@ -69,6 +69,32 @@ fn expect_sound(world: World, candidate: Candidate) {
   expect candidate.number == number and candidate.score == points
 }
 
+// No number that's nearer the place's own name, or as near and earlier, would earn the same score.
+fn expect_nearest_number(world: World, candidate: Candidate) {
+  taken = candidate.matches.first_where(each => each.kind == :number) else return
+  own = candidate.matches.filter(each => each.place == candidate.place and each.kind != :number)
+  named = own.flat_map(each => List.filled_by(each.end - each.start, at => each.start + at))
+  place = Int(candidate.place)
+  name_points = own.sum(each => {
+    fit = plain_scores.best_fit(world.query[each.start..each.end], world.nodes[place].names)
+    fit?.points else panic("a match fits no name")
+  })
+
+  for at, word in world.query {
+    if named.has(at) or not holds_number(world.nodes[place], word) { continue }
+    if (distance(at, named), at) >= (distance(taken.start, named), taken.start) { continue }
+
+    var query = copy world.query
+    for used in named + [at] { query[used] = "zzz" }
+    above = plain_score(World { ..world, query }, place, 0, [place], true) else panic("it's named")
+    expect above + name_points + 20 < candidate.score
+  }
+}
+
+fn distance(position: Int, others: [Int]) -> Int {
+  others.map(other => (other - position).abs()).min() else 0
+}
+
 // How many pairs of `ids` would get the same reply to a question about `level`.
 fn pairs_left(world: World, ids: [Id], level: Size) -> Int {
   replies = ids.map(id => reply(world, id, level))
@@ -196,7 +222,11 @@ test "every part of an answer agrees with the plain version" {
     expect_ranking(world, answer)
     expect_confidence(world, answer)
     expect_question(world, answer)
-    for candidate in answer.candidates { expect_sound(world, candidate) }
+    for candidate in answer.candidates {
+      expect_sound(world, candidate)
+      expect_nearest_number(world, candidate)
+    }
+
     expect answer.words == world.query
     expect answer.unused == (answer.candidates.first()?.unused else world.query)
 

@@ -103,3 +103,19 @@ test "a street that the tree lacks never makes the answer surer of its town" {
     expect places.path(before).has(after)
   }
 }
+
+test "the number beside a street is its house, whatever other numbers are further off" {
+  for seed in 0..500 {
+    var rng = random.new(u32(seed)), places = Hierarchy.new()
+    town = places.add("Salem")
+    _ = places.add("Main Street", town, ranges: [Range { first: 1, last: 99 }])
+
+    var numbers = List.filled_by(99, at => at + 1)
+    rng.shuffle(edit numbers)
+    street = ["main street", "main st", "mian"][rng.below(3)]
+    address = if rng.chance(0.5) { "{numbers[0]} {street}" } else { "{street} {numbers[0]}" }
+    var parts: List<Text> = [address, "salem", "the {numbers[1]} floor", "door {numbers[2]} left"]
+    rng.shuffle(edit parts)
+    expect places.resolve(parts.join(", ")).candidates[0].number == numbers[0]
+  }
+}
