@@ -5,8 +5,6 @@
   letters and is only part of the other name, as in St. Louis. But "oak ave" is confidently Ave
   Maria's Oak Street and not an Oak Avenue, and "elm ct" is Elm Street in "CT" and not an Elm Court,
   with nothing unused. The alternative is for near scores to tie, or a list of known abbreviations.
-- **Which number is meant, if several are in range?** "apt 5, 42 main street" gives number 5, and 42
-  is reported as unused. The alternative is the one nearest the name, or neither.
 - **May a number match a name?** The spec says "numbers match only ranges that contain them". That's
   read as a rule about ranges, so 66 still matches the same number in the name "Route 66". It never
   matches a different number.
@@ -33,6 +31,9 @@
   Case, accents, punctuation and gaps are ignored, except a gap between digits. Names that have no
   words are one choice only if they're identical.
 - If a span earns the same as all of one of a place's names and as part of another, it's a whole name.
+- The nearest number is measured from the words that the candidate reports for its own name, even if
+  that name is typed twice. A name further up gives a number away if it can earn as much without it,
+  unless that would change which place is trusted.
 - Siblings may have the same name. They tie, and no question is asked if nothing else tells them apart.
 - Words are split at spaces and punctuation, so text in a script without spaces needs them added.
   Invisible characters are ignored, and so are apostrophes, except that one keeps two digits apart.

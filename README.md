@@ -84,6 +84,11 @@ effect on the scores, `best` or the question.
 A place is a candidate if one of its own names or ranges matches. Each place on its path may take
 one span of adjacent words, and the leaf may take one number too. The score is the highest total.
 
+If several numbers would earn the same, the leaf takes the one with the fewest words between it and
+the words of its own name, so "apt 5, 42 main street" gives 42. If they're equally near, or that name
+isn't matched, it takes the earlier. The rule doesn't know what "apt" means, so "apt 5, main street
+42" and "main street apt 5, 42" both give 5, with 42 unused.
+
 | In a span | Points |
 |-|-:|
 | The same word, ignoring case and accents | 100 |

@@ -23,6 +23,7 @@ pub data Candidate {
 // A place's slots are its number, its own name, and then its ancestors' names from the nearest up.
 // An ancestor that the query says nothing about has no slot.
 const number_slot = 0
+const name_slot = 1
 const own_slots = 2
 
 // Returns the reading with the most points, among those that match something of the place's own.
@@ -36,7 +37,7 @@ pub fn read_as(tree: Tree, evidence: Evidence, place: Id, edit budget: Budget) -
   }
 
   path = tree.path(place)
-  (owners, picks) = best_picks_for(tree, evidence, path, edit budget)
+  (owners, picks) = picks_for(tree, evidence, path, edit budget)
   budget.spend(picks.size * evidence.words.size)
 
   matches = matches_of(picks, owners)
@@ -62,7 +63,7 @@ pub fn matches_for(tree: Tree, evidence: Evidence, place: Id, edit budget: Budge
     are_best_matches(result, tree, evidence, place)
   }
 
-  (owners, picks) = best_picks_for(tree, evidence, tree.path(place), edit budget)
+  (owners, picks) = picks_for(tree, evidence, tree.path(place), edit budget)
   matches_of(picks, owners)
 }
 
@@ -72,12 +73,12 @@ pub fn score_of(tree: Tree, evidence: Evidence, place: Id, edit budget: Budget) 
     has_score(tree, evidence, place, result)
   }
 
-  (_, picks) = best_picks_for(tree, evidence, tree.path(place), edit budget)
-  picks.sum(pick => pick.span.points)
+  (_, slots) = slots_along(tree, evidence, tree.path(place), edit budget)
+  selection.best_picks(slots, own_slots, edit budget).sum(pick => pick.span.points)
 }
 
 // Shares out the words for the last place on `path`. Returns each slot's place, and the picks.
-fn best_picks_for(
+fn picks_for(
   tree: Tree,
   evidence: Evidence,
   path: [Id],
@@ -94,6 +95,24 @@ fn best_picks_for(
     selection.is_best(slots_for(tree, evidence, last), own_slots, result.1)
   }
 
+  (owners, slots) = slots_along(tree, evidence, path, edit budget)
+  picks = selection.best_picks(slots, own_slots, edit budget)
+  (owners, with_nearest_number(slots, picks, evidence.words.size, edit budget))
+}
+
+// Returns each slot's place and its spans, for the last place on `path`.
+fn slots_along(
+  tree: Tree,
+  evidence: Evidence,
+  path: [Id],
+  edit budget: Budget,
+) -> (List<Id>, List<List<Span>>) {
+  proved require tree.is_path(path)
+  spec last = path[path.size - 1]
+  claim if succeeds {
+    result.0 == owners_for(tree, evidence, last) and result.1 == slots_for(tree, evidence, last)
+  }
+
   place = path[path.size - 1]
   budget.spend(path.size + evidence.words.size)
 
@@ -103,8 +122,70 @@ fn best_picks_for(
   prove owners == owners_for(tree, evidence, place)
   slots = [evidence.number_spans(tree.places[place].ranges, edit budget)]
     + owners[1..].map(id => copy evidence.name_spans(id))
-  prove slots == slots_for(tree, evidence, place)
-  (owners, selection.best_picks(slots, own_slots, edit budget))
+  (owners, slots)
+}
+
+// Of the numbers that would earn the same, takes the one nearest the words of the place's own name,
+// and of those the earliest.
+fn with_nearest_number(
+  slots: [List<Span>],
+  picks: [Pick],
+  word_count: Size,
+  edit budget: Budget,
+) -> List<Pick> {
+  proved require selection.is_selection(slots, picks)
+  claim if succeeds { selection.is_selection(slots, result) }
+  claim if succeeds and selection.is_best(slots, own_slots, picks) {
+    selection.is_best(slots, own_slots, result)
+  }
+
+  if picks.first()?.slot != number_slot { return picks }
+
+  name = picks.filter(pick => pick.slot == name_slot)
+  budget.spend(slots[number_slot].size)
+  for span in slots[number_slot].sorted_by(each => (words_between(each, name), each.start)) {
+    if span == picks[0].span { break }
+    if not selection.is_free(name, span) { continue }
+
+    // If a name further up has the number, that name may do as well with other words.
+    number = Pick { slot: number_slot, span }
+    other = if selection.is_free(picks[1..], span) {
+      [number] + picks[1..]
+    } else {
+      selection.best_picks(
+        leaving_room(slots, [number] + name, edit budget),
+        own_slots,
+        edit budget,
+      )
+    }
+
+    // Choosing a number mustn't make the answer surer, so the same place has to be trusted.
+    if selection.total(other) == selection.total(picks)
+        and trusted_slot(other, word_count) == trusted_slot(picks, word_count) {
+      return other
+    }
+  }
+
+  picks
+}
+
+// It's 0 if the name isn't matched. Otherwise `name` has its one pick.
+fn words_between(span: Span, name: [Pick]) -> Int {
+  name.sum(pick => max(span.start - pick.span.end, pick.span.start - span.end))
+}
+
+// Returns the slots with only the `own` picks for the place, and no span above that's in their way.
+fn leaving_room(slots: [List<Span>], own: [Pick], edit budget: Budget) -> List<List<Span>> {
+  budget.spend(slots.sum(spans => spans.size))
+  List.filled_by(slots.size, slot => slots[slot].filter(span => {
+    if slot < own_slots { own.has(Pick { slot, span }) } else { selection.is_free(own, span) }
+  }))
+}
+
+// A place that uses every word is trusted. Otherwise it's the deepest that was named in full.
+fn trusted_slot(picks: [Pick], word_count: Size) -> Size? {
+  if picks.sum(pick => pick.span.end - pick.span.start) == word_count { return name_slot }
+  picks.first_where(pick => kind_of(pick) == :whole_name)?.slot
 }
 
 fn matches_of(picks: [Pick], owners: [Id]) -> List<Match> {

@@ -35,3 +35,16 @@ test "a number is used once, and only inside a range" {
   expect read_chain(["Main"], "100 main 0 99").number == 99
   expect read_chain(["Main"], "100 main").unused == ["100"]
 }
+
+test "a name further up gives way to the nearest number, if that costs nothing" {
+  // Part of a name and a range both earn 20 for a number.
+  expect read_chain(["Aisle 5", "Bay 7", "Bins"], "5 7 bins").number == 7
+  expect read_chain(["Aisle 5", "Bay 7", "Bins"], "5 bay 7 bins").number == 5
+}
+
+test "a nearer number is passed over if it would make the answer surer" {
+  // "zone 7" earns 125 as part of a name, as "mian purtlend" does as the whole of another.
+  names: List<Str> = ["Big Zone 7=Main Portland", "Storage Bins"]
+  expect read_chain(names, "5 zone 7 storage mian purtlend").number == 5
+  expect read_chain(names, "5 zone 7 storage bins mian purtlend").number == 7
+}

@@ -240,7 +240,7 @@ fn with_pick(picks: [Pick], pick: Pick) -> List<Pick>? {
   longer
 }
 
-fn is_free(picks: [Pick], span: Span) -> Bool {
+pub fn is_free(picks: [Pick], span: Span) -> Bool {
   picks.all(pick => pick.span.end <= span.start or span.end <= pick.span.start)
 }
 
@@ -248,7 +248,7 @@ fn is_led(picks: [Pick], leading: Size) -> Bool {
   picks.first() is some(pick) and pick.slot < leading
 }
 
-fn total(picks: [Pick]) -> Int { picks.sum(pick => pick.span.points) }
+pub fn total(picks: [Pick]) -> Int { picks.sum(pick => pick.span.points) }
 
 spec fn is_offered(slots: [List<Span>], pick: Pick) -> Bool {
   pick.slot < slots.size and slots[pick.slot].has(pick.span)
