@@ -61,10 +61,12 @@ fn check(places: Hierarchy, query: Str, confident: Str, best_count: Int) {
   if found != confident or answer.best.size != best_count { fail WrongAnswer { query, found } }
 }
 
-fn check_refused(places: Hierarchy, query: Str) {
+fn check_refused(places: Hierarchy, query: Str, limit: Duration = longest_query) {
   start = Clock.monotonic()
   _ = places.resolve(query) catch _ {
-    Console.print("{(Clock.monotonic() - start).ms()} ms, refused: {query.first_bytes(50)}")
+    time = Clock.monotonic() - start
+    Console.print("{time.ms()} ms, refused: {query.first_bytes(50)}")
+    if time > limit { fail TooSlow { query: query.first_bytes(50), seconds: time.seconds() } }
     return
   }
 
@@ -121,9 +123,17 @@ fn check_varied_tree() {
   check(places, "oak elm {"x".repeat(8_000_000)}", "none", 2.pow(18) - 2 - 2 * 17)
 }
 
+// Each "west" finds its words of the name taken by a "w".
+fn check_tangled_name() {
+  var places = Hierarchy.new()
+  _ = places.add("west ".repeat(60) + "wash ".repeat(60))
+  check_refused(places, "w ".repeat(60) + "west ".repeat(60), limit: 10s)
+}
+
 fn main() {
   check_wide_tree()
   check_deep_tree()
   check_tangled_tree()
+  check_tangled_name()
   check_varied_tree()
 }

@@ -20,6 +20,18 @@ test "a long name that repeats its words is found, until that's more work than t
   expect chain([huge]).resolve(huge) fails TooMuchWork { max_steps: 100_000_000 }
 }
 
+// Each "west" has to displace a "w", and that search is nearly all of the work.
+test "pairing words that are in each other's way counts toward the limit" {
+  (count, max_steps) = each((10, 100_000), (60, 100_000_000))
+  places = chain(["west ".repeat(count) + "wash ".repeat(count)])
+  query = "w ".repeat(count) + "west ".repeat(count)
+  expect places.resolve(query, Options { max_steps }) fails TooMuchWork { .. }
+
+  // As many words fit the limit if none is in another's way.
+  easy = "west ".repeat(count) + "wash ".repeat(count)
+  expect places.resolve(easy, Options { max_steps }).unused.is_empty()
+}
+
 test "long names that overlap all along a path are shared out" {
   own = "az zz 0 z a a 9a a z z 9 9 a 0 a"
   places = chain(["az zz 0 z a a 9a a z z 9 9", "az zz 0 z a a 9a z 9", "az zz 0 z 9 a", own])
