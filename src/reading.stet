@@ -152,11 +152,7 @@ fn with_nearest_number(
     other = if selection.is_free(picks[1..], span) {
       [number] + picks[1..]
     } else {
-      selection.best_picks(
-        leaving_room(slots, [number] + name, edit budget),
-        own_slots,
-        edit budget,
-      )
+      selection.best_picks(leaving_room(slots, number, name, edit budget), own_slots, edit budget)
     }
 
     // Choosing a number mustn't make the answer surer, so the same place has to be trusted.
@@ -174,8 +170,14 @@ fn words_between(span: Span, name: [Pick]) -> Int {
   name.sum(pick => max(span.start - pick.span.end, pick.span.start - span.end))
 }
 
-// Returns the slots with only the `own` picks for the place, and no span above that's in their way.
-fn leaving_room(slots: [List<Span>], own: [Pick], edit budget: Budget) -> List<List<Span>> {
+// Returns the slots with only these picks for the place, and no span above that's in their way.
+fn leaving_room(
+  slots: [List<Span>],
+  number: Pick,
+  name: [Pick],
+  edit budget: Budget,
+) -> List<List<Span>> {
+  own = [number] + name
   budget.spend(slots.sum(spans => spans.size))
   List.filled_by(slots.size, slot => slots[slot].filter(span => {
     if slot < own_slots { own.has(Pick { slot, span }) } else { selection.is_free(own, span) }
