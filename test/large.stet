@@ -66,7 +66,10 @@ fn check_refused(places: Hierarchy, query: Str, limit: Duration = longest_query)
   _ = places.resolve(query) catch _ {
     time = Clock.monotonic() - start
     Console.print("{time.ms()} ms, refused: {query.first_bytes(50)}")
-    if time > limit { fail TooSlow { query: query.first_bytes(50), seconds: time.seconds() } }
+    if time > limit {
+      fail TooSlow { query: query.first_bytes(50), seconds: time.seconds() }
+    }
+
     return
   }
 
@@ -85,6 +88,10 @@ fn check_wide_tree() {
   check(places, "main street", "Utopia", 10_000)
   check(places, "1", "Utopia", 1_000_000)
   check(places, "42 main street springfield illinois ".repeat(40), "{city} > Main Street", 1)
+
+  check(places, "1 please", "Utopia", 1_000_000)
+  check(places, "zzz avenue springfield illinois", city, 21)
+  check(places, "42 main street springfield illinois utopia please", "{city} > Main Street", 1)
 
   var rng = random.new(2)
   _ = timed(places, List.filled_by(50, _ => made_up_name(edit rng)).join(" ") + " street 12 400")
@@ -115,12 +122,25 @@ fn check_tangled_tree() {
 
 // Each place has a run of names of its own, so each is scored afresh, with a huge word left over.
 fn check_varied_tree() {
-  var places = Hierarchy.new(), parents: List<Id?> = [none]
+  var places = Hierarchy.new()
+  var parents: List<Id?> = [places.add("Forest")]
   for _ in 0..17 {
     parents = parents.flat_map(id => [some(places.add("oak", id)), some(places.add("elm", id))])
   }
 
-  check(places, "oak elm {"x".repeat(8_000_000)}", "none", 2.pow(18) - 2 - 2 * 17)
+  check(places, "oak elm {"x".repeat(8_000_000)}", "Forest", 2.pow(18) - 2 - 2 * 17)
+}
+
+// Each town's avenue ties and trusts a word of its own, so a million places are ranked for each.
+fn check_many_doubts() {
+  var places = Hierarchy.new()
+  root = places.add("Utopia")
+  for at in 0..200 { _ = places.add("Oak Avenue", places.add("t{at}", root)) }
+  for _ in 0..1_000_000 { _ = places.add("Filler", root) }
+
+  towns = List.filled_by(200, at => "t{at}")
+  check(places, "{towns[..3].join(" ")} avenue", "Utopia", 3)
+  check_refused(places, "{towns.join(" ")} avenue")
 }
 
 // Each "west" finds its words of the name taken by a "w".
@@ -136,4 +156,5 @@ fn main() {
   check_tangled_tree()
   check_tangled_name()
   check_varied_tree()
+  check_many_doubts()
 }

@@ -89,3 +89,28 @@ test "no shape of tree makes ties cost more than the places on their paths" {
   expect places.shared_ancestor(boxes) == root and places.question(boxes) is not none
   expect places.resolve("box").confident is not none
 }
+
+test "many ties in a deep tree share the search for their rivals" {
+  var places = Hierarchy.new(), last: Id? = none
+  for _ in 0..50_000 {
+    last = places.add("Level", last)
+    _ = places.add("Red Box", last)
+  }
+
+  shed = places.add("Shed")
+  answer = places.resolve("red box shed", Options { max_steps: 200_000 })
+  expect answer.best.size == 50_000 and answer.confident is none and answer.rivals == [shed]
+  expect places.resolve("red box shed", Options { max_steps: 1000 }) fails TooMuchWork { .. }
+}
+
+test "each ranking of the trusted words counts toward the limit" {
+  var places = Hierarchy.new()
+  root = places.add("Root")
+  for at in 0..40 { _ = places.add("Oak Avenue", places.add("t{at}", root)) }
+  for _ in 0..5000 { _ = places.add("Filler", root) }
+
+  // Each town's avenue ties, and trusts a different word.
+  query = List.filled_by(40, at => "t{at}").join(" ") + " avenue"
+  expect places.resolve(query, Options { max_steps: 400_000 }).confident == root
+  expect places.resolve(query, Options { max_steps: 100_000 }) fails TooMuchWork { .. }
+}
