@@ -145,7 +145,8 @@ pub fn Hierarchy.resolve(self, query: Str, options: Options = Options {}) -> Ans
       reading.is_best_reading(top, @tree, spans)
         and rests_on(result, top, words.split(query))
         and any settled: Id? {
-          is_settled(settled, result.best, top, @tree) and is_held_back(result, settled, @tree)
+          is_settled(settled, result.best, top, @tree)
+            and is_held_back(result.confident, result.rivals, settled, @tree)
         }
     }
   }
@@ -205,12 +206,9 @@ pub fn Hierarchy.resolve(self, query: Str, options: Options = Options {}) -> Ans
     every id in best { @tree.holds(outer, id) }
   }
 
-  var confident: Id? = none, others = List<Id>()
-  if settled is some(place) {
-    samples = searched.filter(each => each.score == first.score).map(each => each.place)
-    others = rivals.outside(place, samples, @tree, @index, found, edit budget)
-    confident = @tree.shared_ancestor(others + [place])
-  }
+  samples = searched.filter(each => each.score == first.score).map(each => each.place)
+  prove every id in samples { best.has(id) }
+  (confident, others) = @held_back(settled, samples, found, edit budget)
 
   prove is_settled(settled, best, top, @tree)
   prove top.unused == reading.left_over(words.split(query), top.matches)
@@ -226,6 +224,39 @@ pub fn Hierarchy.resolve(self, query: Str, options: Options = Options {}) -> Ans
     rivals: others,
     question: @question(best),
   }
+}
+
+// Returns the confident answer and the rivals. `samples` stands for all the best places.
+fn Hierarchy.held_back(
+  self,
+  settled: Id?,
+  samples: [Id],
+  found: Evidence,
+  edit budget: Budget,
+) -> (Id?, List<Id>) {
+  claim if succeeds { is_held_back(result.0, result.1, settled, @tree) }
+  claim if succeeds and every id in samples { reading.uses_every_word(@tree, found, id) } {
+    result.1.is_empty()
+  }
+
+  claim if succeeds and result.0 is some(confident) {
+    (every id in result.1 { @tree.holds(confident, id) })
+      and settled is some(place)
+      and every id: Id {
+        if @tree.holds(place, id) { @tree.holds(confident, id) }
+      }
+  }
+
+  place = settled else return (none, [])
+  others = rivals.outside(place, samples, @tree, @index, found, edit budget)
+  shared = @tree.shared_ancestor(others + [place]) else return (none, others)
+  prove every id: Id {
+    if @tree.holds(place, id) { @tree.holds(shared, id) }
+  } by {
+    tree.holds_what_is_inside(@tree, shared, place, id)
+  }
+
+  (shared, others)
 }
 
 // A word that's left over may be the name of something that the tree lacks. "Elm Street, Chicago"
@@ -253,15 +284,19 @@ spec fn rests_on(answer: Answer, top: Candidate, query: [words.Word]) -> Bool {
 
 // Whether `place` is what the best places settle, before any rival is counted.
 spec fn is_settled(place: Id?, best: [Id], top: Candidate, tree: Tree) -> Bool {
+  opaque
+
   if best.size > 1 { is_shared_ancestor(place, best, tree) } else { is_trusted(place, top) }
 }
 
 // Whether the confident answer has gone up from `settled` just far enough to hold the rivals.
-spec fn is_held_back(answer: Answer, settled: Id?, tree: Tree) -> Bool {
-  place = settled else return answer.confident is none and answer.rivals.is_empty()
-  tree.lie_outside(answer.rivals, place)
-    and is_shared_ancestor(answer.confident, answer.rivals + [place], tree)
-    and (answer.confident == settled or not answer.rivals.is_empty())
+spec fn is_held_back(confident: Id?, others: [Id], settled: Id?, tree: Tree) -> Bool {
+  opaque
+
+  place = settled else return confident is none and others.is_empty()
+  tree.lie_outside(others, place)
+    and is_shared_ancestor(confident, others + [place], tree)
+    and (confident == settled or not others.is_empty())
 }
 
 // Whether `place` is the deepest one that holds all of `ids`, and is none only if no place does.

@@ -156,6 +156,14 @@ pub fn Tree.outside(self, outer: Id, ids: Set<Id>) -> List<Id> {
 
   var is_inside = SideTable<Id, Bool>.filled(@places, false), found = List<Id>()
   for id: Id, place in @places {
+    invariant is_inside.items.size == @places.size and every done: Id {
+      if Int(done) < Int(id) { is_inside.items[Int(done)] == @holds(outer, done) }
+    }
+
+    invariant @lie_outside(found, outer) and every done: Id {
+      found.has(done) == (ids.has(done) and Int(done) < Int(id) and not @holds(outer, done))
+    }
+
     is_inside[id] = id == outer or (place.parent is some(parent) and is_inside[parent])
     if not is_inside[id] and ids.has(id) { found.push(id) }
   }
@@ -196,6 +204,15 @@ pub spec fn Tree.holds(self, outer: Id, inner: Id) -> Bool {
     or (@places.get(Int(inner))?.parent is some(parent)
       and Int(parent) < Int(inner)
       and @holds(outer, parent))
+}
+
+pub proof fn holds_what_is_inside(tree: Tree, outer: Id, middle: Id, inner: Id) {
+  claim if tree.holds(outer, middle) and tree.holds(middle, inner) { tree.holds(outer, inner) }
+  decreases Int(inner)
+
+  if tree.places.get(Int(inner))?.parent is some(parent) {
+    holds_what_is_inside(tree, outer, middle, parent)
+  }
 }
 
 pub proof fn path_holds_its_end(tree: Tree, path: [Id]) {
