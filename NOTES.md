@@ -1,16 +1,9 @@
 # Notes
 
 ## Open questions
-- **Should a name's own abbreviation beat an exact word elsewhere?** It does if it has one or two
-  letters and is only part of the other name, as in St. Louis. But "oak ave" is confidently Ave
-  Maria's Oak Street and not an Oak Avenue, and "elm ct" is Elm Street in "CT" and not an Elm Court,
-  with nothing unused. The alternative is for near scores to tie, or a list of known abbreviations.
-- **May a number match a name?** The spec says "numbers match only ranges that contain them". That's
-  read as a rule about ranges, so 66 still matches the same number in the name "Route 66". It never
-  matches a different number.
-- **Is "1 200" one number?** Some countries group digits with a space, but "aisle 1 200" may mean two
-  numbers. It's read as two, even with a thin space, and so are "12:30" and "3·5", so a range can
-  match either half.
+- **Should a common word or a number make a rival?** Any exact name does. If Indiana has the alias
+  "IN", "elm street in springfield" stops above Illinois, and an unused "5" makes a rival of every
+  place named "5". The alternative is to pass over short names, and miss "elm street mo".
 
 ## Rules that must always hold
 1. Everything in one result lies on one real path of my tree.

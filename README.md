@@ -86,8 +86,7 @@ one span of adjacent words, and the leaf may take one number too. The score is t
 
 If several numbers would earn the same, the leaf takes the one with the fewest words between it and
 the words of its own name, so "apt 5, 42 main street" gives 42. If they're equally near, or that name
-isn't matched, it takes the earlier. The rule doesn't know what "apt" means, so "apt 5, main street
-42" and "main street apt 5, 42" both give 5, with 42 unused.
+isn't matched, it takes the earlier.
 
 | In a span | Points |
 |-|-:|
@@ -102,11 +101,22 @@ isn't matched, it takes the earlier. The rule doesn't know what "apt" means, so 
 | The span is only part of the name | -10 |
 | The span is the whole name with other gaps, as in "newyork" | -15 |
 
+## Limits
+
+- Only equal scores tie, and there's no list of known abbreviations. So "oak ave" may go confidently
+  to Ave Maria's Oak Street, and not to an Oak Avenue.
+- A number may match the same number in a name, as in "Route 66", whatever that place's ranges are.
+- "1 200" and "12:30" are each two numbers, so a range can match either half.
+- The nearest number isn't always the house, since "apt" means nothing special. "apt 5, main street
+  42" and "main street apt 5, 42" both give 5, with 42 unused.
+- It's for the caller to limit the size of a stranger's text. A hostile query of 300 KB can take
+  over a gigabyte before it's refused.
+
 In a million places, an ordinary query takes under 100 ms, and one that ties with all of them about
 a second. Such a tree takes about a second to build, and under 500 MB. A query that needs more than
 `max_steps` (100 million) fails with `TooMuchWork`, and doesn't return a guess. The usual causes
-are a query of hundreds of words, and a path on which many levels compete for the same ones. A
-hostile query of 300 KB can take over a gigabyte before it's refused, so limit a stranger's text.
+are a query of hundreds of words, and a path on which many levels compete for the same ones. The
+search for rivals counts too, and may rank the tree again for each different set of kept words.
 
 ## What's proved
 
@@ -119,9 +129,13 @@ For every answer that `resolve` returns:
   It isn't a piece of a longer run of letters and digits, or of something like "3.5", "1,200" or
   "1/2". It hasn't lost a sign or a point that came after a space or at the start, even with quotes
   or brackets in between.
-- The confident answer is at or above every place in `best`. If there are several, it's their
-  deepest shared ancestor, and is none only if they have none. If there's one, it's that place, or
-  with words left over, the deepest whose match is a whole name.
+- The confident answer is at or above every place in `best` and in `rivals`. It's the deepest place
+  that holds those rivals and the settled place, and is none only if no place does or none is
+  settled. With no rivals, it's the settled place.
+- With several best places, the settled one is their deepest shared ancestor, if they have one. With
+  one, it's that place, or with words left over, the deepest whose match is a whole name.
+- `rivals` has only places outside the settled one, each once and in the order they were added. It's
+  empty if no place is settled.
 - A question has at least two choices, the largest first. None is empty, and each of `best` is in
   just one, so any reply narrows things down. The same goes for `question` on distinct ids.
 
@@ -131,6 +145,7 @@ These start from the spans that were found for each place's names, and from thei
 - Candidates come best first, and ties in the order that they were added. A place that matches is
   only left out if `max_candidates` others come before it.
 - `best` has exactly the places with the top score in the whole tree, however few are listed.
+- There are no rivals if every way for a best place to earn the top score uses every word.
 
 ## What's only tested
 
@@ -138,6 +153,11 @@ These start from the spans that were found for each place's names, and from thei
   table has examples. A plain version of the table, which tries every reading, is compared with
   whole answers on 6,000 small random trees, half of them with every kind of slip. Other tests check
   that shuffling a name's words changes only the bonus, and that "st" stays with its own name.
+- **Which places are rivals,** and that `max_candidates` doesn't change them or the confident answer.
+  The plain version works them out for each best place on the same trees. Other tests draw two places
+  that contradict each other, and streets that the tree lacks.
+- **Which number is taken** when several would earn the same, and that the choice doesn't change the
+  settled place. The plain version tries each nearer number.
 - **The choice of question:** that one is asked whenever it would help, that no level would do
   better, which names are one choice, and what each is called. Those are compared on the same trees.
 - **Splitting text into words,** beyond what's said of numbers above. That proof reads the query
