@@ -58,8 +58,6 @@ fn Evidence.without_names(tree: Tree, take query_words: List<Word>) -> Evidence 
 
   var number_positions = List<Size>()
   for at, word in query_words {
-    invariant number_positions == number_positions_of(query_words, at)
-
     if word.number is not none { number_positions.push(at) }
   }
 

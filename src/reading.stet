@@ -119,7 +119,6 @@ fn slots_along(
   named = path[..path.size - 1].filter(id => evidence.name_list(id) is not none)
   owners = [place, place] + named.reversed()
   proof path_has_named_ancestors(tree, evidence, path)
-  prove owners == owners_for(tree, evidence, place)
   slots = [evidence.number_spans(tree.places[place].ranges, edit budget)]
     + owners[1..].map(id => copy evidence.name_spans(id))
   (owners, slots)

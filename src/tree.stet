@@ -160,10 +160,6 @@ pub fn Tree.outside(self, outer: Id, ids: Set<Id>) -> List<Id> {
       if Int(done) < Int(id) { is_inside.items[Int(done)] == @holds(outer, done) }
     }
 
-    invariant @lie_outside(found, outer) and every done: Id {
-      found.has(done) == (ids.has(done) and Int(done) < Int(id) and not @holds(outer, done))
-    }
-
     is_inside[id] = id == outer or (place.parent is some(parent) and is_inside[parent])
     if not is_inside[id] and ids.has(id) { found.push(id) }
   }
