@@ -1,20 +1,28 @@
 # Notes
 
 ## Open questions
-- **Should a common word or a number make a rival?** Any exact name does. If Indiana has the alias
-  "IN", "elm street in springfield" stops above Illinois, and an unused "5" makes a rival of every
-  place named "5". The alternative is to pass over short names, and miss "elm street mo".
+- **Should a detail stand between a number and its street?** Only filler is said to make neighbors,
+  so a detail counts as two words, and "7 chicago main street apt 5 42" gives 7. Passing over the
+  detail would give 42.
+- **Should unused words make a rival if they also name a place on the path?** With synonyms, "st
+  john" is both Saint John and St John. If either is on the best place's path, neither is a rival,
+  as with two places of one name. The alternative holds the answer back for the other.
 
 ## Rules that must always hold
 1. Everything in one result lies on one real path of my tree.
-2. No word of mine is used twice in a result, and every word that wasn't used is reported.
+2. Each word of mine is accounted for exactly once in each candidate: matched, ignored, in a detail
+   or unused.
 3. The confident answer is at or above every best place and every rival, however few results I asked
    to see. A rival never takes it deeper. If the best places use every word, there are no rivals, and
    a tie stops exactly at their shared ancestor.
-4. My number is only ever put in a range that contains it, and is never read as another number.
+4. My number is only ever put in a range that contains it, and is never read as another number. A
+   label's value is never put in a range.
 5. A place that fits my words better is never ranked below one that fits them worse, or left out
    for it.
 6. I'm only asked a question whose answer narrows things down, and no other level would do it better.
+7. Adding filler words anywhere in my query changes no score, order, number, detail, rival, question
+   or confident answer.
+8. If I give no vocabulary, no word is special, and I pay nothing for it in steps or failures.
 
 ## Other rules
 - Only exactly equal scores are a tie. Depth and skipped levels don't affect a score.
@@ -47,5 +55,12 @@
   Chinese.
 - A span's words are paired with a name's for the most points, before the bonus for neighbors. If
   several ways tie, the earlier words take the earlier ones of the name, even if that loses a bonus.
-- No word is ignored as filler. A caller that expects "the" or "near" should remove them first.
-  Any other word ends a span, so "home and garden" matches only one word of "Home & Garden".
+- Only the vocabulary's filler is passed over. Any other word ends a span, so unless "and" is filler,
+  "home and garden" matches only one word of "Home & Garden".
+- A refusal gives the first bad entry as it was written, going through the synonyms, the filler and
+  then the labels. Of a word that's in two lists, that's the later one. "apt." is one word.
+- The lower score for one or two letters goes by the typed word, and not by what it stands for.
+- A word that has synonyms is never corrected or completed, even if no name has any of them.
+- A label's value is never a label itself, even if the two are part of a name.
+- Whether a label and its value lie within a name is judged before any detail is set aside. If they
+  do, they're unused in a candidate that doesn't match them.
