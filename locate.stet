@@ -16,6 +16,7 @@ import ./src/ranking { Ranking }
 import ./src/reading
 import ./src/rivals
 import ./src/tree { Tree }
+import ./src/vocabulary
 import ./src/words
 
 pub type Id = tree.Id
@@ -29,6 +30,9 @@ pub type MatchKind = reading.MatchKind
 pub type Question = questions.Question
 pub type Choice = questions.Choice
 pub type TooMuchWork = budget.TooMuchWork
+pub type Vocabulary = vocabulary.Vocabulary
+pub type VocabularyError = vocabulary.VocabularyError
+pub type EntryProblem = vocabulary.EntryProblem
 
 // A tree of places, or several trees. An Id only means something to the hierarchy that gave it out.
 pub type Hierarchy { tree: Tree, index: Index }
