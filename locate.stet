@@ -64,7 +64,9 @@ pub data Answer {
   question: Question?,
 }
 
-pub fn Hierarchy.new() -> Hierarchy { Hierarchy { tree: Tree.new(), index: Index.new() } }
+pub fn Hierarchy.new(take vocabulary: Vocabulary = Vocabulary.empty()) -> Hierarchy {
+  Hierarchy { tree: Tree.new(), index: Index.new(vocabulary) }
+}
 
 // Adds a place inside `parent`, or a root if there's none. A place with ranges has to stay a leaf.
 //

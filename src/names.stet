@@ -3,6 +3,7 @@ import ./budget { Budget, TooMuchWork }
 import ./pairing { Assignment, Pairing }
 import ./spelling { Likeness, Spelling }
 import ./tree { Id }
+import ./vocabulary { Vocabulary }
 import ./words { Word }
 
 // A number says less than a word does, since many places share it.
@@ -15,12 +16,15 @@ const spacing_penalty = 15
 pub data Span { start: Size, end: Size, points: Int, is_whole_name: Bool }
   where start < end and points > 0
 
-// The places that go by a name, in the order they were added, and where each run of the query's
-// words that's exactly that name starts and ends.
-pub data ExactName { places: [Id], runs: List<(Size, Size)> }
+// Where some adjacent words of the query start and end.
+type Run = (Size, Size)
+
+// Some runs of the query's words, and the places that each of them names exactly. With synonyms a
+// run can be several names, so `places` has a list for each, in the order they were added.
+pub data ExactName { places: List<[Id]>, runs: List<Run> }
 
 pub fn ExactName.belongs_to(self, place: Id) -> Bool {
-  @places.get(@places.partition_point(each => each < place)) == place
+  @places.any(ids => ids.get(ids.partition_point(each => each < place)) == place)
 }
 
 type TermId = index of Index.terms
@@ -33,6 +37,7 @@ type Term { spelling: Spelling, names: List<NameId> = [] }
 type Name { terms: List<TermId>, places: List<Id> = [] }
 
 pub type Index {
+  pub readonly vocabulary: Vocabulary,
   terms: List<Term> = [],
   names: List<Name> = [],
   term_ids: Map<Text, TermId> = Map(),
@@ -45,7 +50,7 @@ pub type Index {
 // A word that resembles a term, and each position that it has in the query.
 type Hit { positions: [Size], likeness: Likeness }
 
-pub fn Index.new() -> Index { Index {} }
+pub fn Index.new(take vocabulary: Vocabulary = Vocabulary.empty()) -> Index { Index { vocabulary } }
 
 // A name that has no words can't be matched, so it's left out.
 pub fn Index.add(edit self, name: Str, place: Id) {
@@ -70,7 +75,10 @@ fn Index.add_name(edit self, terms: [TermId], joined: Str) -> NameId {
   @names.push(Name { terms })
   id = NameId.at(@names, @names.size - 1)
   @name_ids[copy terms] = id
-  for term in terms { @terms[term].names.push(id) }
+  for term in terms {
+    if @terms[term].names.last() != id { @terms[term].names.push(id) }
+  }
+
   @run_together.get_or_insert(joined, []).push(id)
   @run_together_sizes.add(joined.size)
   @longest_run_together = max(@longest_run_together, joined.size)
@@ -89,7 +97,7 @@ pub fn Index.each_mention(
   for position, word in query { positions.get_or_insert(word.key, []).push(position) }
 
   budget.spend(positions.size * @terms.size)
-  hits = @hits(positions)
+  hits = @hits(positions, edit budget)
   var is_seen = SideTable<NameId, Bool>.filled(@names, false)
   for term, term_hits in hits {
     if not term_hits.any(hit => hit.likeness.stands_alone) { continue }
@@ -104,11 +112,23 @@ pub fn Index.each_mention(
   for id, spans in respaced { visit(@names[id].places, spans, edit budget) }
 }
 
-fn Index.hits(self, positions: Map<Text, List<Size>>) -> Map<TermId, List<Hit>> {
+fn Index.hits(
+  self,
+  positions: Map<Text, List<Size>>,
+  edit budget: Budget,
+) -> Map<TermId, List<Hit>> {
   from positions
 
   var hits = Map<TermId, List<Hit>>()
   for key, key_positions in positions {
+    if @vocabulary.synonyms_of(key) is not none {
+      for id in @meanings_of(key, edit budget) {
+        hits.get_or_insert(id, []).push(Hit { positions: key_positions, likeness: :same })
+      }
+
+      continue
+    }
+
     typed = Spelling(key)
     for id: TermId, term in @terms {
       likeness = spelling.likeness(typed, term.spelling) else continue
@@ -117,6 +137,17 @@ fn Index.hits(self, positions: Map<Text, List<Size>>) -> Map<TermId, List<Hit>> 
   }
 
   hits
+}
+
+// Returns the terms that count as the same word as a typed one: itself and its synonyms.
+fn Index.meanings_of(self, key: Str, edit budget: Budget) -> Set<TermId> {
+  var meanings = Set<TermId>()
+  if @term_ids.get(key) is some(own) { meanings.add(own) }
+
+  synonyms = @vocabulary.synonyms_of(key) else return meanings
+  budget.spend(synonyms.size)
+  meanings.extend(synonyms.filter_map(synonym => @term_ids.get(synonym)))
+  meanings
 }
 
 // Returns each span whose words all stand for different words of the name, in any order.
@@ -201,16 +232,60 @@ fn Index.respaced_names(self, query: [Word], edit budget: Budget) -> Map<NameId,
   found
 }
 
-// Returns the names that are in `query` word for word.
+// Returns the names that are in `query` word for word, where a synonym is as good as the word.
 pub fn Index.exact_names(self, query: [Word], edit budget: Budget) -> List<ExactName> {
   from self
 
-  var found = Map<NameId, List<(Size, Size)>>()
+  var found = Map<Run, Set<NameId>>()
   @each_spelled_out(query, edit budget, (id, start, end, has_same_gaps) => {
-    if has_same_gaps { found.get_or_insert(id, []).push((start, end)) }
+    if has_same_gaps { found.get_or_insert((start, end), Set()).add(id) }
   })
 
-  found.map((id, runs) => ExactName { places: @names[id].places, runs })
+  // Any other run has a word with synonyms in it.
+  meanings = query.map(word => @meanings_of(word.key, edit budget))
+  for position, word in query {
+    if @vocabulary.synonyms_of(word.key) is none { continue }
+    @each_name_through(position, meanings, edit budget, (id, run) => {
+      found.get_or_insert(run, Set()).add(id)
+    })
+  }
+
+  var alike = Map<List<NameId>, List<Run>>()
+  for run, ids in found { alike.get_or_insert(ids.keys(), []).push(run) }
+  alike.map((ids, runs) => ExactName { places: ids.map(id => @names[id].places[..]), runs })
+}
+
+// Calls `visit` for each run that has the word at `position` in it and is exactly a name.
+// `meanings` has the terms that each of the query's words is the same as.
+fn Index.each_name_through(
+  self,
+  position: Size,
+  meanings: [Set<TermId>],
+  edit budget: Budget,
+  visit: fn(NameId, Run),
+) {
+  for meaning in meanings[position] {
+    for id in @terms[meaning].names {
+      terms = @names[id].terms
+      budget.spend(terms.size)
+      for offset, term in terms {
+        start = position - offset
+        end = start + terms.size
+        if term != meaning or start < 0 or end > meanings.size { continue }
+
+        budget.spend(terms.size)
+        if can_mean(meanings[start..end], terms) { visit(id, (start, end)) }
+      }
+    }
+  }
+}
+
+fn can_mean(meanings: [Set<TermId>], terms: [TermId]) -> Bool {
+  for at, term in terms {
+    if not meanings[at].has(term) { return false }
+  }
+
+  true
 }
 
 // Calls `visit` for each run of words that has just the letters of a name, with that name, the

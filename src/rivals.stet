@@ -36,8 +36,8 @@ pub fn outside(
   var rivals = Set<Id>()
   for name in index.exact_names(evidence.words, edit budget) {
     if doubts.any(doubt => doubt.is_contradicted_by(name, tree, edit budget)) {
-      budget.spend(name.places.size)
-      rivals.extend(name.places)
+      budget.spend(name.places.sum(ids => ids.size))
+      for ids in name.places { rivals.extend(ids) }
     }
   }
 
@@ -83,7 +83,7 @@ fn Doubt.is_contradicted_by(self, name: ExactName, tree: Tree, edit budget: Budg
 
   if not is_left_over { return false }
   path = tree.path(@place)
-  budget.spend(path.size)
+  budget.spend(path.size * name.places.size)
   not path.any(id => name.belongs_to(id))
 }
 

@@ -55,6 +55,9 @@ pub fn Vocabulary.new(
   vocabulary
 }
 
+// Returns the keys of the words that a typed one may stand for, or none if it has no synonyms.
+pub fn Vocabulary.synonyms_of(self, key: Str) -> read Set<Text>? { @synonyms.get(key) }
+
 // Returns the key of an entry that may go in `list`. `seen` has the list that each key is in.
 fn checked_key(entry: Str, list: ListName, edit seen: Map<Text, ListName>) -> Text {
   [word] = words.split(entry) else fail VocabularyError { entry, reason: :not_one_word }

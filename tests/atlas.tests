@@ -1,5 +1,5 @@
 // Small hierarchies that the tests share.
-import locate { Hierarchy, Id, Range }
+import locate { Candidate, Hierarchy, Id, Range, Vocabulary }
 
 pub fn atlas() -> Hierarchy {
   var places = Hierarchy.new()
@@ -47,6 +47,64 @@ pub fn midwest() -> Hierarchy {
 
   _ = places.add("Canada")
   places
+}
+
+pub fn postal_words() -> Vocabulary {
+  Vocabulary.new(
+    synonyms: [
+      ("st", "street"),
+      ("st", "saint"),
+      ("ct", "court"),
+      ("ave", "avenue"),
+      ("fifth", "5th"),
+    ],
+    filler: ["in", "of", "the", "no", "please"],
+    labels: ["apt", "unit"],
+  )
+}
+
+// Its names and aliases clash with everyday words, and it has a vocabulary for those.
+pub fn postal() -> Hierarchy {
+  var places = Hierarchy.new(postal_words())
+  usa = places.add("USA")
+  ranges = [Range { first: 1, last: 99 }]
+
+  illinois = places.add("Illinois", usa, aliases: ["IL"])
+  chicago = places.add("Chicago", illinois)
+  streets = [
+    "Main Street",
+    "Elm Court",
+    "5th Avenue",
+    "Oak Summit",
+    "Avenue of the Americas",
+    "Unit 4 Road",
+  ]
+
+  for street in streets { _ = places.add(street, chicago, ranges: ranges) }
+
+  indiana = places.add("Indiana", usa, aliases: ["IN"])
+  _ = places.add("Saint John", indiana)
+  gary = places.add("Gary", indiana)
+  _ = places.add("Main Street", gary, ranges: [Range { first: 1, last: 199 }])
+
+  connecticut = places.add("Connecticut", usa, aliases: ["CT"])
+  hartford = places.add("Hartford", connecticut)
+  _ = places.add("Elm Street", hartford, ranges: ranges)
+  places
+}
+
+// Returns the candidate in `postal` whose full name ends with `name`.
+pub fn postal_candidate(query: Str, name: Str) -> Candidate {
+  places = postal()
+  places.resolve(query).candidates.first_where(each => label(places, each.place).ends_with(name))
+    else panic("it isn't a candidate")
+}
+
+// The confident answer in `postal`, and then the rivals.
+pub fn postal_verdict(query: Str) -> List<Text> {
+  places = postal()
+  answer = places.resolve(query)
+  [label(places, answer.confident)] + answer.rivals.map(id => label(places, id))
 }
 
 pub fn label(places: Hierarchy, id: Id?) -> Text { places.full_name(id else return "none", "/") }
