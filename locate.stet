@@ -10,6 +10,7 @@ pub module
 
 import ./src/budget { Budget }
 import ./src/evidence { Evidence }
+import ./src/filler
 import ./src/names { Index }
 import ./src/questions
 import ./src/ranking { Ranking }
@@ -62,6 +63,8 @@ pub data Answer {
 
   // What to ask to tell `best` apart. It's none if there's no tie, or no level would help.
   question: Question?,
+
+  ignored: List<Text> = [],  // The query's filler, in order and as it was typed.
 }
 
 pub fn Hierarchy.new(take vocabulary: Vocabulary = Vocabulary.empty()) -> Hierarchy {
@@ -119,7 +122,6 @@ pub fn Hierarchy.resolve(self, query: Str, options: Options = Options {}) -> Ans
       reading.lies_on_one_path(candidate, @tree)
         and reading.uses_no_word_twice(candidate)
         and reading.keeps_numbers_in_range(candidate, @tree, words.split(query))
-        and candidate.unused == reading.left_over(words.split(query), candidate.matches)
     }
   }
 
@@ -130,26 +132,64 @@ pub fn Hierarchy.resolve(self, query: Str, options: Options = Options {}) -> Ans
     }
   }
 
+  claim if succeeds { result.words == words.split(query).map(word => word.text) }
+
+  // Nothing that decides the answer sees the filler, so it can only move the matches along.
+  typed = words.split(query)
+  sifted = filler.sift(typed, @index.vocabulary)
+  var budget = Budget(options.max_steps)
+  var answer = @answer_for(sifted.kept, options.max_candidates, edit budget)
+  budget.spend(sifted.ignored.size)
+
+  answer.words = typed.map(word => word.text)
+  answer.ignored = sifted.ignored
+  for edit candidate in answer.candidates {
+    candidate.matches = candidate.matches.map(each => moved_to(sifted.positions, each))
+  }
+
+  answer
+}
+
+fn moved_to(positions: [Size], found: Match) -> Match {
+  Match { ..found, start: positions[found.start], end: positions[found.end - 1] + 1 }
+}
+
+// Resolves a query that has no filler.
+fn Hierarchy.answer_for(
+  self,
+  query: [words.Word],
+  max_candidates: Size,
+  edit budget: Budget,
+) -> Answer {
+  claim if succeeds {
+    every candidate in result.candidates {
+      reading.lies_on_one_path(candidate, @tree)
+        and reading.uses_no_word_twice(candidate)
+        and reading.keeps_numbers_in_range(candidate, @tree, query)
+        and candidate.unused == reading.left_over(query, candidate.matches)
+    }
+  }
+
   // Given the spans that were found for each name, every score is the most that its place can earn,
   // no better place is left out, and `best` has all the ties. Finding the spans is only tested.
   claim if succeeds {
-    spans = @evidence_for(query, options.max_steps)
+    spans = @evidence_for(query, old budget)
     (every candidate in result.candidates { reading.is_best_reading(candidate, @tree, spans) })
-      and ranking.lists_the_best(result.candidates, options.max_candidates, @tree, spans)
+      and ranking.lists_the_best(result.candidates, max_candidates, @tree, spans)
       and ranking.has_just_the_best(result.best, @tree, spans)
   }
 
-  claim if succeeds { result.words == words.split(query).map(word => word.text) }
+  claim if succeeds { result.words == query.map(word => word.text) }
   claim if succeeds and result.best.is_empty() {
     result.unused == result.words and result.confident is none and result.rivals.is_empty()
   }
 
   // The answer rests on a best reading of the top place, even if no candidates are listed.
   claim if succeeds and not result.best.is_empty() {
-    spans = @evidence_for(query, options.max_steps)
+    spans = @evidence_for(query, old budget)
     any top: Candidate {
       reading.is_best_reading(top, @tree, spans)
-        and rests_on(result, top, words.split(query))
+        and rests_on(result, top, query)
         and any settled: Id? {
           is_settled(settled, result.best, top, @tree)
             and is_held_back(result.confident, result.rivals, settled, @tree)
@@ -173,7 +213,7 @@ pub fn Hierarchy.resolve(self, query: Str, options: Options = Options {}) -> Ans
 
   // Only a word that's left over can make a rival.
   claim if succeeds {
-    spans = @evidence_for(query, options.max_steps)
+    spans = @evidence_for(query, old budget)
     if every id in result.best { reading.uses_every_word(@tree, spans, id) } {
       result.rivals.is_empty()
     }
@@ -183,12 +223,11 @@ pub fn Hierarchy.resolve(self, query: Str, options: Options = Options {}) -> Ans
     questions.narrows_down(question, result.best)
   }
 
-  var budget = Budget(options.max_steps)
   found = Evidence(@tree, @index, query, edit budget)
   Ranking { places: ranked, searched } = ranking.rank(@tree, found, edit budget)
-  candidates = ranked.first_items(options.max_candidates)
+  candidates = ranked.first_items(max_candidates)
     .map(each => reading.read_as(@tree, found, each.place, edit budget))
-  proof ranking.first_places_are_best(candidates, options.max_candidates, ranked, @tree, found)
+  proof ranking.first_places_are_best(candidates, max_candidates, ranked, @tree, found)
   best = ranking.tied_for_first(ranked)
   proof ranking.ties_fit_best(best, ranked, @tree, found)
 
@@ -217,8 +256,8 @@ pub fn Hierarchy.resolve(self, query: Str, options: Options = Options {}) -> Ans
   (confident, others) = @held_back(settled, samples, found, edit budget)
 
   prove is_settled(settled, best, top, @tree)
-  prove top.unused == reading.left_over(words.split(query), top.matches)
-  prove identical(found, @evidence_for(query, options.max_steps))
+  prove top.unused == reading.left_over(query, top.matches)
+  prove identical(found, @evidence_for(query, old budget))
   prove every each in candidates { best.has(each.place) or each.score < candidates[0].score }
 
   Answer {
@@ -275,9 +314,8 @@ fn trusted_place(candidate: Candidate) -> Id? {
   candidate.matches.last_where(each => each.kind == :whole_name)?.place
 }
 
-// What `resolve` finds in a query, in a form that its claims can call.
-fn Hierarchy.evidence_for(self, query: Str, max_steps: Size) -> Evidence {
-  var budget = Budget(max_steps)
+// What `answer_for` finds in a query, in a form that its claims can call.
+fn Hierarchy.evidence_for(self, query: [words.Word], take budget: Budget) -> Evidence {
   Evidence(@tree, @index, query, edit budget)
 }
 

@@ -19,13 +19,12 @@ pub type Evidence {
 }
   claim @number_positions == number_positions_of(@words, @words.size)
 
-pub fn Evidence.new(tree: Tree, index: Index, query: Str, edit budget: Budget) -> Evidence {
-  claim if succeeds { result.words == words.split(query) }
+pub fn Evidence.new(tree: Tree, index: Index, query: [Word], edit budget: Budget) -> Evidence {
+  claim if succeeds { result.words == query }
 
-  query_words = words.split(query)
-  var evidence = Evidence.without_names(tree, query_words)
+  var evidence = Evidence.without_names(tree, query)
   var ids = Map<List<Span>, ListId>()
-  index.each_mention(query_words, edit budget, (places, spans, edit rest) => {
+  index.each_mention(query, edit budget, (places, spans, edit rest) => {
     evidence.add_mention(places, spans, edit ids, edit rest)
   })
 

@@ -15,7 +15,7 @@ test "a place with many names gets the best fit of each run of words" (seed: u32
     for alias in all_names[first..] { index.add(alias, id) }
   }
 
-  found = Evidence(places, index, query.join(" "), edit budget)
+  found = Evidence(places, index, words.split(query.join(" ")), edit budget)
   for id: Id, _ in places.places {
     expect found.name_spans(id).sorted_by(span => (span.start, span.end))
       == plain_spans(query, all_names[Int(id)..])

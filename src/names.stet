@@ -1,5 +1,6 @@
 // An index of names and aliases, which finds the spans of a query that resemble each one.
 import ./budget { Budget, TooMuchWork }
+import ./filler
 import ./pairing { Assignment, Pairing }
 import ./spelling { Likeness, Spelling }
 import ./tree { Id }
@@ -33,7 +34,8 @@ type NameId = index of Index.names
 // A word that's in at least one name.
 type Term { spelling: Spelling, names: List<NameId> = [] }
 
-// Places with the same name share one of these, so that it's only compared once.
+// Places with the same name share one of these, so that it's only compared once. `terms` leaves
+// out its filler.
 type Name { terms: List<TermId>, places: List<Id> = [] }
 
 pub type Index {
@@ -41,7 +43,7 @@ pub type Index {
   terms: List<Term> = [],
   names: List<Name> = [],
   term_ids: Map<Text, TermId> = Map(),
-  name_ids: Map<List<TermId>, NameId> = Map(),
+  name_ids: Map<List<TermId>, NameId> = Map(),  // With filler, since "thedalles" isn't Dalles.
   run_together: Map<Text, List<NameId>> = Map(),
   run_together_sizes: Set<Size> = Set(),
   longest_run_together: Size = 0,
@@ -52,14 +54,14 @@ type Hit { positions: [Size], likeness: Likeness }
 
 pub fn Index.new(take vocabulary: Vocabulary = Vocabulary.empty()) -> Index { Index { vocabulary } }
 
-// A name that has no words can't be matched, so it's left out.
+// A name that has no words but filler can't be matched, so it's left out.
 pub fn Index.add(edit self, name: Str, place: Id) {
   name_words = words.split(name)
-  if name_words.is_empty() { return }
+  if name_words.all(word => @vocabulary.is_filler(word)) { return }
 
   var terms = List<TermId>()
   for word in name_words { terms.push(@term_id(word.key)) }
-  id = @name_ids.get(terms) else { @add_name(terms, words.run_together(name_words)) }
+  id = @name_ids.get(terms) else { @add_name(terms, name_words) }
   if @names[id].places.last() != place { @names[id].places.push(place) }
 }
 
@@ -71,18 +73,26 @@ fn Index.term_id(edit self, key: Str) -> TermId {
   id
 }
 
-fn Index.add_name(edit self, terms: [TermId], joined: Str) -> NameId {
+fn Index.add_name(edit self, all_terms: [TermId], all_words: [Word]) -> NameId {
+  sifted = filler.sift(all_words, @vocabulary)
+  terms = sifted.positions.map(at => all_terms[at])
   @names.push(Name { terms })
   id = NameId.at(@names, @names.size - 1)
-  @name_ids[copy terms] = id
+  @name_ids[copy all_terms] = id
   for term in terms {
     if @terms[term].names.last() != id { @terms[term].names.push(id) }
   }
 
+  @add_run_together(id, all_words)
+  if not sifted.ignored.is_empty() { @add_run_together(id, sifted.kept) }
+  id
+}
+
+fn Index.add_run_together(edit self, id: NameId, name_words: [Word]) {
+  joined = words.run_together(name_words)
   @run_together.get_or_insert(joined, []).push(id)
   @run_together_sizes.add(joined.size)
   @longest_run_together = max(@longest_run_together, joined.size)
-  id
 }
 
 // Calls `visit` with the places that go by a name and the spans of `query` that resemble it, for

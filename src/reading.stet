@@ -9,6 +9,7 @@ import ./tree { Id, Tree }
 pub type MatchKind = whole_name | partial_name | number
 
 // The query's words from `start` up to but not including `end`, and what they were taken for.
+// There may be filler among them, but not at either end.
 pub data Match { place: Id, start: Size, end: Size, kind: MatchKind }
 
 pub data Candidate {

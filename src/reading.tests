@@ -11,7 +11,7 @@ fn read_chain(names: [Str], query: Str) -> Candidate {
     last = id
   }
 
-  found = Evidence(places, index, query, edit budget)
+  found = Evidence(places, index, words.split(query), edit budget)
   read_as(places, found, last else panic("there's a name"), edit budget)
 }
 

@@ -30,8 +30,8 @@ type ListName = synonyms | filler | labels
 pub fn Vocabulary.empty() -> Vocabulary { Vocabulary {} }
 
 // A synonym is a typed word and a word of a name that it may stand for, such as ("st", "street").
-// Filler, such as "the", is passed over. A label, such as "apt", owns the number or letter after
-// it.
+// Filler, such as "the", is passed over. A label, such as "apt", owns the next word if that has a
+// digit or is a single letter.
 pub fn Vocabulary.new(
   synonyms: [(Text, Text)] = [],
   filler: [Text] = [],
@@ -56,7 +56,9 @@ pub fn Vocabulary.new(
 }
 
 // Returns the keys of the words that a typed one may stand for, or none if it has no synonyms.
-pub fn Vocabulary.synonyms_of(self, key: Str) -> read Set<Text>? { @synonyms.get(key) }
+internal fn Vocabulary.synonyms_of(self, key: Str) -> read Set<Text>? { @synonyms.get(key) }
+
+internal fn Vocabulary.is_filler(self, word: Word) -> Bool { @filler.has(word.key) }
 
 // Returns the key of an entry that may go in `list`. `seen` has the list that each key is in.
 fn checked_key(entry: Str, list: ListName, edit seen: Map<Text, ListName>) -> Text {

@@ -1,0 +1,20 @@
+// Takes the filler out of a query or a name.
+import ./vocabulary { Vocabulary }
+import ./words { Word }
+
+// `positions` has where each of the `kept` words was, and `ignored` has the others as written.
+pub data Sifted { kept: List<Word>, positions: List<Size>, ignored: List<Text> }
+
+pub fn sift(all: [Word], vocabulary: Vocabulary) -> Sifted {
+  var kept = List<Word>(), positions = List<Size>(), ignored = List<Text>()
+  for at, word in all {
+    if vocabulary.is_filler(word) {
+      ignored.push(word.text)
+    } else {
+      kept.push(word)
+      positions.push(at)
+    }
+  }
+
+  Sifted { kept, positions, ignored }
+}
