@@ -9,6 +9,7 @@
 pub module
 
 import ./src/budget { Budget }
+import ./src/details
 import ./src/evidence { Evidence }
 import ./src/filler
 import ./src/names { Index }
@@ -28,6 +29,7 @@ pub type AddError = tree.AddError
 pub type Candidate = reading.Candidate
 pub type Match = reading.Match
 pub type MatchKind = reading.MatchKind
+pub type Detail = details.Detail
 pub type Question = questions.Question
 pub type Choice = questions.Choice
 pub type TooMuchWork = budget.TooMuchWork
@@ -50,7 +52,7 @@ pub data Options {
 pub data Answer {
   words: List<Text>,  // The query's words as they were typed. A Match has positions in this list.
   candidates: List<Candidate>,  // The best first. Ties are in the order the places were added.
-  unused: List<Text>,  // The words that the first candidate left over, or all if nothing matched.
+  unused: List<Text>,  // The words that the first candidate left over, or that nothing matched.
   best: List<Id>,  // Every place that ties for the top score, whether or not it's listed above.
 
   // The deepest place that the query settles, if there is one. It holds all of `best`, and all of
@@ -64,7 +66,8 @@ pub data Answer {
   // What to ask to tell `best` apart. It's none if there's no tie, or no level would help.
   question: Question?,
 
-  ignored: List<Text> = [],  // The query's filler, in order and as it was typed.
+  ignored: List<Text> = [],    // The query's filler, in order and as it was typed.
+  details: List<Detail> = [],  // Its labels and their values, in order.
 }
 
 pub fn Hierarchy.new(take vocabulary: Vocabulary = Vocabulary.empty()) -> Hierarchy {
@@ -162,11 +165,12 @@ fn Hierarchy.answer_for(
   edit budget: Budget,
 ) -> Answer {
   claim if succeeds {
+    spans = @evidence_for(query, old budget)
     every candidate in result.candidates {
       reading.lies_on_one_path(candidate, @tree)
         and reading.uses_no_word_twice(candidate)
-        and reading.keeps_numbers_in_range(candidate, @tree, query)
-        and candidate.unused == reading.left_over(query, candidate.matches)
+        and reading.keeps_numbers_in_range(candidate, @tree, spans.words)
+        and candidate.unused == reading.left_over(spans.words, candidate.matches)
     }
   }
 
@@ -181,7 +185,9 @@ fn Hierarchy.answer_for(
 
   claim if succeeds { result.words == query.map(word => word.text) }
   claim if succeeds and result.best.is_empty() {
-    result.unused == result.words and result.confident is none and result.rivals.is_empty()
+    result.unused == reading.left_over(@evidence_for(query, old budget).words, [])
+      and result.confident is none
+      and result.rivals.is_empty()
   }
 
   // The answer rests on a best reading of the top place, even if no candidates are listed.
@@ -189,7 +195,7 @@ fn Hierarchy.answer_for(
     spans = @evidence_for(query, old budget)
     any top: Candidate {
       reading.is_best_reading(top, @tree, spans)
-        and rests_on(result, top, query)
+        and rests_on(result, top, spans.words)
         and any settled: Id? {
           is_settled(settled, result.best, top, @tree)
             and is_held_back(result.confident, result.rivals, settled, @tree)
@@ -223,7 +229,8 @@ fn Hierarchy.answer_for(
     questions.narrows_down(question, result.best)
   }
 
-  found = Evidence(@tree, @index, query, edit budget)
+  marked = details.mark(query, @index, edit budget)
+  found = Evidence(@tree, @index, marked.words, edit budget)
   Ranking { places: ranked, searched } = ranking.rank(@tree, found, edit budget)
   candidates = ranked.first_items(max_candidates)
     .map(each => reading.read_as(@tree, found, each.place, edit budget))
@@ -235,11 +242,12 @@ fn Hierarchy.answer_for(
   first = ranked.first() else return Answer {
     words: typed,
     candidates,
-    unused: typed,
+    unused: reading.unused_words(found.words, []),
     best,
     confident: none,
     rivals: [],
     question: none,
+    details: marked.details,
   }
 
   top = candidates.first() else reading.read_as(@tree, found, first.place, edit budget)
@@ -256,7 +264,7 @@ fn Hierarchy.answer_for(
   (confident, others) = @held_back(settled, samples, found, edit budget)
 
   prove is_settled(settled, best, top, @tree)
-  prove top.unused == reading.left_over(query, top.matches)
+  prove top.unused == reading.left_over(found.words, top.matches)
   prove identical(found, @evidence_for(query, old budget))
   prove every each in candidates { best.has(each.place) or each.score < candidates[0].score }
 
@@ -268,6 +276,7 @@ fn Hierarchy.answer_for(
     confident,
     rivals: others,
     question: @question(best),
+    details: marked.details,
   }
 }
 
@@ -316,7 +325,8 @@ fn trusted_place(candidate: Candidate) -> Id? {
 
 // What `answer_for` finds in a query, in a form that its claims can call.
 fn Hierarchy.evidence_for(self, query: [words.Word], take budget: Budget) -> Evidence {
-  Evidence(@tree, @index, query, edit budget)
+  marked = details.mark(query, @index, edit budget)
+  Evidence(@tree, @index, marked.words, edit budget)
 }
 
 spec fn rests_on(answer: Answer, top: Candidate, query: [words.Word]) -> Bool {

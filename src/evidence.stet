@@ -25,7 +25,8 @@ pub fn Evidence.new(tree: Tree, index: Index, query: [Word], edit budget: Budget
   var evidence = Evidence.without_names(tree, query)
   var ids = Map<List<Span>, ListId>()
   index.each_mention(query, edit budget, (places, spans, edit rest) => {
-    evidence.add_mention(places, spans, edit ids, edit rest)
+    allowed = spans.filter(span => words.are_outside_details(query[span.start..span.end]))
+    if not allowed.is_empty() { evidence.add_mention(places, allowed, edit ids, edit rest) }
   })
 
   evidence

@@ -104,7 +104,9 @@ pub fn Index.each_mention(
   visit: fn([Id], [Span], edit Budget) fails TooMuchWork,
 ) {
   var positions = Map<Text, List<Size>>()
-  for position, word in query { positions.get_or_insert(word.key, []).push(position) }
+  for position, word in query {
+    if not word.is_in_detail { positions.get_or_insert(word.key, []).push(position) }
+  }
 
   budget.spend(positions.size * @terms.size)
   hits = @hits(positions, edit budget)
@@ -242,7 +244,8 @@ fn Index.respaced_names(self, query: [Word], edit budget: Budget) -> Map<NameId,
   found
 }
 
-// Returns the names that are in `query` word for word, where a synonym is as good as the word.
+// Returns the names that are in `query` word for word, where a synonym is as good as the word. The
+// words of a detail name nothing.
 pub fn Index.exact_names(self, query: [Word], edit budget: Budget) -> List<ExactName> {
   from self
 
@@ -261,8 +264,40 @@ pub fn Index.exact_names(self, query: [Word], edit budget: Budget) -> List<Exact
   }
 
   var alike = Map<List<NameId>, List<Run>>()
-  for run, ids in found { alike.get_or_insert(ids.keys(), []).push(run) }
+  for run, ids in found {
+    if words.are_outside_details(query[run.0..run.1]) {
+      alike.get_or_insert(ids.keys(), []).push(run)
+    }
+  }
+
   alike.map((ids, runs) => ExactName { places: ids.map(id => @names[id].places[..]), runs })
+}
+
+// Returns those of `positions` whose word lies, with the one before it, in a run that's exactly a
+// name.
+pub fn Index.inside_names(
+  self,
+  query: [Word],
+  positions: [Size],
+  edit budget: Budget,
+) -> Set<Size> {
+  var inside = Set<Size>()
+  if positions.is_empty() { return inside }
+
+  meanings = query.map(word => @meanings_of(word.key, edit budget))
+  for at in positions {
+    // Either word leads to all such runs, and "unit" may be in a million names.
+    rarer = if @name_count(meanings[at]) < @name_count(meanings[at - 1]) { at } else { at - 1 }
+    @each_name_through(rarer, meanings, edit budget, (_, (start, end)) => {
+      if start < at < end { inside.add(at) }
+    })
+  }
+
+  inside
+}
+
+fn Index.name_count(self, terms: Set<TermId>) -> Int {
+  terms.map(id => @terms[id].names.size).sum()
 }
 
 // Calls `visit` for each run that has the word at `position` in it and is exactly a name.

@@ -18,7 +18,7 @@ pub data Candidate {
   score: Int,  // Higher is better. Only compare the scores of one query.
   matches: List<Match>,  // From the root down.
   number: Int?,  // The query's number that lies in one of the place's ranges.
-  unused: List<Text>,  // The words that are in no match, as they were typed.
+  unused: List<Text>,  // The words that are in no match or detail and aren't filler, as typed.
 }
 
 // A place's slots are its number, its own name, and then its ancestors' names from the nearest up.
@@ -98,7 +98,7 @@ fn picks_for(
 
   (owners, slots) = slots_along(tree, evidence, path, edit budget)
   picks = selection.best_picks(slots, own_slots, edit budget)
-  (owners, with_nearest_number(slots, picks, evidence.words.size, edit budget))
+  (owners, with_nearest_number(slots, picks, evidence.words, edit budget))
 }
 
 // Returns each slot's place and its spans, for the last place on `path`.
@@ -130,7 +130,7 @@ fn slots_along(
 fn with_nearest_number(
   slots: [List<Span>],
   picks: [Pick],
-  word_count: Size,
+  query: [Word],
   edit budget: Budget,
 ) -> List<Pick> {
   proved require selection.is_selection(slots, picks)
@@ -141,6 +141,7 @@ fn with_nearest_number(
 
   if picks.first()?.slot != number_slot { return picks }
 
+  word_count = query.count(word => not word.is_in_detail)
   name = picks.filter(pick => pick.slot == name_slot)
   budget.spend(slots[number_slot].size)
   for span in slots[number_slot].sorted_by(each => (words_between(each, name), each.start)) {
@@ -208,11 +209,12 @@ fn kind_of(pick: Pick) -> MatchKind {
   if pick.span.is_whole_name { :whole_name } else { :partial_name }
 }
 
-fn unused_words(query: [Word], matches: [Match]) -> List<Text> {
+pub fn unused_words(query: [Word], matches: [Match]) -> List<Text> {
   claim result == left_over(query, matches)
 
   var unused = List<Text>()
   for at, word in query {
+    if word.is_in_detail { continue }
     if not matches.any(each => each.start <= at < each.end) { unused.push(word.text) }
   }
 
@@ -260,11 +262,12 @@ pub spec fn keeps_numbers_in_range(candidate: Candidate, tree: Tree, query: [Wor
     }
 }
 
-// The words that no match covers, in order.
+// The words that no match or detail covers, in order.
 pub spec fn left_over(query: [Word], matches: [Match]) -> [Text] {
   last = query.last() else return []
   at = query.size - 1
   earlier = left_over(query[..at], matches)
+  if last.is_in_detail { return earlier }
   if any each in matches { each.start <= at < each.end } { earlier } else { earlier + [last.text] }
 }
 
@@ -300,7 +303,7 @@ pub spec fn uses_every_word(tree: Tree, evidence: Evidence, place: Id) -> Bool {
   is_mentioned(tree, evidence, place) and every matches: List<Match> {
     if are_best_matches(matches, tree, evidence, place) {
       every at in 0..evidence.words.size {
-        any each in matches { each.start <= at < each.end }
+        evidence.words[at].is_in_detail or any each in matches { each.start <= at < each.end }
       }
     }
   }

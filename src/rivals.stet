@@ -62,10 +62,19 @@ fn doubts_among(samples: [Id], tree: Tree, evidence: Evidence, edit budget: Budg
   var doubts = List<Doubt>()
   for place in samples {
     matches = reading.matches_for(tree, evidence, place, edit budget)
-    if words_in(matches, evidence, edit budget).has(false) { doubts.push(Doubt { place, matches }) }
+    if leaves_words_over(matches, evidence, edit budget) { doubts.push(Doubt { place, matches }) }
   }
 
   doubts
+}
+
+fn leaves_words_over(matches: [Match], evidence: Evidence, edit budget: Budget) -> Bool {
+  is_matched = words_in(matches, evidence, edit budget)
+  for at, word in evidence.words {
+    if not is_matched[at] and not word.is_in_detail { return true }
+  }
+
+  false
 }
 
 // Returns whether each of the query's words is in one of `matches`.

@@ -58,6 +58,8 @@ pub fn Vocabulary.new(
 // Returns the keys of the words that a typed one may stand for, or none if it has no synonyms.
 internal fn Vocabulary.synonyms_of(self, key: Str) -> read Set<Text>? { @synonyms.get(key) }
 
+internal fn Vocabulary.is_label(self, word: Word) -> Bool { @labels.has(word.key) }
+
 internal fn Vocabulary.is_filler(self, word: Word) -> Bool { @filler.has(word.key) }
 
 // Returns the key of an entry that may go in `list`. `seen` has the list that each key is in.

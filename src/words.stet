@@ -5,8 +5,8 @@ import unicode
 const raised_digits: List<Char> = "⁰¹²³⁴⁵⁶⁷⁸⁹".char_list()
 
 // `text` is the word as it was written, and `key` is what it's compared by.
-// `number` is its value, if it's a whole number that fits in an Int.
-pub data Word { text: Text, key: Text, number: Int? }
+// `number` is its value, if it's a whole number that fits in an Int and no label owns it.
+pub data Word { text: Text, key: Text, number: Int?, is_in_detail: Bool = false }
 
 fn Word.new(text: Str, chars: [Char]) -> Word {
   claim if result.number is some(number) { spells(chars, number) }
@@ -18,6 +18,15 @@ fn Word.new(text: Str, chars: [Char]) -> Word {
 pub fn Word.is_number(self) -> Bool {
   digits = @key.trim_prefix("-")
   not digits.is_empty() and digits.bytes.all(byte => byte.is_digit())
+}
+
+pub fn Word.has_digit(self) -> Bool { @key.bytes.any(byte => byte.is_digit()) }
+
+// The key has no accents, but it spells some letters as two, such as ß.
+pub fn Word.is_single_letter(self) -> Bool { is_one_letter(@key) or is_one_letter(@text) }
+
+fn is_one_letter(text: Str) -> Bool {
+  text.char_count() == 1 and text.chars.all(c => unicode.is_letter(c))
 }
 
 pub fn split(text: Str) -> List<Word> {
@@ -44,6 +53,8 @@ pub fn split(text: Str) -> List<Word> {
 
   words
 }
+
+pub fn are_outside_details(run: [Word]) -> Bool { run.all(word => not word.is_in_detail) }
 
 // Returns the words' keys with nothing between them, so that "New York" equals "Newyork".
 pub fn run_together(words: [Word]) -> Text {
