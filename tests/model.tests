@@ -1,10 +1,17 @@
 // Compares the package with a plain version that tries every reading of every path.
-import locate { Answer, Candidate, Hierarchy, Id, Options, Parity }
+import locate { Answer, Candidate, Hierarchy, Id, Match, Options, Parity }
+import random
 import ./plain_scores
+import ./plain_words
 import ./worlds { Node, World, Wording, random_world }
 
-fn holds_number(node: Node, word: Str) -> Bool {
-  number = word.to_int() else return false
+fn World.fit(self, start: Int, end: Int, place: Int) -> plain_scores.Fit? {
+  plain_scores.best_fit(@query[start..end], @nodes[place].names, @glossary)
+}
+
+fn World.is_in_range(self, at: Int, node: Node) -> Bool {
+  if @values.has(at) { return false }
+  number = @query[at].to_int() else return false
   node.ranges.any(range => {
     parity = if number % 2 == 0 { Parity.even } else { Parity.odd }
     range.first <= number <= range.last and (range.parity == :both or range.parity == parity)
@@ -20,14 +27,13 @@ fn plain_score(world: World, target: Int, start: Int, named: [Int], has_number: 
 
   node = world.nodes[target]
   var scores: List<Int?> = [plain_score(world, target, start + 1, named, has_number)]
-  if not has_number and holds_number(node, world.query[start]) {
+  if not has_number and world.is_in_range(start, node) {
     scores.push(plain_score(world, target, start + 1, named, true).map(rest => rest + 20))
   }
 
   for place in node.path.filter(each => not named.has(each)) {
     for end in start + 1..=world.query.size {
-      points = plain_scores.best_fit(world.query[start..end], world.nodes[place].names)?.points
-        else continue
+      points = world.fit(start, end, place)?.points else continue
       scores.push(
         plain_score(world, target, end, named + [place], has_number).map(rest => rest + points)
       )
@@ -37,9 +43,29 @@ fn plain_score(world: World, target: Int, start: Int, named: [Int], has_number: 
   scores.filter_map(score => score).max()
 }
 
+// Checks what the answer says of filler, and returns it with the filler taken out.
 fn World.answer(self, max_candidates: Size = 99) -> Answer {
-  @places.resolve(@query.join(" "), Options { max_candidates })
+  answer = @places.resolve(@typed.join(" "), Options { max_candidates })
+  expect answer.words == @typed
+  expect answer.ignored == @typed.filter(word => @glossary.filler.has(word))
+
+  candidates = answer.candidates.map(candidate => {
+    Candidate { ..candidate, matches: candidate.matches.map(each => @without_filler(each)) }
+  })
+
+  Answer { ..answer, candidates, words: @glossary.without_filler(@typed), ignored: [] }
 }
+
+fn World.without_filler(self, found: Match) -> Match {
+  expect not [found.start, found.end - 1].any(at => @glossary.filler.has(@typed[at]))
+  Match {
+    ..found,
+    start: @glossary.without_filler(@typed[..found.start]).size,
+    end: @glossary.without_filler(@typed[..found.end]).size,
+  }
+}
+
+fn outside_details(words: [Text]) -> List<Text> { words.filter(word => word != plain_words.blank) }
 
 fn expect_sound(world: World, candidate: Candidate) {
   node = world.nodes[Int(candidate.place)]
@@ -51,12 +77,13 @@ fn expect_sound(world: World, candidate: Candidate) {
     for at in each.start..each.end { uses[at] += 1 }
     expect node.path.has(Int(each.place))
     if each.kind == :number {
-      expect each.place == candidate.place and typed.size == 1 and holds_number(node, typed[0])
+      expect each.place == candidate.place
+        and typed.size == 1
+        and world.is_in_range(each.start, node)
       number = typed[0].to_int()
       points += 20
     } else {
-      fit = plain_scores.best_fit(typed, world.nodes[Int(each.place)].names)
-        else panic("a match fits no name")
+      fit = world.fit(each.start, each.end, Int(each.place)) else panic("a match fits no name")
       expect (each.kind == :whole_name) == fit.is_whole_name
       points += fit.points
     }
@@ -64,8 +91,8 @@ fn expect_sound(world: World, candidate: Candidate) {
 
   expect candidate.matches.map(each => Int(each.place)).is_sorted()
   expect uses.all(count => count <= 1)
-  expect candidate.unused
-    == List.filled_by(uses.size, at => at).filter(at => uses[at] == 0).map(at => world.query[at])
+  unmatched = List.filled_by(uses.size, at => at).filter(at => uses[at] == 0)
+  expect candidate.unused == outside_details(unmatched.map(at => world.query[at]))
   expect candidate.number == number and candidate.score == points
 }
 
@@ -76,12 +103,12 @@ fn expect_nearest_number(world: World, candidate: Candidate) {
   named = own.flat_map(each => List.filled_by(each.end - each.start, at => each.start + at))
   place = Int(candidate.place)
   name_points = own.sum(each => {
-    fit = plain_scores.best_fit(world.query[each.start..each.end], world.nodes[place].names)
+    fit = world.fit(each.start, each.end, place)
     fit?.points else panic("a match fits no name")
   })
 
-  for at, word in world.query {
-    if named.has(at) or not holds_number(world.nodes[place], word) { continue }
+  for at in 0..world.query.size {
+    if named.has(at) or not world.is_in_range(at, world.nodes[place]) { continue }
     if (distance(at, named), at) >= (distance(taken.start, named), taken.start) { continue }
 
     var query = copy world.query
@@ -151,7 +178,9 @@ fn named_by_unused(world: World, candidate: Candidate) -> List<Int> {
     for end in start + 1..=world.query.size {
       if candidate.matches.any(each => each.start < end and start < each.end) { continue }
       named = world.all_places().filter(at => {
-        world.nodes[at].names.any(name => plain_scores.words_of(name) == world.query[start..end])
+        world.nodes[at].names.any(name => {
+          world.glossary.is_exactly(world.query[start..end], plain_scores.words_of(name))
+        })
       })
 
       if not candidate.path.any(id => named.has(Int(id))) { rivals.append(named) }
@@ -227,13 +256,28 @@ test "every part of an answer agrees with the plain version" {
       expect_nearest_number(world, candidate)
     }
 
-    expect answer.words == world.query
-    expect answer.unused == (answer.candidates.first()?.unused else world.query)
+    expect answer.details.map(each => (each.label, each.value)) == world.details
+    expect answer.unused == (answer.candidates.first()?.unused else outside_details(world.query))
 
     // Listing fewer candidates changes nothing else.
     listed = seed % 3
     expect world.answer(listed)
       == Answer { ..answer, candidates: answer.candidates.first_items(listed) }
+  }
+}
+
+test "filler anywhere in a query changes nothing but the positions of its words" {
+  set_time_limit(120s)
+  for seed in 0..3000 {
+    world = random_world(u32(seed), :trade)
+    var rng = random.new(u32(seed)), typed = copy world.typed
+    for word in world.glossary.filler {
+      for _ in 0..rng.below(4) { typed.insert(rng.between(0, typed.size), word) }
+    }
+
+    bare = world.glossary.without_filler(typed).join(" ")
+    expect World { ..world, typed }.answer()
+      == world.places.resolve(bare, Options { max_candidates: 99 })
   }
 }
 

@@ -1,20 +1,25 @@
 // README.md's table of scores, worked out in the plainest way, for ASCII words with spaces between
 // them. It shares no code and no constants with the package.
+import ./plain_words { Glossary }
 
 pub data Fit { points: Int, is_whole_name: Bool }
 
 const abbreviation_points = 40
 
 // The best that `typed` does with any of a place's names. At equal points, a whole name is better.
-pub fn best_fit(typed: [Text], names: [Text]) -> Fit? {
-  all = names.flat_map(name => fits(typed, name))
+pub fn best_fit(typed: [Text], names: [Text], glossary: Glossary = Glossary {}) -> Fit? {
+  all = names.flat_map(name => fits(typed, name, glossary))
   all.max_by(fit => (fit.points, fit.is_whole_name))
 }
 
 // Returns each way that all of `typed` can stand for `name`.
-fn fits(typed: [Text], name: Str) -> List<Fit> {
-  known = words_of(name)
-  [word_by_word(typed, known), with_other_gaps(typed, known)].filter_map(fit => fit)
+fn fits(typed: [Text], name: Str, glossary: Glossary) -> List<Fit> {
+  spelled = words_of(name)
+  known = glossary.without_filler(spelled)
+  if known.is_empty() { return [] }
+
+  respaced = with_other_gaps(typed, known) else with_other_gaps(typed, spelled)
+  [word_by_word(typed, known, glossary), respaced].filter_map(fit => fit)
 }
 
 pub fn words_of(name: Str) -> List<Text> {
@@ -33,8 +38,8 @@ pub fn without_gaps(words: [Text]) -> Text {
   text
 }
 
-fn word_by_word(typed: [Text], known: [Text]) -> Fit? {
-  way = try ways_to_pair(typed, known).max_by(each => each.sum(pair => pair.points))
+fn word_by_word(typed: [Text], known: [Text], glossary: Glossary) -> Fit? {
+  way = try ways_to_pair(typed, known, glossary).max_by(each => each.sum(pair => pair.points))
   if way.all(pair => pair.points == abbreviation_points) { return none }
 
   var points = way.sum(pair => pair.points)
@@ -50,11 +55,13 @@ fn word_by_word(typed: [Text], known: [Text]) -> Fit? {
 data Pair { offset: Int, points: Int }
 
 // Returns every way to give each typed word a known one of its own, those with the earliest first.
-fn ways_to_pair(typed: [Text], known: [Text]) -> List<List<Pair>> {
+fn ways_to_pair(typed: [Text], known: [Text], glossary: Glossary) -> List<List<Pair>> {
   var ways: List<List<Pair>> = [[]]
   for word in typed {
-    offers =
-      List.filled_by(known.size, at => Pair { offset: at, points: word_points(word, known[at]) })
+    offers = List.filled_by(known.size, at => {
+      Pair { offset: at, points: points_with(glossary, word, known[at]) }
+    })
+
     ways = ways.flat_map(way => {
       free =
         offers.filter(offer => offer.points > 0 and way.all(pair => pair.offset != offer.offset))
@@ -68,6 +75,11 @@ fn ways_to_pair(typed: [Text], known: [Text]) -> List<List<Pair>> {
 fn with_other_gaps(typed: [Text], known: [Text]) -> Fit? {
   if typed == known or without_gaps(typed) != without_gaps(known) { return none }
   Fit { points: typed.sum(word => word_points(word, word)) - 15, is_whole_name: true }
+}
+
+fn points_with(glossary: Glossary, typed: Str, known: Str) -> Int {
+  if glossary.synonyms.all(pair => pair.0 != typed) { return word_points(typed, known) }
+  if glossary.is_same(typed, known) { 100 } else { 0 }
 }
 
 // Returns 0 if the words aren't alike.
