@@ -1,6 +1,6 @@
 // Resolves ordinary and hostile queries in a million places, checks the answers and prints the
 // times.
-import locate { Answer, Hierarchy, Id, Options, Range }
+import locate { Answer, Hierarchy, Id, Options, Range, Vocabulary }
 import random
 
 const syllables: List<Text> = [
@@ -15,8 +15,8 @@ fn made_up_name(edit rng: random.Rng) -> Text {
 }
 
 // 50 states have 200 cities each. Every city has a Main Street and 99 others.
-fn country() -> Hierarchy {
-  var rng = random.new(1), places = Hierarchy.new()
+fn country(vocabulary: Vocabulary = Vocabulary.empty()) -> Hierarchy {
+  var rng = random.new(1), places = Hierarchy.new(vocabulary)
   root = places.add("Utopia")
   for state_number in 0..50 {
     state = places.add(if state_number == 7 { "Illinois" } else { made_up_name(edit rng) }, root)
@@ -101,6 +101,59 @@ fn check_wide_tree() {
   check(places, "x".repeat(1_000_000), "none", 0)
 }
 
+// It has 500 entries.
+fn postal_words() -> Vocabulary {
+  Vocabulary.new(
+    synonyms: List.filled_by(298, at => ("s{at}", "m{at}")) + [("st", "street"), ("st", "saint")],
+    filler: List.filled_by(98, at => "f{at}") + ["in", "please"],
+    labels: List.filled_by(98, at => "l{at}") + ["apt", "unit"],
+  )
+}
+
+// The least of several runs, which a busy machine affects less.
+fn best_time(places: Hierarchy, query: Str) -> Duration {
+  var best = longest_query
+  for _ in 0..7 {
+    start = Clock.monotonic()
+    _ = places.resolve(query)
+    best = min(best, Clock.monotonic() - start)
+  }
+
+  Console.print("{best.ms()} ms at best: {query}")
+  best
+}
+
+fn check_vocabulary() {
+  places = country(postal_words())
+  street = "Utopia > Illinois > Springfield > Main Street"
+  query = "apt 5, 42 main st in springfield illinois please"
+  check(places, query, street, 1)
+  _ = places.resolve(query, Options { max_steps: 5_000_000 })
+
+  time = best_time(places, query)
+  if time > best_time(places, "42 main street springfield illinois") * 3 {
+    fail TooSlow { query, seconds: time.seconds() }
+  }
+
+  check(places, "{query} zzz", street, 1)
+  check(places, "{query} ".repeat(40), street, 1)
+  check(places, "in ".repeat(1_000_000) + query, street, 1)
+  check(places, "apt 5 ".repeat(10_000) + query, street, 1)
+  check_refused(places, "st ".repeat(10_000))
+}
+
+// A label is a word of every name.
+fn check_labels_in_names() {
+  var places = Hierarchy.new(postal_words())
+  depot = places.add("Depot")
+  for at in 0..300_000 { _ = places.add("Unit 4 r{at}", depot) }
+
+  check(places, "depot unit 5", "Depot", 1)
+  check(places, "depot unit 4", "Depot", 1)
+  check(places, "unit 4 r77", "Depot > Unit 4 r77", 1)
+  check_refused(places, "unit 4 ".repeat(10_000))
+}
+
 fn check_deep_tree() {
   var places = Hierarchy.new(), last: Id? = none
   for depth in 0..100_000 { last = places.add("d{depth}", last) }
@@ -152,6 +205,8 @@ fn check_tangled_name() {
 
 fn main() {
   check_wide_tree()
+  check_vocabulary()
+  check_labels_in_names()
   check_deep_tree()
   check_tangled_tree()
   check_tangled_name()
