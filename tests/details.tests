@@ -60,6 +60,16 @@ test "a detail stands between a number and a name" {
   expect postal_candidate("7 chicago main street apt 5 42", in_chicago).number == 7
 }
 
+test "a detail doesn't let a nearer number make the answer surer" {
+  // "purtlend 7" earns 120 as part of the name, as "5 n purtlend" does as part of the alias.
+  var places = Hierarchy.new(postal_words())
+  zone = places.add("7 Big Purtlend", aliases: ["Big 5 North Portland"])
+  _ = places.add("Storage Bins", zone, ranges: [Range { first: 1, last: 9 }])
+
+  answer = places.resolve("5 n purtlend 7 storage {each("", "apt 9")}")
+  expect answer.candidates[0].number == 5 and answer.unused == ["n"] and answer.confident is none
+}
+
 test "neither word of a detail matches anything or makes a rival" {
   var places = Hierarchy.new(postal_words())
   for name in ["Apt", "B", "Aptb", "Bend", "B End", "Road Apt"] { _ = places.add(name) }
