@@ -139,12 +139,13 @@ pub fn Hierarchy.resolve(self, query: Str, options: Options = Options {}) -> Ans
 
   // Nothing that decides the answer sees the filler, so it can only move the matches along.
   typed = words.split(query)
+  texts = typed.map(word => word.text)
   sifted = filler.sift(typed, @index.vocabulary)
   var budget = Budget(options.max_steps)
   var answer = @answer_for(sifted.kept, options.max_candidates, edit budget)
   budget.spend(sifted.ignored.size)
 
-  answer.words = typed.map(word => word.text)
+  answer.words = texts
   answer.ignored = sifted.ignored
   for edit candidate in answer.candidates {
     candidate.matches = candidate.matches.map(each => moved_to(sifted.positions, each))
@@ -324,7 +325,8 @@ fn trusted_place(candidate: Candidate) -> Id? {
 }
 
 // What `answer_for` finds in a query, in a form that its claims can call.
-fn Hierarchy.evidence_for(self, query: [words.Word], take budget: Budget) -> Evidence {
+fn Hierarchy.evidence_for(self, query: [words.Word], start: Budget) -> Evidence {
+  var budget = copy start
   marked = details.mark(query, @index, edit budget)
   Evidence(@tree, @index, marked.words, edit budget)
 }

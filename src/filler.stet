@@ -5,9 +5,9 @@ import ./words { Word }
 // `positions` has where each of the `kept` words was, and `ignored` has the others as written.
 pub data Sifted { kept: List<Word>, positions: List<Size>, ignored: List<Text> }
 
-pub fn sift(all: [Word], vocabulary: Vocabulary) -> Sifted {
+pub fn sift(take all: List<Word>, vocabulary: Vocabulary) -> Sifted {
   var kept = List<Word>(), positions = List<Size>(), ignored = List<Text>()
-  for at, word in all {
+  for at, word in take all {
     if vocabulary.is_filler(word) {
       ignored.push(word.text)
     } else {

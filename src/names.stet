@@ -73,7 +73,8 @@ fn Index.term_id(edit self, key: Str) -> TermId {
   id
 }
 
-fn Index.add_name(edit self, all_terms: [TermId], all_words: [Word]) -> NameId {
+fn Index.add_name(edit self, all_terms: [TermId], take all_words: List<Word>) -> NameId {
+  with_filler = words.run_together(all_words)
   sifted = filler.sift(all_words, @vocabulary)
   terms = sifted.positions.map(at => all_terms[at])
   @names.push(Name { terms })
@@ -83,13 +84,12 @@ fn Index.add_name(edit self, all_terms: [TermId], all_words: [Word]) -> NameId {
     if @terms[term].names.last() != id { @terms[term].names.push(id) }
   }
 
-  @add_run_together(id, all_words)
-  if not sifted.ignored.is_empty() { @add_run_together(id, sifted.kept) }
+  @add_run_together(id, with_filler)
+  if not sifted.ignored.is_empty() { @add_run_together(id, words.run_together(sifted.kept)) }
   id
 }
 
-fn Index.add_run_together(edit self, id: NameId, name_words: [Word]) {
-  joined = words.run_together(name_words)
+fn Index.add_run_together(edit self, id: NameId, joined: Str) {
   @run_together.get_or_insert(joined, []).push(id)
   @run_together_sizes.add(joined.size)
   @longest_run_together = max(@longest_run_together, joined.size)
