@@ -165,12 +165,21 @@ fn Hierarchy.answer_for(
   max_candidates: Size,
   edit budget: Budget,
 ) -> Answer {
+  proved require every word in query { not word.is_in_detail }
+  claim if succeeds {
+    marked = @evidence_for(query, old budget).words
+    marked.size == query.size
+      and details.has_no_values(marked, query, @index.vocabulary)
+      and details.are_marked(result.details, marked)
+  }
+
   claim if succeeds {
     spans = @evidence_for(query, old budget)
     every candidate in result.candidates {
       reading.lies_on_one_path(candidate, @tree)
         and reading.uses_no_word_twice(candidate)
         and reading.keeps_numbers_in_range(candidate, @tree, spans.words)
+        and reading.matches_no_detail(candidate, spans.words)
         and candidate.unused == reading.left_over(spans.words, candidate.matches)
     }
   }
@@ -326,6 +335,8 @@ fn trusted_place(candidate: Candidate) -> Id? {
 
 // What `answer_for` finds in a query, in a form that its claims can call.
 fn Hierarchy.evidence_for(self, query: [words.Word], start: Budget) -> Evidence {
+  proved require every word in query { not word.is_in_detail }
+
   var budget = copy start
   marked = details.mark(query, @index, edit budget)
   Evidence(@tree, @index, marked.words, edit budget)

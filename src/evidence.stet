@@ -18,6 +18,7 @@ pub type Evidence {
   name_lists: SideTable<Id, ListId?>,
 }
   claim @number_positions == number_positions_of(@words, @words.size)
+  claim every spans in @lists { avoid_details(spans, @words) }
 
 pub fn Evidence.new(tree: Tree, index: Index, query: [Word], edit budget: Budget) -> Evidence {
   claim if succeeds { result.words == query }
@@ -76,6 +77,8 @@ fn Evidence.add_mention(
   edit ids: Map<List<Span>, ListId>,
   edit budget: Budget,
 ) {
+  proved require avoid_details(spans, @words)
+
   own_list = @intern(spans, edit ids)
   var merged = Map<ListId, ListId>()
   for place in places {
@@ -93,6 +96,8 @@ fn Evidence.add_mention(
 }
 
 fn Evidence.intern(edit self, take spans: List<Span>, edit ids: Map<List<Span>, ListId>) -> ListId {
+  proved require avoid_details(spans, @words)
+
   keep_best_spans(edit spans)
   if ids.get(spans) is some(known) { return known }
 
@@ -185,6 +190,12 @@ spec fn number_positions_of(query: [Word], count: Size) -> List<Size> {
   if count == 0 { return [] }
   earlier = number_positions_of(query, count - 1)
   if query.get(count - 1)?.number is none { earlier } else { earlier + [count - 1] }
+}
+
+pub spec fn avoid_details(spans: [Span], query: [Word]) -> Bool {
+  every span in spans {
+    every at, word in query { not (word.is_in_detail and span.start <= at < span.end) }
+  }
 }
 
 pub spec fn Evidence.list_for(self, place: Id) -> ListId? {

@@ -1,6 +1,6 @@
 // Reads a query as a description of one particular place.
 import ./budget { Budget }
-import ./evidence { Evidence }
+import ./evidence { Evidence, avoid_details }
 import ./names { Span }
 import ./words { Word }
 import ./selection { Pick }
@@ -32,6 +32,7 @@ pub fn read_as(tree: Tree, evidence: Evidence, place: Id, edit budget: Budget) -
   claim if succeeds { result.place == place and lies_on_one_path(result, tree) }
   claim if succeeds { uses_no_word_twice(result) and goes_downward(result.matches) }
   claim if succeeds { keeps_numbers_in_range(result, tree, evidence.words) }
+  claim if succeeds { matches_no_detail(result, evidence.words) }
   claim if succeeds { result.unused == left_over(evidence.words, result.matches) }
   claim if succeeds and is_mentioned(tree, evidence, place) {
     is_best_reading(result, tree, evidence)
@@ -41,6 +42,7 @@ pub fn read_as(tree: Tree, evidence: Evidence, place: Id, edit budget: Budget) -
   (owners, picks) = picks_for(tree, evidence, path, edit budget)
   budget.spend(picks.size * evidence.words.size)
 
+  prove every pick in picks { avoid_details([pick.span], evidence.words) }
   matches = matches_of(picks, owners)
   number = if picks.first() is some(pick) and pick.slot == number_slot {
     evidence.words[pick.span.start].number
@@ -244,6 +246,12 @@ pub spec fn uses_no_word_twice(candidate: Candidate) -> Bool {
   }
 }
 
+pub spec fn matches_no_detail(candidate: Candidate, query: [Word]) -> Bool {
+  every each in candidate.matches {
+    every at, word in query { not (word.is_in_detail and each.start <= at < each.end) }
+  }
+}
+
 // A number match is of one word, whose value is `number`, and a range of the place's contains that.
 pub spec fn keeps_numbers_in_range(candidate: Candidate, tree: Tree, query: [Word]) -> Bool {
   (if candidate.number is some(number) {
@@ -302,10 +310,14 @@ pub spec fn is_best_reading(candidate: Candidate, tree: Tree, evidence: Evidence
 pub spec fn uses_every_word(tree: Tree, evidence: Evidence, place: Id) -> Bool {
   is_mentioned(tree, evidence, place) and every matches: List<Match> {
     if are_best_matches(matches, tree, evidence, place) {
-      every at in 0..evidence.words.size {
-        evidence.words[at].is_in_detail or any each in matches { each.start <= at < each.end }
-      }
+      leaves_nothing_over(matches, evidence.words)
     }
+  }
+}
+
+pub spec fn leaves_nothing_over(matches: [Match], query: [Word]) -> Bool {
+  every at, word in query {
+    word.is_in_detail or any each in matches { each.start <= at < each.end }
   }
 }
 

@@ -69,6 +69,10 @@ fn doubts_among(samples: [Id], tree: Tree, evidence: Evidence, edit budget: Budg
 }
 
 fn leaves_words_over(matches: [Match], evidence: Evidence, edit budget: Budget) -> Bool {
+  claim if succeeds {
+    result != reading.leaves_nothing_over(matches, evidence.words)
+  }
+
   is_matched = words_in(matches, evidence, edit budget)
   for at, word in evidence.words {
     if not is_matched[at] and not word.is_in_detail { return true }

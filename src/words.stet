@@ -7,6 +7,7 @@ const raised_digits: List<Char> = "⁰¹²³⁴⁵⁶⁷⁸⁹".char_list()
 // `text` is the word as it was written, and `key` is what it's compared by.
 // `number` is its value, if it's a whole number that fits in an Int and no label owns it.
 pub data Word { text: Text, key: Text, number: Int?, is_in_detail: Bool = false }
+  where number is none or not is_in_detail
 
 fn Word.new(text: Str, chars: [Char]) -> Word {
   claim if result.number is some(number) { spells(chars, number) }
@@ -36,6 +37,7 @@ pub fn split(text: Str) -> List<Word> {
 
   // A word with no key would run together with any name, and earn points for nothing.
   claim every word in result { not word.key.is_empty() }
+  claim every word in result { not word.is_in_detail }
 
   (chars, offsets) = visible_chars(text)
   var words = List<Word>(), start = 0
