@@ -137,7 +137,57 @@ pub fn Hierarchy.resolve(self, query: Str, options: Options = Options {}) -> Ans
 
   claim if succeeds { result.words == words.split(query).map(word => word.text) }
 
-  // Nothing that decides the answer sees the filler, so it can only move the matches along.
+  // Each word is accounted for once. Filler is ignored, and any other word is in a detail, is
+  // matched or is unused.
+  claim if succeeds {
+    result.ignored == filler.filler_in(words.split(query), @index.vocabulary)
+  }
+
+  claim if succeeds {
+    rest = @sift(query)
+    marked = @evidence_for(rest.kept, Budget(options.max_steps)).words
+    details.are_marked(result.details, marked)
+      and every candidate in result.candidates { accounts_for(candidate, marked, rest.positions) }
+  }
+
+  // A label's value is never put in a range, even if it's no detail.
+  claim if succeeds {
+    rest = @sift(query)
+    every candidate in result.candidates {
+      every each in candidate.matches {
+        every at, position in rest.positions {
+          if each.kind == :number and each.start == position {
+            not details.is_value(rest.kept, at, @index.vocabulary)
+          }
+        }
+      }
+    }
+  }
+
+  // It's the answer for the query without its filler, so `answer_for`'s claims carry over.
+  claim if succeeds {
+    rest = @sift(query)
+    is_moved(result, @bare_answer(rest.kept, options), rest.positions)
+  }
+
+  // Whatever the scores mean, the confident answer never rules out a candidate that none outscores.
+  claim if succeeds and result.confident is some(confident) {
+    every candidate in result.candidates {
+      @tree.holds(confident, candidate.place)
+        or any other in result.candidates { other.score > candidate.score }
+    }
+  }
+
+  // The confident answer never leaves out one of the best places, or one of their rivals.
+  claim if succeeds and result.confident is some(confident) {
+    (every id in result.best { @tree.holds(confident, id) })
+      and every id in result.rivals { @tree.holds(confident, id) }
+  }
+
+  claim if succeeds and result.question is some(question) {
+    questions.narrows_down(question, result.best)
+  }
+
   typed = words.split(query)
   texts = typed.map(word => word.text)
   sifted = filler.sift(typed, @index.vocabulary)
@@ -145,17 +195,39 @@ pub fn Hierarchy.resolve(self, query: Str, options: Options = Options {}) -> Ans
   var answer = @answer_for(sifted.kept, options.max_candidates, edit budget)
   budget.spend(sifted.ignored.size)
 
-  answer.words = texts
-  answer.ignored = sifted.ignored
+  spec bare = answer
   for edit candidate in answer.candidates {
     candidate.matches = candidate.matches.map(each => moved_to(sifted.positions, each))
   }
 
-  answer
+  prove is_moved(answer, bare, sifted.positions)
+  spec read = @evidence_for(sifted.kept, Budget(options.max_steps)).words
+  prove every at, candidate in answer.candidates {
+    accounts_for(candidate, read, sifted.positions)
+  } by {
+    moving_leaves_the_same_over(
+      read,
+      sifted.positions,
+      candidate.matches,
+      bare.candidates[at].matches,
+    )
+  }
+
+  Answer { ..answer, words: texts, ignored: sifted.ignored }
 }
 
 fn moved_to(positions: [Size], found: Match) -> Match {
   Match { ..found, start: positions[found.start], end: positions[found.end - 1] + 1 }
+}
+
+// Queries that differ only in filler get the same answer, apart from where their words are. Filler
+// counts toward max_steps, so one of them may be refused.
+pub proof fn filler_changes_nothing(places: Hierarchy, one: Str, other: Str, options: Options) {
+  require filler.without_filler(words.split(one), places.index.vocabulary)
+    == filler.without_filler(words.split(other), places.index.vocabulary)
+  claim if places.resolve(one, options) succeeds and places.resolve(other, options) succeeds {
+    say_the_same(places.resolve(one, options), places.resolve(other, options))
+  }
 }
 
 // Resolves a query that has no filler.
@@ -333,13 +405,95 @@ fn trusted_place(candidate: Candidate) -> Id? {
   candidate.matches.last_where(each => each.kind == :whole_name)?.place
 }
 
-// What `answer_for` finds in a query, in a form that its claims can call.
+// The next three are steps of `resolve`, in a form that claims can call.
+fn Hierarchy.sift(self, query: Str) -> filler.Sifted {
+  filler.sift(words.split(query), @index.vocabulary)
+}
+
+fn Hierarchy.bare_answer(self, query: [words.Word], options: Options) -> Answer {
+  proved require every word in query { not word.is_in_detail }
+
+  var budget = Budget(options.max_steps)
+  @answer_for(query, options.max_candidates, edit budget)
+}
+
 fn Hierarchy.evidence_for(self, query: [words.Word], start: Budget) -> Evidence {
   proved require every word in query { not word.is_in_detail }
 
   var budget = copy start
   marked = details.mark(query, @index, edit budget)
   Evidence(@tree, @index, marked.words, edit budget)
+}
+
+// Whether only `words`, `ignored` and the positions of matches may differ.
+spec fn say_the_same(a: Answer, b: Answer) -> Bool {
+  (a.unused, a.best, a.confident, a.rivals) == (b.unused, b.best, b.confident, b.rivals)
+    and (a.question, a.details) == (b.question, b.details)
+    and a.candidates.size == b.candidates.size
+    and every at, candidate in a.candidates {
+      candidate == Candidate { ..b.candidates[at], matches: candidate.matches }
+    }
+}
+
+// Whether `answer` is `bare` with its words moved to `positions`.
+spec fn is_moved(answer: Answer, bare: Answer, positions: [Size]) -> Bool {
+  say_the_same(answer, bare) and every at, candidate in answer.candidates {
+    are_moved(candidate.matches, bare.candidates[at].matches, positions)
+  }
+}
+
+spec fn are_moved(matches: [Match], bare: [Match], positions: [Size]) -> Bool {
+  matches.size == bare.size and every at, each in matches {
+    (each.place, each.kind) == (bare[at].place, bare[at].kind)
+      and positions.get(bare[at].start) == each.start
+      and positions.get(bare[at].end - 1) is some(last)
+      and each.end == last + 1
+  }
+}
+
+// Whether each of the `marked` words, which are at `positions`, is just one of in a detail, matched
+// and unused, and every match begins and ends on one of them.
+spec fn accounts_for(candidate: Candidate, marked: [words.Word], positions: [Size]) -> Bool {
+  marked.size == positions.size
+    and (every each in candidate.matches {
+      positions.has(each.start) and any last in positions { each.end == last + 1 }
+    })
+    and (every at, word in marked {
+      not (word.is_in_detail and is_matched(positions[at], candidate.matches))
+    })
+    and candidate.unused == left_over_at(marked, positions, candidate.matches)
+}
+
+spec fn is_matched(position: Int, matches: [Match]) -> Bool {
+  any each in matches { each.start <= position < each.end }
+}
+
+spec fn left_over_at(marked: [words.Word], positions: [Size], matches: [Match]) -> [Text] {
+  last = marked.last() else return []
+  earlier = left_over_at(marked[..marked.size - 1], positions, matches)
+  is_used =
+    last.is_in_detail or (positions.get(marked.size - 1) is some(at) and is_matched(at, matches))
+  if is_used { earlier } else { earlier + [last.text] }
+}
+
+proof fn moving_leaves_the_same_over(
+  marked: [words.Word],
+  positions: [Size],
+  matches: [Match],
+  bare: [Match],
+) {
+  require are_moved(matches, bare, positions), marked.size <= positions.size
+  require every i, at in positions {
+    every j in 0..i { positions[j] < at }
+  }
+
+  claim every i, at in positions { is_matched(at, matches) == is_matched(i, bare) }
+  claim left_over_at(marked, positions, matches) == reading.left_over(marked, bare)
+  decreases marked.size
+
+  if marked.size > 0 {
+    moving_leaves_the_same_over(marked[..marked.size - 1], positions, matches, bare)
+  }
 }
 
 spec fn rests_on(answer: Answer, top: Candidate, query: [words.Word]) -> Bool {
