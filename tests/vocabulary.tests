@@ -1,5 +1,5 @@
 // Which vocabularies are accepted.
-import locate { Vocabulary, VocabularyError }
+import locate { AddError, Answer, Hierarchy, Vocabulary, VocabularyError }
 
 type Spot = typed | meant | filler | label
 
@@ -70,5 +70,25 @@ test "a word may be repeated in one list, but can't be in two" {
   } else {
     entry: Text = if Int(first) < Int(second) { "PRÈS" } else { "pres" }
     expect found == VocabularyError { entry, reason: :in_two_lists }
+  }
+}
+
+// This stops compiling if `Hierarchy.new` can fail.
+fn one_place(name: Str) -> Hierarchy fails AddError {
+  var places = Hierarchy.new()
+  _ = places.add(name)
+  places
+}
+
+test "a caller with no vocabulary needn't know that there's such a thing" {
+  words: List<Text> = ["the", "apt", "5"]
+  expect one_place("Salem").resolve("the apt 5") == Answer {
+    words,
+    candidates: [],
+    unused: words,
+    best: [],
+    confident: none,
+    rivals: [],
+    question: none,
   }
 }
