@@ -43,6 +43,7 @@ demo/main.stet is a longer example. Build it with `stet build demo/main.stet -o 
 
 | Call | What it does |
 |-|-|
+| `Hierarchy.new(vocabulary)` | Makes an empty one. The vocabulary is optional. |
 | `add(name, parent, aliases, ranges, level)` | Adds a place and returns its `Id`. Only the name is required. Ids count up from 0, so `Int(id)` can index your own data. |
 | `resolve(query, options)` | Returns an `Answer`. |
 | `question(ids)`, `shared_ancestor(ids)` | Carry on after a reply, with that choice's `places`. |
@@ -60,7 +61,57 @@ branch that skips some. `add` fails with an `AddError` if a place doesn't fit, a
 | `rivals` | Other places that the words may mean, in the order they were added. Show them, or ask about them. |
 | `unused` | The words that the top candidate left over. Show them, since a misspelled one may contradict it. |
 | `question` | The `level` whose name leaves the fewest of `best` on average, and its `choices`. It's none if no level helps. |
-| `words` | The query's words, which a match's `start` and `end` count. |
+| `ignored` | The query's filler, in order and as typed. |
+| `details` | Each `label` and its `value`, in order and as typed. |
+| `words` | All the query's words, which a match's `start` and `end` count. A match begins and ends on words that it matched, and may enclose filler. |
+
+## A vocabulary
+
+A hierarchy may be given three lists of your trade's words, each of them optional. They're recognized
+exactly, ignoring case and accents.
+
+```stet
+import local/locate { Hierarchy, Range, Vocabulary }
+
+fn main() {
+  vocabulary = Vocabulary.new(
+    synonyms: [("st", "street"), ("st", "saint"), ("ct", "court")],
+    filler: ["in", "the", "please"],
+    labels: ["apt", "unit"],
+  )
+
+  var places = Hierarchy.new(vocabulary)
+  chicago = places.add("Chicago")
+  _ = places.add("Elm Court", chicago, ranges: [Range { first: 1, last: 99 }])
+
+  answer = places.resolve("Apt 5, 42 elm ct in chicago please")
+  if answer.confident is some(id) { Console.print(places.full_name(id)) }
+  for detail in answer.details { Console.print("{detail.label}: {detail.value}") }
+  Console.print("Ignored: {answer.ignored.join(" ")}")
+}
+```
+```
+Chicago > Elm Court
+Apt: 5
+Ignored: in please
+```
+
+- **A synonym** is a typed word, and a word of a name that it may stand for. It counts as that word
+  for points, whole names and rivals. A pair works one way, and pairs don't chain. A word that has
+  synonyms matches only itself and those, and never as a prefix, a typo or an abbreviation. Matching
+  with other gaps uses the letters as typed.
+- **Filler** is passed over in queries, names and aliases before anything else, so the words on
+  either side are neighbors. A name matches with other gaps if it's spelled with all its filler or
+  none. Names keep their filler when they're shown, or grouped in a question.
+- **A label** owns the next word if that has a digit or is a single letter, reading from the left.
+  Otherwise it's an ordinary word. The two are a *detail*, which matches nothing, makes no rival and
+  ends a span. But inside a run of words that's exactly a whole name or alias, as in "unit 4 road",
+  they're no detail and match names as usual. The value never matches a range.
+
+Filler and details aren't left over, so they're in no `unused` list and don't hold back the confident
+answer. `Vocabulary.new` fails with a `VocabularyError`, which has the `entry` and the `reason`, if an
+entry isn't exactly one word, is a whole number, or is in two of the lists. That covers both sides
+of a pair.
 
 ## The confident answer
 
@@ -70,7 +121,8 @@ one left words over, they settle the last place on its path that was named in fu
 A best place that leaves words over may have *rivals*:
 - If a run of those words is exactly a whole name or alias, word for word, every place of that name
   is a rival, unless one of them is on the best place's path. So "elm street chicago" isn't confident
-  of Springfield's Elm Street. A misspelled or partial name makes no rival.
+  of Springfield's Elm Street. A synonym is as good as the word, but a misspelled or partial name
+  makes no rival.
 - If a place on its path was named in full, keep just the words that were matched at the last such
   place or above it, with that place's own number. The places that would be best for those words are
   rivals. So "pine avenue springfield" doesn't pick the Springfield that has some other avenue.
@@ -90,7 +142,7 @@ isn't matched, it takes the earlier.
 
 | In a span | Points |
 |-|-:|
-| The same word, ignoring case and accents | 100 |
+| The same word, ignoring case and accents, or a synonym | 100 |
 | A prefix of 3 or more letters, or one typo in a word of 4 or more | 70 |
 | Two typos in a word of 8 or more | 50 |
 | An abbreviation such as "st" or "blvd", beside a closer word of the same name | 40 |
@@ -103,11 +155,21 @@ isn't matched, it takes the earlier.
 
 ## Limits
 
-- Only equal scores tie, and there's no list of known abbreviations. So "oak ave" may go confidently
-  to Ave Maria's Oak Street, and not to an Oak Avenue.
+- Only equal scores tie, and no vocabulary is built in. So without a synonym, "oak ave" may go
+  confidently to Ave Maria's Oak Street, and not to an Oak Avenue.
+- Any exact name makes a rival, however short. If Indiana has the alias "IN", "elm street in
+  springfield" stops above Illinois, and an unused "5" makes a rival of a place named "5". Filler and
+  labels are the remedy.
+- A name or alias that's all filler never matches, so the filler "in" costs Indiana its alias "IN".
+  Filler goes before labels too, so with the filler "a", "unit a 42" has the detail "unit" "42".
+- A synonym costs a word its looser matches. If "st" stands only for "street", it no longer
+  abbreviates Saint. An entry can't be a phrase or a whole number, so use an alias for those.
+- A label takes the next number even if that was the house, and a value is one word, so "apt 5-7"
+  leaves a 7. A name with a label and a value in it has to be typed exactly: "unit 4 raod" has a
+  detail.
 - A number may match the same number in a name, as in "Route 66", whatever that place's ranges are.
 - "1 200" and "12:30" are each two numbers, so a range can match either half.
-- The nearest number isn't always the house, since "apt" means nothing special. "apt 5, main street
+- The nearest number isn't always the house, unless "apt" is a label. Otherwise "apt 5, main street
   42" and "main street apt 5, 42" both give 5, with 42 unused.
 - It's for the caller to limit the size of a stranger's text. A hostile query of 300 KB can take
   over a gigabyte before it's refused.
@@ -116,15 +178,20 @@ In a million places, an ordinary query takes under 100 ms, and one that ties wit
 a second. Such a tree takes about a second to build, and under 500 MB. A query that needs more than
 `max_steps` (100 million) fails with `TooMuchWork`, and doesn't return a guess. The usual causes
 are a query of hundreds of words, and a path on which many levels compete for the same ones. The
-search for rivals counts too, and may rank the tree again for each different set of kept words.
+search for rivals counts too, and may rank the tree again for each different set of kept words. So do
+synonyms, filler and labels, though an address takes about as long with them as written plainly.
 
 ## What's proved
 
 For every answer that `resolve` returns:
 - Each candidate's path is a real one from a root, and all of its matches lie on that path.
-- No word is in two of a candidate's matches, and its `unused` is exactly the other words. The
-  answer's own `unused` is the top candidate's, listed or not, or every word if nothing matched.
-- A number that's matched to a range is inside one of that place's ranges.
+- Each word is accounted for exactly once in each candidate. `ignored` is exactly the filler, and no
+  match begins or ends on it. No word is in two matches, or in a match and a detail, and `unused` is
+  exactly the other words. The answer's own `unused` is the top candidate's, listed or not, or all
+  but the filler and details if nothing matched.
+- Two queries whose words differ only in filler get the same answer, apart from `words`, `ignored`
+  and where the matches are. That's if both are answered, since filler counts toward `max_steps`.
+- A number that's matched to a range is inside one of that place's ranges, and isn't a label's value.
 - That number is written in the query, as digits with any minus sign, or as one symbol such as ⑫.
   It isn't a piece of a longer run of letters and digits, or of something like "3.5", "1,200" or
   "1/2". It hasn't lost a sign or a point that came after a space or at the start, even with quotes
@@ -151,8 +218,12 @@ These start from the spans that were found for each place's names, and from thei
 
 - **Which spans resemble a name, their points, and whether they're the whole name.** Each row of the
   table has examples. A plain version of the table, which tries every reading, is compared with
-  whole answers on 6,000 small random trees, half of them with every kind of slip. Other tests check
-  that shuffling a name's words changes only the bonus, and that "st" stays with its own name.
+  whole answers on 9,000 small random trees, a third of them with every kind of slip and a third
+  with a vocabulary. Other tests check that shuffling a name's words changes only the bonus, and that
+  "st" stays with its own name.
+- **The vocabulary:** which ones are refused, which words are filler, labels or fit to be values,
+  what synonyms and a name's filler do, and which labels and values make a detail. All have examples,
+  and the plain version works out all but the refusals.
 - **Which places are rivals,** and that `max_candidates` doesn't change them or the confident answer.
   The plain version works them out for each best place on the same trees. Other tests draw two places
   that contradict each other, and streets that the tree lacks.
