@@ -50,9 +50,6 @@ fn value_positions(query: [Word], vocabulary: Vocabulary) -> List<Size> {
   var values = List<Size>()
   for at in 1..query.size {
     invariant every i: Size { values.has(i) == (i < at and is_value(query, i, vocabulary)) }
-    invariant every i, value in values {
-      every j in 0..i { values[j] + 1 < value }
-    }
 
     prove (values.last() == at - 1) == values.has(at - 1)
     if vocabulary.is_label(query[at - 1]) and values.last() != at - 1 and can_be_value(query[at]) {

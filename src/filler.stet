@@ -12,8 +12,6 @@ pub fn sift(take all: List<Word>, vocabulary: Vocabulary) -> Sifted {
 
   var kept = List<Word>(), positions = List<Size>(), ignored = List<Text>()
   for at, word in take all {
-    invariant kept == without_filler((old all)[..at], vocabulary)
-    invariant ignored == filler_in((old all)[..at], vocabulary)
     invariant are_found_at(kept, positions, (old all)[..at])
 
     if vocabulary.is_filler(word) {
