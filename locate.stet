@@ -241,7 +241,7 @@ fn Hierarchy.answer_for(
   claim if succeeds {
     marked = @evidence_for(query, old budget).words
     marked.size == query.size
-      and details.has_no_values(marked, query, @index.vocabulary)
+      and details.sets_values_aside(marked, query, @index.vocabulary)
       and details.are_marked(result.details, marked)
   }
 

@@ -14,7 +14,7 @@ pub data Marked { words: List<Word>, details: List<Detail> }
 pub fn mark(query: [Word], index: Index, edit budget: Budget) -> Marked {
   proved require every word in query { not word.is_in_detail }
   claim if succeeds { result.words.size == query.size }
-  claim if succeeds { has_no_values(result.words, query, index.vocabulary) }
+  claim if succeeds { sets_values_aside(result.words, query, index.vocabulary) }
   claim if succeeds { are_marked(result.details, result.words) }
 
   values = value_positions(query, index.vocabulary)
@@ -24,11 +24,11 @@ pub fn mark(query: [Word], index: Index, edit budget: Budget) -> Marked {
   var marked = List<Word>(), details = List<Detail>()
   for count, at in values {
     invariant marked.size == if count == 0 { 0 } else { values[count - 1] + 1 }
-    invariant has_no_values(marked, query, index.vocabulary) and are_marked(details, marked)
+    invariant sets_values_aside(marked, query, index.vocabulary) and are_marked(details, marked)
 
     is_in_detail = not in_names.has(at)
     marked.extend(query[marked.size..at - 1])
-    prove has_no_values(marked, query, index.vocabulary) and are_marked(details, marked)
+    prove sets_values_aside(marked, query, index.vocabulary) and are_marked(details, marked)
     marked.push(Word { ..query[at - 1], number: none, is_in_detail })
     marked.push(Word { ..query[at], number: none, is_in_detail })
     if is_in_detail {
@@ -70,13 +70,15 @@ pub spec fn is_value(query: [Word], at: Int, vocabulary: Vocabulary) -> Bool {
     and not is_value(query, at - 1, vocabulary)
 }
 
-// Whether `marked` has the first words of `query`, with no number that's new or a label's value.
-pub spec fn has_no_values(marked: [Word], query: [Word], vocabulary: Vocabulary) -> Bool {
+// Whether `marked` has the first words of `query`, changed only where a label owns a value. Those
+// two have no number, and may be in a detail.
+pub spec fn sets_values_aside(marked: [Word], query: [Word], vocabulary: Vocabulary) -> Bool {
   marked.size <= query.size and every at, word in marked {
-    word.text == query[at].text
-      and if word.number is not none {
-        word.number == query[at].number and not is_value(query, at, vocabulary)
-      }
+    if is_value(query, at, vocabulary) or is_value(query, at + 1, vocabulary) {
+      word.text == query[at].text and word.key == query[at].key and word.number is none
+    } else {
+      word == query[at]
+    }
   }
 }
 
