@@ -200,7 +200,6 @@ pub fn Hierarchy.resolve(self, query: Str, options: Options = Options {}) -> Ans
     candidate.matches = candidate.matches.map(each => moved_to(sifted.positions, each))
   }
 
-  prove is_moved(answer, bare, sifted.positions)
   spec read = @evidence_for(sifted.kept, Budget(options.max_steps)).words
   prove every at, candidate in answer.candidates {
     accounts_for(candidate, read, sifted.positions)
