@@ -1,12 +1,12 @@
 # Notes
 
 ## Open questions
-- **Should a detail stand between a number and its street?** Only filler is said to make neighbors,
-  so a detail counts as two words, and "7 chicago main street apt 5 42" gives 7. Passing over the
-  detail would give 42.
-- **Should unused words make a rival if they also name a place on the path?** With synonyms, "st
-  john" is both Saint John and St John. If either is on the best place's path, neither is a rival,
-  as with two places of one name. The alternative holds the answer back for the other.
+- **Should a limit of 1 ask a question?** By the ticket, its only choice would be "other", with every
+  place. That narrows nothing, and a caller who asks again would never finish. Rule 6 forbids it, so
+  no question is asked, as with a limit of 0.
+- **May a limit change which level is asked about?** The ticket doesn't say. To keep rule 6, levels
+  are compared by the choices that would be shown, with "other" as one. So with room for two, 100
+  towns in two states get "Illinois or Missouri?". Keeping the level would give "Salem or other?".
 
 ## Rules that must always hold
 1. Everything in one result lies on one real path of my tree.
@@ -23,6 +23,9 @@
 7. Adding filler words anywhere in my query changes no score, order, number, detail, rival, question
    or confident answer.
 8. If I give no vocabulary, no word is special, and I pay nothing for it in steps or failures.
+9. I'm never shown more choices than my limit, and each place that I'm asked about is in exactly one
+   of them.
+10. My limit on choices changes nothing in my answer but its question.
 
 ## Other rules
 - Only exactly equal scores are a tie. Depth and skipped levels don't affect a score.
@@ -31,10 +34,16 @@
 - A question groups places by name, so two Springfields are one choice. Aliases play no part in it.
   Case, accents, punctuation and gaps are ignored, except a gap between digits. Names that have no
   words are one choice only if they're identical.
+- Choices of the same size are in the order of their first places in `best`, or in the list that was
+  given. That decides which of them a limit folds into "other".
 - If a span earns the same as all of one of a place's names and as part of another, it's a whole name.
 - The nearest number is measured from the words that the candidate reports for its own name, even if
   that name is typed twice. A name further up gives a number away if it can earn as much without it,
   unless that would change which place is trusted.
+- A detail counts as two words between a number and its street, so "7 chicago main street apt 5 42"
+  gives 7.
+- Unused words that also name a place on the best place's path make no rival. With synonyms, "st
+  john" is both Saint John and St John, and if either is on that path, neither is a rival.
 - Siblings may have the same name. They tie, and no question is asked if nothing else tells them apart.
 - Words are split at spaces and punctuation, so text in a script without spaces needs them added.
   Invisible characters are ignored, and so are apostrophes, except that one keeps two digits apart.
