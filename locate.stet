@@ -47,6 +47,10 @@ pub data Options {
   // Limits a query's work, which grows with its words and with the places that they mention. Five
   // words in a million places take a few million steps.
   max_steps: Size = 100_000_000,
+
+  // The most choices that the question may have, counting "other". Below 2, no question is asked.
+  // Nothing else in the answer depends on it.
+  max_choices: Size? = none,
 }
 
 pub data Answer {
@@ -63,7 +67,8 @@ pub data Answer {
   // the order that they were added.
   rivals: List<Id>,
 
-  // What to ask to tell `best` apart. It's none if there's no tie, or no level would help.
+  // What to ask to tell `best` apart. It's none if there's no tie, no level would help, or
+  // max_choices is below 2.
   question: Question?,
 
   ignored: List<Text> = [],    // The query's filler, in order and as it was typed.
@@ -110,10 +115,12 @@ pub fn Hierarchy.shared_ancestor(self, ids: [Id]) -> Id? { @tree.shared_ancestor
 
 // Returns the level whose name would leave the fewest of `ids` on average, or none if no level
 // tells them apart. To go on after a reply, call it again with that choice's places.
-pub fn Hierarchy.question(self, ids: [Id]) -> Question? {
+//
+// `max_choices` is as in Options. The choices that don't fit become one, whose `is_other` is true.
+pub fn Hierarchy.question(self, ids: [Id], max_choices: Size? = none) -> Question? {
   claim if result is some(question) { questions.narrows_down(question, ids) }
 
-  questions.best_question(@tree, ids)
+  questions.best_question(@tree, ids, max_choices)
 }
 
 // Finds the places that `query` describes. A place is a candidate if its own name or one of its
@@ -212,7 +219,8 @@ pub fn Hierarchy.resolve(self, query: Str, options: Options = Options {}) -> Ans
     )
   }
 
-  Answer { ..answer, words: texts, ignored: sifted.ignored }
+  question = @question(answer.best, options.max_choices)
+  Answer { ..answer, words: texts, question, ignored: sifted.ignored }
 }
 
 fn moved_to(positions: [Size], found: Match) -> Match {
@@ -229,7 +237,7 @@ pub proof fn filler_changes_nothing(places: Hierarchy, one: Str, other: Str, opt
   }
 }
 
-// Resolves a query that has no filler.
+// Resolves a query that has no filler, and leaves the question to its caller.
 fn Hierarchy.answer_for(
   self,
   query: [words.Word],
@@ -306,10 +314,6 @@ fn Hierarchy.answer_for(
     }
   }
 
-  claim if succeeds and result.question is some(question) {
-    questions.narrows_down(question, result.best)
-  }
-
   marked = details.mark(query, @index, edit budget)
   found = Evidence(@tree, @index, marked.words, edit budget)
   Ranking { places: ranked, searched } = ranking.rank(@tree, found, edit budget)
@@ -356,7 +360,7 @@ fn Hierarchy.answer_for(
     best,
     confident,
     rivals: others,
-    question: @question(best),
+    question: none,
     details: marked.details,
   }
 }
@@ -413,7 +417,8 @@ fn Hierarchy.bare_answer(self, query: [words.Word], options: Options) -> Answer 
   proved require every word in query { not word.is_in_detail }
 
   var budget = Budget(options.max_steps)
-  @answer_for(query, options.max_candidates, edit budget)
+  answer = @answer_for(query, options.max_candidates, edit budget)
+  Answer { ..answer, question: @question(answer.best, options.max_choices) }
 }
 
 fn Hierarchy.evidence_for(self, query: [words.Word], start: Budget) -> Evidence {

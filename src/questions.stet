@@ -3,19 +3,24 @@ import ./tree { Id, Tree }
 import ./words
 
 // One possible reply, and the places that it would leave. `name` is none for "none of these", which
-// leaves the places whose paths skip the level or end above it.
-pub data Choice { name: Text?, places: List<Id> }
+// leaves the places whose paths skip the level or end above it. It's also none for the other
+// choice, which has the places of all the choices that there was no room for.
+pub data Choice { name: Text?, places: List<Id>, is_other: Bool = false }
 
-// There are at least two choices, with the one that leaves the most places first.
+// There are at least two choices, with the one that leaves the most places first. But the other
+// choice is last, however many it leaves.
 pub data Question { level: Size, choices: List<Choice> }
 
 // Returns the question that leaves the fewest of `ids` on average, and of those the one nearest the
-// root. It's none if no level tells them apart.
+// root. It's none if no level tells them apart, or there's no room for two choices.
 //
 // A person replies with a name, so places are grouped by name and not by identity. Asking "which
 // street?" is no help when they're all Main Street.
-pub fn best_question(tree: Tree, ids: [Id]) -> Question? {
+pub fn best_question(tree: Tree, ids: [Id], max_choices: Size?) -> Question? {
   claim if result is some(question) { narrows_down(question, ids) }
+
+  // "Other" by itself would narrow nothing down.
+  if max_choices is some(limit) and limit < 2 { return none }
 
   steps = steps_to(tree, ids)
   var held = Map<Id, Int>()
@@ -36,7 +41,8 @@ pub fn best_question(tree: Tree, ids: [Id]) -> Question? {
   levels = group_sizes.keys()
   level = try levels.min_by(each => (places_left(group_sizes[each], ids.size), each))
   choices = choices_by(tree, ids, holders_at(tree, steps, level), edit replies)
-  if choices.size < 2 { none } else { Question { level, choices } }
+  if choices.size < 2 { return none }
+  Question { level, choices: folded(choices, ids, max_choices) }
 }
 
 // Returns each place that's on a path to one of `ids`, just once and after its parent.
@@ -92,6 +98,16 @@ fn choices_by(tree: Tree, ids: [Id], holders: Map<Id, Id>, edit replies: Replies
   choices
 }
 
+// If there are too many `choices`, the last that fits and all after it become the other choice.
+fn folded(take choices: List<Choice>, ids: [Id], max_choices: Size?) -> List<Choice> {
+  limit = max_choices else return choices
+  if choices.size <= limit { return choices }
+
+  rest = Set.of(choices.split_off(limit - 1).flat_map(choice => choice.places))
+  choices.push(Choice { name: none, places: ids.filter(id => rest.has(id)), is_other: true })
+  choices
+}
+
 // Names that differ only in case, accents, punctuation or spacing are the same reply.
 type Reply = Size
 
@@ -123,8 +139,11 @@ spec fn shares_out(choices: [Choice], ids: [Id]) -> Bool {
   }
 }
 
+// The other choice may be larger than those before it.
 spec fn is_largest_first(choices: [Choice]) -> Bool {
   every i in 0..choices.size {
-    every j in 0..i { choices[j].places.size >= choices[i].places.size }
+    every j in 0..i {
+      choices[i].is_other or choices[j].places.size >= choices[i].places.size
+    }
   }
 }

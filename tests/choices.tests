@@ -1,0 +1,100 @@
+// A limit on how many choices a question has.
+import locate { Answer, Choice, Hierarchy, Options, Question }
+
+// Shop is 0, its rooms are 1 to 5, and their Screws are 6 to 13. Any `loose` ones are in no room.
+fn shop(loose: Size = 0) -> Hierarchy {
+  var places = Hierarchy.new()
+  root = places.add("Shop")
+  rooms = ["Attic", "Basement", "Garage", "Kitchen", "Shed"].map(name => places.add(name, root))
+  for at in [0, 1, 2, 3, 4, 2, 4, 2] { _ = places.add("Screws", rooms[at]) }
+  for _ in 0..loose { _ = places.add("Screws", root, level: 2) }
+  places
+}
+
+fn show(question: Question?) -> Text {
+  asked = question else return "none"
+  choices = asked.choices.map(choice => {
+    flag = if choice.is_other { "other" } else { "" }
+    "{choice.name else ""}{flag}({choice.places.map(id => "{Int(id)}").join(" ")})"
+  })
+
+  "{asked.level}: {choices.join(" ")}"
+}
+
+fn asked(places: Hierarchy, max_choices: Size?) -> Text {
+  show(places.resolve("screws", Options { max_choices }).question)
+}
+
+test "choices that fit the limit are all shown" {
+  expect asked(shop(), each(none, some(5), some(9), some(2.pow(56))))
+    == "1: Garage(8 11 13) Shed(10 12) Attic(6) Basement(7) Kitchen(9)"
+}
+
+test "the choices that don't fit become the other choice" {
+  expect asked(shop(), 4) == "1: Garage(8 11 13) Shed(10 12) Attic(6) other(7 9)"
+  expect asked(shop(), 3) == "1: Garage(8 11 13) Shed(10 12) other(6 7 9)"
+}
+
+test "a limited question is about all of the best places, however few are listed" {
+  places = shop()
+  options = Options { max_choices: each(3, 4) }
+  answer = places.resolve("screws", options)
+  expect answer.best.map(id => Int(id)) == [6, 7, 8, 9, 10, 11, 12, 13]
+  expect answer.confident.map(id => Int(id)) == 0
+  expect places.resolve("screws", Options { ..options, max_candidates: 1 }).question
+    == answer.question
+}
+
+test "the other choice is last however large it is, and leads to the next question" {
+  places = shop()
+  var question = places.resolve("screws", Options { max_choices: 2 }).question
+  for expected in [
+    "1: Garage(8 11 13) other(6 7 9 10 12)",
+    "1: Shed(10 12) other(6 7 9)",
+    "1: Attic(6) other(7 9)",
+    "1: Basement(7) Kitchen(9)",
+  ] {
+    expect show(question) == expected
+    question = places.question((try question).choices[1].places, max_choices: 2)
+  }
+
+  expect question is none
+}
+
+fn asked_about(numbers: [Int], max_choices: Size) -> Text {
+  places = shop()
+  screws = places.resolve("screws").best
+  show(places.question(numbers.map(number => screws[number - 6]), max_choices))
+}
+
+test "the other choice's places keep the order of the list that was given" {
+  expect asked_about([9, 7, 6], 2) == "1: Kitchen(9) other(7 6)"
+  expect asked_about([12, 13, 6, 11, 10, 8], 2) == "1: Garage(13 11 8) other(12 6 10)"
+}
+
+test "a list may be empty, or repeat a place" {
+  expect asked_about([], 2) == "none" and asked_about([7, 7], 2) == "none"
+  expect asked_about([9, 7, 6, 7, 9], 2) == "1: Kitchen(9 9) other(7 6 7)"
+}
+
+test "without room for two choices, nothing is asked and the rest of the answer stays" {
+  limit = each(0, 1)
+  expect shop().resolve("screws", Options { max_choices: limit })
+    == Answer { ..shop().resolve("screws"), question: none }
+  expect asked_about([9, 7, 6], limit) == "none"
+}
+
+test "a limit makes no question where there's no tie" {
+  answer = shop().resolve("screws kitchen", Options { max_choices: 3 })
+  expect answer.confident.map(id => Int(id)) == 9 and answer.question is none
+}
+
+test "the nameless choice is shown or folded in like a named one" {
+  expect asked(shop(loose: 2), 4) == "1: Garage(8 11 13) Shed(10 12) (14 15) other(6 7 9)"
+  expect asked(shop(loose: 2), 3) == "1: Garage(8 11 13) Shed(10 12) other(6 7 9 14 15)"
+}
+
+test "a caller with no limit needn't know of the other choice" {
+  answer = shop().resolve("screws")
+  expect (try answer.question).choices[2] == Choice { name: "Attic", places: [answer.best[0]] }
+}
