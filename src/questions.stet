@@ -39,7 +39,7 @@ pub fn best_question(tree: Tree, ids: [Id], max_choices: Size?) -> Question? {
   for (level, _), count in counts { group_sizes.get_or_insert(level, []).push(count) }
 
   levels = group_sizes.keys()
-  level = try levels.min_by(each => (places_left(group_sizes[each], ids.size), each))
+  level = try levels.min_by(each => (places_left(group_sizes[each], ids.size, max_choices), each))
   choices = choices_by(tree, ids, holders_at(tree, steps, level), edit replies)
   if choices.size < 2 { return none }
   Question { level, choices: folded(choices, ids, max_choices) }
@@ -75,10 +75,16 @@ fn holders_at(tree: Tree, steps: [Id], level: Size) -> Map<Id, Id> {
 }
 
 // Adds up, over all `total` places, how many would be left if that place were the one meant. Those
-// in none of the named groups make one more group.
-fn places_left(named_sizes: [Int], total: Size) -> Int {
+// in none of the named groups make one more group, and the groups that don't fit count as one.
+fn places_left(named_sizes: [Int], total: Size, max_choices: Size?) -> Int {
   unnamed = total - named_sizes.sum()
-  named_sizes.sum(size => size * size) + unnamed * unnamed
+  limit = max_choices else return named_sizes.sum(size => size * size) + unnamed * unnamed
+
+  var sizes = named_sizes + [unnamed]
+  sizes.sort_by_int(size => -size)
+  sizes.truncate(limit - 1)
+  rest = total - sizes.sum()
+  sizes.sum(size => size * size) + rest * rest
 }
 
 fn choices_by(tree: Tree, ids: [Id], holders: Map<Id, Id>, edit replies: Replies) -> List<Choice> {

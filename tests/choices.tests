@@ -94,6 +94,22 @@ test "the nameless choice is shown or folded in like a named one" {
   expect asked(shop(loose: 2), 3) == "1: Garage(8 11 13) Shed(10 12) other(6 7 9 14 15)"
 }
 
+test "the level is the one that does best with the choices that there's room for" {
+  var places = Hierarchy.new()
+  for name in ["North", "South"] {
+    wing = places.add(name)
+    for bin in 1..=3 {
+      _ = places.add("Screws", places.add("{name[..1]}{bin}", wing))
+    }
+  }
+
+  expect asked(places, none) == "1: N1(2) N2(4) N3(6) S1(9) S2(11) S3(13)"
+  expect asked(places, 4) == "1: N1(2) N2(4) N3(6) other(9 11 13)"
+
+  // With three choices, the bins do only as well as the wings, which are nearer the root.
+  expect asked(places, each(2, 3)) == "0: North(2 4 6) South(9 11 13)"
+}
+
 test "a caller with no limit needn't know of the other choice" {
   answer = shop().resolve("screws")
   expect (try answer.question).choices[2] == Choice { name: "Attic", places: [answer.best[0]] }

@@ -1,5 +1,5 @@
 // Compares the package with a plain version that tries every reading of every path.
-import locate { Answer, Candidate, Hierarchy, Id, Match, Options, Parity }
+import locate { Answer, Candidate, Choice, Hierarchy, Id, Match, Options, Parity, Question }
 import random
 import ./plain_scores
 import ./plain_words
@@ -242,6 +242,41 @@ fn expect_question(world: World, answer: Answer) {
   }
 }
 
+// The choices that a question about `level` would show, given room for at least one.
+fn plain_choices(world: World, ids: [Id], level: Size, limit: Size) -> List<Choice> {
+  var choices = List<Choice>()
+  for id in ids {
+    if choices.any(choice => choice.places.has(id)) { continue }
+    step = world.nodes[Int(id)].path.first_where(at => world.nodes[at].level == level)
+    places = ids.filter(other => reply(world, other, level) == reply(world, id, level))
+    choices.push(Choice { name: step.map(at => world.nodes[at].names[0]), places })
+  }
+
+  choices.sort_by(choice => -choice.places.size)
+  if choices.size <= limit { return choices }
+
+  shown = choices[..limit - 1]
+  places = ids.filter(id => not shown.any(choice => choice.places.has(id)))
+  shown + [Choice { name: none, places, is_other: true }]
+}
+
+// Tries every level, and keeps the first whose choices leave the fewest of `ids`, if any helps.
+fn plain_question(world: World, ids: [Id], limit: Size) -> Question? {
+  if limit == 0 { return none }
+
+  var best: Question? = none, least = ids.size * ids.size
+  for level in 0..world.nodes.size * 2 {
+    choices = plain_choices(world, ids, level, limit)
+    left = choices.sum(choice => choice.places.size * choice.places.size)
+    if left < least {
+      best = Question { level, choices }
+      least = left
+    }
+  }
+
+  best
+}
+
 test "every part of an answer agrees with the plain version" {
   set_time_limit(120s)
   wording = each(Wording.all)
@@ -263,6 +298,24 @@ test "every part of an answer agrees with the plain version" {
     listed = seed % 3
     expect world.answer(listed)
       == Answer { ..answer, candidates: answer.candidates.first_items(listed) }
+  }
+}
+
+test "a limited question agrees with the plain version, for a query and for any list" {
+  set_time_limit(120s)
+  wording = each(Wording.all)
+  for seed in 0..1000 {
+    world = random_world(u32(seed), wording)
+    query = world.typed.join(" ")
+    unlimited = world.places.resolve(query)
+    var rng = random.new(u32(seed))
+    ids = List.filled_by(rng.below(16), _ => world.ids[rng.below(world.ids.size)])
+
+    for limit in 0..=5 {
+      expect world.places.resolve(query, Options { max_choices: limit })
+        == Answer { ..unlimited, question: plain_question(world, unlimited.best, limit) }
+      expect world.places.question(ids, limit) == plain_question(world, ids, limit)
+    }
   }
 }
 

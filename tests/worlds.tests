@@ -37,6 +37,7 @@ pub data Node { path: List<Int>, level: Size, names: List<Text>, ranges: List<Ra
 // `typed` is what to ask. `query`, `values` and `details` are the plain reading of it.
 pub data World {
   nodes: List<Node>,
+  ids: List<Id>,
   places: Hierarchy,
   glossary: Glossary,
   typed: List<Text>,
@@ -74,6 +75,7 @@ pub fn random_world(seed: u32, wording: Wording) -> World {
   reading = glossary.reading_of(typed, all_names.map(name => plain_scores.words_of(name)))
   World {
     nodes,
+    ids,
     places,
     glossary,
     typed,
