@@ -119,6 +119,7 @@ pub fn Hierarchy.shared_ancestor(self, ids: [Id]) -> Id? { @tree.shared_ancestor
 // `max_choices` is as in Options. The choices that don't fit become one, whose `is_other` is true.
 pub fn Hierarchy.question(self, ids: [Id], max_choices: Size? = none) -> Question? {
   claim if result is some(question) { questions.narrows_down(question, ids) }
+  claim if result is some(question) { questions.keeps_to_limit(question.choices, ids, max_choices) }
 
   questions.best_question(@tree, ids, max_choices)
 }
@@ -174,7 +175,9 @@ pub fn Hierarchy.resolve(self, query: Str, options: Options = Options {}) -> Ans
   // It's the answer for the query without its filler, so `answer_for`'s claims carry over.
   claim if succeeds {
     rest = @sift(query)
-    is_moved(result, @bare_answer(rest.kept, options), rest.positions)
+    bare = @bare_answer(rest.kept, options.max_candidates, options.max_steps)
+    question = @question(result.best, options.max_choices)
+    is_moved(result, Answer { ..bare, question }, rest.positions)
   }
 
   // Whatever the scores mean, the confident answer never rules out a candidate that none outscores.
@@ -193,6 +196,7 @@ pub fn Hierarchy.resolve(self, query: Str, options: Options = Options {}) -> Ans
 
   claim if succeeds and result.question is some(question) {
     questions.narrows_down(question, result.best)
+      and questions.keeps_to_limit(question.choices, result.best, options.max_choices)
   }
 
   typed = words.split(query)
@@ -234,6 +238,14 @@ pub proof fn filler_changes_nothing(places: Hierarchy, one: Str, other: Str, opt
     == filler.without_filler(words.split(other), places.index.vocabulary)
   claim if places.resolve(one, options) succeeds and places.resolve(other, options) succeeds {
     say_the_same(places.resolve(one, options), places.resolve(other, options))
+  }
+}
+
+// A limit on choices changes nothing in an answer but its question.
+pub proof fn limit_changes_only_the_question(places: Hierarchy, query: Str, options: Options) {
+  spec unlimited = Options { ..options, max_choices: none }
+  claim if places.resolve(query, options) succeeds and places.resolve(query, unlimited) succeeds {
+    differ_only_in_question(places.resolve(query, options), places.resolve(query, unlimited))
   }
 }
 
@@ -413,12 +425,16 @@ fn Hierarchy.sift(self, query: Str) -> filler.Sifted {
   filler.sift(words.split(query), @index.vocabulary)
 }
 
-fn Hierarchy.bare_answer(self, query: [words.Word], options: Options) -> Answer {
+fn Hierarchy.bare_answer(
+  self,
+  query: [words.Word],
+  max_candidates: Size,
+  max_steps: Size,
+) -> Answer {
   proved require every word in query { not word.is_in_detail }
 
-  var budget = Budget(options.max_steps)
-  answer = @answer_for(query, options.max_candidates, edit budget)
-  Answer { ..answer, question: @question(answer.best, options.max_choices) }
+  var budget = Budget(max_steps)
+  @answer_for(query, max_candidates, edit budget)
 }
 
 fn Hierarchy.evidence_for(self, query: [words.Word], start: Budget) -> Evidence {
@@ -437,6 +453,10 @@ spec fn say_the_same(a: Answer, b: Answer) -> Bool {
     and every at, candidate in a.candidates {
       candidate == Candidate { ..b.candidates[at], matches: candidate.matches }
     }
+}
+
+spec fn differ_only_in_question(a: Answer, b: Answer) -> Bool {
+  a == Answer { ..b, question: a.question }
 }
 
 // Whether `answer` is `bare` with its words moved to `positions`.

@@ -18,6 +18,7 @@ pub data Question { level: Size, choices: List<Choice> }
 // street?" is no help when they're all Main Street.
 pub fn best_question(tree: Tree, ids: [Id], max_choices: Size?) -> Question? {
   claim if result is some(question) { narrows_down(question, ids) }
+  claim if result is some(question) { keeps_to_limit(question.choices, ids, max_choices) }
 
   // "Other" by itself would narrow nothing down.
   if max_choices is some(limit) and limit < 2 { return none }
@@ -89,10 +90,18 @@ fn places_left(named_sizes: [Int], total: Size, max_choices: Size?) -> Int {
 
 fn choices_by(tree: Tree, ids: [Id], holders: Map<Id, Id>, edit replies: Replies) -> List<Choice> {
   claim shares_out(result, ids) and is_largest_first(result)
+  claim every choice in result { not choice.is_other }
 
   var by_reply = Map<Reply?, Choice>()
   for at, id in ids {
     invariant shares_out(by_reply.values(), ids[..at])
+    invariant every key, choice in by_reply {
+      every done in choice.places { replies.gave(key, done, tree, holders) }
+    }
+
+    invariant every done in ids[..at] {
+      any _, choice in by_reply { choice.places.has(done) }
+    }
 
     name = holders.get(id).map(holder => tree.places[holder].name)
     reply = name.map(text => replies.for_name(text))
@@ -106,12 +115,46 @@ fn choices_by(tree: Tree, ids: [Id], holders: Map<Id, Id>, edit replies: Replies
 
 // If there are too many `choices`, the last that fits and all after it become the other choice.
 fn folded(take choices: List<Choice>, ids: [Id], max_choices: Size?) -> List<Choice> {
+  proved require shares_out(choices, ids) and is_largest_first(choices)
+  proved require every choice in choices { not choice.is_other }
+  proved require if max_choices is some(limit) { limit >= 2 }
+  claim shares_out(result, ids) and is_largest_first(result)
+  claim keeps_to_limit(result, ids, max_choices)
+  claim if max_choices is some(limit) and (old choices).size > limit {
+    result.size == limit
+      and result[..limit - 1] == (old choices)[..limit - 1]
+      and result[limit - 1].is_other
+  } else {
+    result == old choices
+  }
+
   limit = max_choices else return choices
   if choices.size <= limit { return choices }
 
-  rest = Set.of(choices.split_off(limit - 1).flat_map(choice => choice.places))
-  choices.push(Choice { name: none, places: ids.filter(id => rest.has(id)), is_other: true })
+  spec all = choices
+  rest = choices.split_off(limit - 1)
+  other = other_choice(rest, ids)
+  prove all == choices + rest
+  proof folding_shares_out(choices, rest, other, ids)
+  choices.push(other)
   choices
+}
+
+fn other_choice(rest: [Choice], ids: [Id]) -> Choice {
+  claim result.is_other and result.name is none
+  claim result.places == ids.filter(id => result.places.has(id))
+  claim has_places_of(result, rest, ids)
+
+  var left = Set<Id>()
+  for at, choice in rest {
+    invariant every id: Id {
+      left.has(id) == any done in rest[..at] { done.places.has(id) }
+    }
+
+    left.extend(choice.places)
+  }
+
+  Choice { name: none, places: ids.filter(id => left.has(id)), is_other: true }
 }
 
 // Names that differ only in case, accents, punctuation or spacing are the same reply.
@@ -120,6 +163,9 @@ type Reply = Size
 type Replies { by_name: Map<Text, Reply> = Map(), by_key: Map<Text, Reply> = Map() }
 
 fn Replies.for_name(edit self, name: Str) -> Reply {
+  claim @by_name.get(name) == result
+  claim every other, known in old @by_name { @by_name.get(other) == known }
+
   if @by_name.get(name) is some(known) { return known }
 
   // A name with no words, such as an emoji, can still be shown as a choice of its own.
@@ -131,6 +177,14 @@ fn Replies.for_name(edit self, name: Str) -> Reply {
   reply
 }
 
+// Whether `reply` is the one that was worked out for the name of the place that holds `id`.
+spec fn Replies.gave(self, reply: Reply?, id: Id, tree: Tree, holders: Map<Id, Id>) -> Bool {
+  holder = holders.get(id) else return reply is none
+  reply is not none
+    and tree.places.get(Int(holder)) is some(place)
+    and @by_name.get(place.name) == reply
+}
+
 // Whatever the reply is, it leaves some of `ids` and rules out some others.
 pub spec fn narrows_down(question: Question, ids: [Id]) -> Bool {
   question.choices.size >= 2
@@ -138,11 +192,29 @@ pub spec fn narrows_down(question: Question, ids: [Id]) -> Bool {
     and is_largest_first(question.choices)
 }
 
-// Each of `ids` is in just one choice. No choice is empty, or has any other place.
-spec fn shares_out(choices: [Choice], ids: [Id]) -> Bool {
-  (every choice in choices { choice.places.size > 0 }) and every id: Id {
-    choices.sum(choice => choice.places.count_of(id)) == ids.count_of(id)
+// There are no more choices than the limit. Only the last that fits may be the other choice, which
+// has no name, and has its places in the order of `ids`.
+pub spec fn keeps_to_limit(choices: [Choice], ids: [Id], max_choices: Size?) -> Bool {
+  (if max_choices is some(limit) { choices.size <= limit }) and every at, choice in choices {
+    if choice.is_other {
+      max_choices is some(limit)
+        and at == limit - 1
+        and choice.name is none
+        and choice.places == ids.filter(id => choice.places.has(id))
+    }
   }
+}
+
+// Each of `ids` is in just one choice, even if it's repeated. No choice is empty, or has any other
+// place.
+spec fn shares_out(choices: [Choice], ids: [Id]) -> Bool {
+  (every choice in choices {
+    choice.places.size > 0
+      and every id in choice.places { choice.places.count_of(id) == ids.count_of(id) }
+  })
+    and every id: Id {
+      choices.sum(choice => choice.places.count_of(id)) == ids.count_of(id)
+    }
 }
 
 // The other choice may be larger than those before it.
@@ -152,4 +224,27 @@ spec fn is_largest_first(choices: [Choice]) -> Bool {
       choices[i].is_other or choices[j].places.size >= choices[i].places.size
     }
   }
+}
+
+// Whether `other` has just those of `ids` that are in one of `rest`.
+spec fn has_places_of(other: Choice, rest: [Choice], ids: [Id]) -> Bool {
+  every id: Id {
+    other.places.count_of(id)
+      == if (any choice in rest { choice.places.has(id) }) { ids.count_of(id) } else { 0 }
+  }
+}
+
+proof fn folding_shares_out(shown: [Choice], rest: [Choice], other: Choice, ids: [Id]) {
+  require shares_out(shown + rest, ids), rest.size > 0, has_places_of(other, rest, ids)
+  claim shares_out(shown + [other], ids)
+
+  prove every at, choice in rest { choice == (shown + rest)[shown.size + at] }
+  prove every id: Id {
+    other.places.count_of(id) == rest.sum(choice => choice.places.count_of(id))
+  } by {
+    sum_join(shown, rest, choice => choice.places.count_of(id))
+    cases any choice in rest { choice.places.has(id) }
+  }
+
+  prove other.places.count_of(rest[0].places[0]) > 0
 }

@@ -110,6 +110,21 @@ test "the level is the one that does best with the choices that there's room for
   expect asked(places, each(2, 3)) == "0: North(2 4 6) South(9 11 13)"
 }
 
+fn is_answered(places: Hierarchy, options: Options) -> Bool {
+  _ = places.resolve("screws", options) catch _ { return false }
+  true
+}
+
+test "a limit doesn't change how many steps a query needs" {
+  places = shop()
+  var needed = 1
+  while not is_answered(places, Options { max_steps: needed }) { needed += 1 }
+
+  max_choices = each(0..=5)
+  expect is_answered(places, Options { max_steps: needed, max_choices })
+  expect not is_answered(places, Options { max_steps: needed - 1, max_choices })
+}
+
 test "a caller with no limit needn't know of the other choice" {
   answer = shop().resolve("screws")
   expect (try answer.question).choices[2] == Choice { name: "Attic", places: [answer.best[0]] }
