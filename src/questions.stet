@@ -131,10 +131,8 @@ fn folded(take choices: List<Choice>, ids: [Id], max_choices: Size?) -> List<Cho
   limit = max_choices else return choices
   if choices.size <= limit { return choices }
 
-  spec all = choices
   rest = choices.split_off(limit - 1)
   other = other_choice(rest, ids)
-  prove all == choices + rest
   proof folding_shares_out(choices, rest, other, ids)
   choices.push(other)
   choices
@@ -238,13 +236,7 @@ proof fn folding_shares_out(shown: [Choice], rest: [Choice], other: Choice, ids:
   require shares_out(shown + rest, ids), rest.size > 0, has_places_of(other, rest, ids)
   claim shares_out(shown + [other], ids)
 
-  prove every at, choice in rest { choice == (shown + rest)[shown.size + at] }
   prove every id: Id {
     other.places.count_of(id) == rest.sum(choice => choice.places.count_of(id))
-  } by {
-    sum_join(shown, rest, choice => choice.places.count_of(id))
-    cases any choice in rest { choice.places.has(id) }
   }
-
-  prove other.places.count_of(rest[0].places[0]) > 0
 }
