@@ -39,9 +39,9 @@ const longest_query = 20s
 
 data TooSlow { query: Text, seconds: Int }
 
-fn timed(places: Hierarchy, query: Str) -> Answer {
+fn timed(places: Hierarchy, query: Str, options: Options = Options {}) -> Answer {
   start = Clock.monotonic()
-  answer = places.resolve(query)
+  answer = places.resolve(query, options)
   time = Clock.monotonic() - start
   Console.print(
     "{time.ms()} ms, {answer.words.size} words, {answer.best.size} best: {query.first_bytes(50)}"
@@ -76,6 +76,18 @@ fn check_refused(places: Hierarchy, query: Str, limit: Duration = longest_query)
   fail WrongAnswer { query: query.first_bytes(50), found: "an answer" }
 }
 
+// Checks a question that has too many choices, and how many places its other choice is left with.
+fn check_folded(places: Hierarchy, query: Str, max_choices: Size, level: Size, left: Size) {
+  answer = timed(places, query, Options { max_choices })
+  question = answer.question else fail WrongAnswer { query, found: "no question" }
+  others = question.choices.filter(choice => choice.is_other).sum(choice => choice.places.size)
+  found = (question.choices.size, question.level, others)
+  if found != (max_choices, level, left) { fail WrongAnswer { query, found: "{found}" } }
+  if places.question(answer.best, max_choices) != question {
+    fail WrongAnswer { query, found: "another question about the same places" }
+  }
+}
+
 fn check_wide_tree() {
   start = Clock.monotonic()
   places = country()
@@ -92,6 +104,10 @@ fn check_wide_tree() {
   check(places, "1 please", "Utopia", 1_000_000)
   check(places, "zzz avenue springfield illinois", city, 21)
   check(places, "42 main street springfield illinois utopia please", "{city} > Main Street", 1)
+
+  // Three of the 50 states are shown.
+  check_folded(places, "42 main street", max_choices: 4, level: 1, left: 9400)
+  check_folded(places, "1", max_choices: 4, level: 1, left: 940_000)
 
   var rng = random.new(2)
   _ = timed(places, List.filled_by(50, _ => made_up_name(edit rng)).join(" ") + " street 12 400")
@@ -154,6 +170,15 @@ fn check_labels_in_names() {
   check_refused(places, "unit 4 ".repeat(10_000))
 }
 
+// Each of a million places is a choice of its own.
+fn check_many_choices() {
+  var places = Hierarchy.new()
+  for at in 0..1_000_000 { _ = places.add("Box b{at}") }
+
+  check_folded(places, "box", max_choices: 2, level: 0, left: 999_999)
+  check_folded(places, "box", max_choices: 999_999, level: 0, left: 2)
+}
+
 fn check_deep_tree() {
   var places = Hierarchy.new(), last: Id? = none
   for depth in 0..100_000 { last = places.add("d{depth}", last) }
@@ -207,6 +232,7 @@ fn main() {
   check_wide_tree()
   check_vocabulary()
   check_labels_in_names()
+  check_many_choices()
   check_deep_tree()
   check_tangled_tree()
   check_tangled_name()
