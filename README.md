@@ -45,8 +45,8 @@ demo/main.stet is a longer example. Build it with `stet build demo/main.stet -o 
 |-|-|
 | `Hierarchy.new(vocabulary)` | Makes an empty one. The vocabulary is optional. |
 | `add(name, parent, aliases, ranges, level)` | Adds a place and returns its `Id`. Only the name is required. Ids count up from 0, so `Int(id)` can index your own data. |
-| `resolve(query, options)` | Returns an `Answer`. |
-| `question(ids)`, `shared_ancestor(ids)` | Carry on after a reply, with that choice's `places`. |
+| `resolve(query, options)` | Returns an `Answer`. The `Options` are `max_candidates`, `max_steps` and `max_choices`. |
+| `question(ids, max_choices)`, `shared_ancestor(ids)` | Carry on after a reply, with that choice's `places`. The limit is optional. |
 | `place(id)`, `path(id)`, `full_name(id)` | Read the tree. |
 
 Only a leaf can have ranges. A range includes both ends, and `parity: :odd` or `:even` keeps one side
@@ -60,10 +60,52 @@ branch that skips some. `add` fails with an `AddError` if a place doesn't fit, a
 | `confident` | The deepest place that the words settle, as below. It may be none. |
 | `rivals` | Other places that the words may mean, in the order they were added. Show them, or ask about them. |
 | `unused` | The words that the top candidate left over. Show them, since a misspelled one may contradict it. |
-| `question` | The `level` whose name leaves the fewest of `best` on average, and its `choices`. It's none if no level helps. |
+| `question` | The `level` whose name leaves the fewest of `best` on average, and its `choices`. It's none if no level helps, or `max_choices` is below 2. |
 | `ignored` | The query's filler, in order and as typed. |
 | `details` | Each `label` and its `value`, in order and as typed. |
 | `words` | All the query's words, which a match's `start` and `end` count. A match begins and ends on words that it matched, and may enclose filler. |
+
+## A limit on choices
+
+If you have room for only a few choices, give `max_choices` to `resolve` and to each `question` after
+it. By default there's no limit. This caller has two buttons, and the second is always pressed.
+
+```stet
+import local/locate { Choice, Hierarchy, Options }
+
+fn caption(choice: Choice) -> Text {
+  if choice.is_other { "other" } else { choice.name else "none of these" }
+}
+
+fn main() {
+  var places = Hierarchy.new()
+  shop = places.add("Shop")
+  for room in ["Attic", "Garage", "Shed"] { _ = places.add("Screws", places.add(room, shop)) }
+
+  answer = places.resolve("screws", Options { max_choices: 2 })
+  var left = answer.best, next = answer.question
+  while next is some(question) {
+    reply = question.choices[1]
+    Console.print("{question.choices.map(caption).join(" or ")}? {caption(reply)}")
+    left = reply.places
+    next = places.question(left, max_choices: 2)
+  }
+
+  for id in left { Console.print(places.full_name(id)) }
+}
+```
+```
+Attic or other? other
+Garage or Shed? Shed
+Shop > Shed > Screws
+```
+
+- If a level has too many choices, the first `max_choices` - 1 are shown. Last comes the *other*
+  choice, which has the places of all the rest, in the order of `best` or of the list that you gave.
+- Only that choice has `is_other` set. It has no name, but nor has "none of these", which is shown or
+  folded in like any named choice.
+- Levels are compared by the choices that would be shown, so a limit can change which is asked about.
+- With a limit of 0 or 1, no question is asked, since "other" alone would narrow nothing down.
 
 ## A vocabulary
 
@@ -203,8 +245,12 @@ For every answer that `resolve` returns:
   one, it's that place, or with words left over, the deepest whose match is a whole name.
 - `rivals` has only places outside the settled one, each once and in the order they were added. It's
   empty if no place is settled.
-- A question has at least two choices, the largest first. None is empty, and each of `best` is in
-  just one, so any reply narrows things down. The same goes for `question` on distinct ids.
+- A question has at least two choices, and no more than `max_choices`. None is empty, and each of
+  `best` is in just one, so any reply narrows things down. They come largest first, apart from the
+  other choice. That can only be the last that the limit allows, has no name, and keeps the order of
+  `best`. The same goes for `question` and its ids.
+- With `max_choices` and without it, a query's answers differ only in the question. That's if both
+  are answered. That a limit costs no steps is only tested.
 
 These start from the spans that were found for each place's names, and from their points:
 - A candidate's score is what its matches earn. No other way to share the words along its path, with
@@ -231,6 +277,8 @@ These start from the spans that were found for each place's names, and from thei
   settled place. The plain version tries each nearer number.
 - **The choice of question:** that one is asked whenever it would help, that no level would do
   better, which names are one choice, and what each is called. Those are compared on the same trees.
+  On 3,000 of them, so are whole questions with limits of 0 to 5, including which choices are shown,
+  for the query and for a random list of places.
 - **Splitting text into words,** beyond what's said of numbers above. That proof reads the query
   after invisible characters are dropped and typeset or Arabic marks are made plain, and trusts
   Unicode's tables. That step is tested, as are a sign with no space before it ("floor:-1"), digits
