@@ -225,40 +225,55 @@ synonyms, filler and labels, though an address takes about as long with them as 
 
 ## What's proved
 
-For every answer that `resolve` returns:
-- Each candidate's path is a real one from a root, and all of its matches lie on that path.
-- Each word is accounted for exactly once in each candidate. `ignored` is exactly the filler, and no
-  match begins or ends on it. No word is in two matches, or in a match and a detail, and `unused` is
-  exactly the other words. The answer's own `unused` is the top candidate's, listed or not, or all
-  but the filler and details if nothing matched.
-- Two queries whose words differ only in filler get the same answer, apart from `words`, `ignored`
-  and where the matches are. That's if both are answered, since filler counts toward `max_steps`.
-- A number that's matched to a range is inside one of that place's ranges, and isn't a label's value.
-- That number is written in the query, as digits with any minus sign, or as one symbol such as ⑫.
-  It isn't a piece of a longer run of letters and digits, or of something like "3.5", "1,200" or
-  "1/2". It hasn't lost a sign or a point that came after a space or at the start, even with quotes
-  or brackets in between.
-- The confident answer is at or above every place in `best` and in `rivals`. It's the deepest place
-  that holds those rivals and the settled place, and is none only if no place does or none is
-  settled. With no rivals, it's the settled place.
-- With several best places, the settled one is their deepest shared ancestor, if they have one. With
-  one, it's that place, or with words left over, the deepest whose match is a whole name.
-- `rivals` has only places outside the settled one, each once and in the order they were added. It's
-  empty if no place is settled.
-- A question has at least two choices, and no more than `max_choices`. None is empty, and each of
-  `best` is in just one, so any reply narrows things down. They come largest first, apart from the
-  other choice. That can only be the last that the limit allows, has no name, and keeps the order of
-  `best`. The same goes for `question` and its ids.
-- With `max_choices` and without it, a query's answers differ only in the question. That's if both
-  are answered. That a limit costs no steps is only tested.
+These hold for every answer that `resolve` returns. A rule that compares two calls holds if neither
+fails with `TooMuchWork`.
 
-These start from the spans that were found for each place's names, and from their points:
-- A candidate's score is what its matches earn. No other way to share the words along its path, with
-  a match of its own, earns more.
+The proofs don't say that the answer is the place that was meant. They take four things as given,
+which are only tested: how text is split into words, which words the vocabulary covers, how well some
+words match a name, and which places are rivals.
+
+**Paths and words**
+- Each candidate's path is a real one from a root, and all of its matches lie on that path.
+- In each candidate, each word is exactly one of these: ignored as filler, in a detail, in one match,
+  or unused. No match begins or ends on filler.
+- The answer's `unused` is the top candidate's, even if none is listed. If nothing matched, it has
+  every word but the filler and details.
+- Adding or removing filler changes only `words`, `ignored` and the positions of the matches.
+
+**Numbers**
+- A candidate's `number` is inside one of its place's ranges, and isn't a label's value.
+- That number is written in the query, as digits or as one symbol such as ⑫. It isn't a piece of
+  something like "221b", "3.5", "1,200" or "1/2".
+- "-5" and ".5" are never read as 5 at the start of a query or after a space, even inside quotes or
+  brackets. The sign has to touch the digits: "-$5" and "-(5)" are read as 5.
+
+**Ranking**
+- A candidate's score is what its matches earn. No other way to share the words along its path earns
+  more, among those that match the place's own name or range.
 - Candidates come best first, and ties in the order that they were added. A place that matches is
   only left out if `max_candidates` others come before it.
 - `best` has exactly the places with the top score in the whole tree, however few are listed.
-- There are no rivals if every way for a best place to earn the top score uses every word.
+
+**The confident answer**
+- It's at or above every place in `best` and in `rivals`.
+- Several best places settle their deepest shared ancestor, if they have one. A single best place
+  settles itself if it uses every word.
+- If a single best place leaves words over, it settles the deepest place on its path that matched as
+  a whole name. That this place was really named in full isn't proved, and today a prefix or a typo
+  counts: "san jose" can settle Sanger.
+- `confident` is the deepest place that holds both the settled place and all of `rivals`. It's none
+  only if no place does, or none is settled.
+- `rivals` has only places outside the settled one, each once and in the order they were added. It's
+  empty if no place is settled, or if none of the best places can earn the top score with a word left
+  over.
+
+**Questions,** if one is asked. For a call to `question`, read its `ids` in place of `best`.
+- There are at least two choices, and no more than `max_choices`.
+- Each place in `best` is in exactly one choice. No choice is empty or has any other place, so any
+  reply narrows things down.
+- Choices come largest first, apart from "other". That one is always last and has no name, and its
+  places keep the order of `best`.
+- `max_choices` changes nothing in an answer but its question.
 
 ## What's only tested
 
@@ -276,15 +291,16 @@ These start from the spans that were found for each place's names, and from thei
 - **Which number is taken** when several would earn the same, and that the choice doesn't change the
   settled place. The plain version tries each nearer number.
 - **The choice of question:** that one is asked whenever it would help, that no level would do
-  better, which names are one choice, and what each is called. Those are compared on the same trees.
-  On 3,000 of them, so are whole questions with limits of 0 to 5, including which choices are shown,
-  for the query and for a random list of places.
-- **Splitting text into words,** beyond what's said of numbers above. That proof reads the query
-  after invisible characters are dropped and typeset or Arabic marks are made plain, and trusts
-  Unicode's tables. That step is tested, as are a sign with no space before it ("floor:-1"), digits
-  around an apostrophe ("5'6"), and that a number that stands alone is always noticed.
-- **That a query gets an answer,** and not `TooMuchWork`, and how long it takes. test/large.stet runs
-  a million places and some hostile queries.
+  better, which names are one choice, and that each place is under the right name. Those are compared
+  on the same trees. On 3,000 of them, so are whole questions with limits of 0 to 5, including which
+  choices are shown, for the query and for a random list of places.
+- **Splitting text into words,** beyond what's said of numbers above. That proof takes as given which
+  characters are letters, digits or invisible, and which typeset or Arabic marks count as plain ones.
+  Those are tested, as are a sign with no space before it ("floor:-1"), digits around an apostrophe
+  ("5'6"), and that a number that stands alone is always noticed.
+- **That a query gets an answer,** and not `TooMuchWork`, and how long it takes. Filler counts toward
+  `max_steps`, and a limit on choices doesn't. test/large.stet runs a million places and some hostile
+  queries.
 
 Indexes, arithmetic and that a span has at least one word and one point are checked at run time. An
 Id from another hierarchy may panic or name the wrong place.
