@@ -1,12 +1,7 @@
 # Notes
 
 ## Open questions
-- **Should a limit of 1 ask a question?** By the ticket, its only choice would be "other", with every
-  place. That narrows nothing, and a caller who asks again would never finish. Rule 6 forbids it, so
-  no question is asked, as with a limit of 0.
-- **May a limit change which level is asked about?** The ticket doesn't say. To keep rule 6, levels
-  are compared by the choices that would be shown, with "other" as one. So with room for two, 100
-  towns in two states get "Illinois or Missouri?". Keeping the level would give "Salem or other?".
+None.
 
 ## Rules that must always hold
 1. Everything in one result lies on one real path of my tree.
