@@ -1,5 +1,5 @@
 // Small hierarchies that the tests share.
-import locate { Candidate, Hierarchy, Id, Range, Vocabulary }
+import locate { Candidate, Hierarchy, Id, Options, Range, Vocabulary }
 
 pub fn atlas() -> Hierarchy {
   var places = Hierarchy.new()
@@ -104,6 +104,41 @@ pub fn postal_candidate(query: Str, name: Str) -> Candidate {
 pub fn postal_verdict(query: Str) -> List<Text> {
   places = postal()
   answer = places.resolve(query)
+  [label(places, answer.confident)] + answer.rivals.map(id => label(places, id))
+}
+
+// Builds a tree from paths such as "Shop/Aisle 1/Bins*". A star gives a leaf the numbers 1 to 99.
+pub fn tree_of(paths: [Text], vocabulary: Vocabulary = Vocabulary.empty()) -> Hierarchy {
+  var places = Hierarchy.new(vocabulary), ids = Map<(Id?, Text), Id>()
+  for path in paths {
+    var parent: Id? = none
+    for name in path.split('/') {
+      ranges: List<Range> = if name.ends_with("*") { [Range { first: 1, last: 99 }] } else { [] }
+      key: (Id?, Text) = (parent, name)
+      if not ids.has(key) {
+        ids[key] = places.add(name.trim_suffix("*"), parent, ranges: ranges)
+      }
+
+      parent = ids[key]
+    }
+  }
+
+  places
+}
+
+// The one best place, its score and the words that it leaves over.
+pub fn sole_best(query: Str, places: Hierarchy) -> (Text, Int, List<Text>) {
+  answer = places.resolve(query)
+  top = answer.candidates[0]
+  expect answer.best == [top.place]
+  (label(places, top.place), top.score, top.unused)
+}
+
+// The confident answer and then the rivals, however few candidates are listed.
+pub fn verdict(query: Str, places: Hierarchy = midwest()) -> List<Text> {
+  answer = places.resolve(query, Options { max_candidates: 0 })
+  listed = places.resolve(query)
+  expect listed.confident == answer.confident and listed.rivals == answer.rivals
   [label(places, answer.confident)] + answer.rivals.map(id => label(places, id))
 }
 

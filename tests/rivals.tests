@@ -1,6 +1,5 @@
 // What the words that a best place leaves over do to the confident answer.
-import locate { Hierarchy, Options }
-import ./atlas { atlas, label, midwest }
+import ./atlas { atlas, label, midwest, verdict }
 
 const elm_street = "USA/Illinois/Springfield/Elm Street"
 const capital = "USA/Illinois/Springfield"
@@ -9,14 +8,6 @@ const ozarks = "USA/Missouri/Springfield"
 fn best(query: Str) -> List<Text> {
   places = midwest()
   places.resolve(query).best.map(id => label(places, id))
-}
-
-// The confident answer and then the rivals, however few candidates are listed.
-fn verdict(query: Str, places: Hierarchy = midwest()) -> List<Text> {
-  answer = places.resolve(query, Options { max_candidates: 0 })
-  listed = places.resolve(query)
-  expect listed.confident == answer.confident and listed.rivals == answer.rivals
-  [label(places, answer.confident)] + answer.rivals.map(id => label(places, id))
 }
 
 test "a word that names a place elsewhere holds the confident answer back" {
