@@ -1,6 +1,7 @@
 // Which words are taken for an abbreviation of a longer one.
 import locate { Vocabulary }
 import ./atlas { sole_best, tree_of, verdict }
+import ./plain_scores
 
 test "a street in another town isn't taken for an abbreviation of one in this town" {
   places = tree_of(["USA/Springfield/Madison Street*", "USA/Salem/Main Street*"])
@@ -27,4 +28,23 @@ test "an abbreviation has no vowel between its first and last letters" {
 test "a synonym may have any vowels" {
   places = tree_of(["Town/Toy Department"], Vocabulary.new(synonyms: [("dept", "department")]))
   expect sole_best("toy dept", places) == ("Town/Toy Department", 205, [])
+}
+
+// Returns each word that's the first letter of `long` and some of its others, in order.
+fn shortenings(long: Str) -> List<Text> {
+  var all: List<Text> = [long[..1]]
+  for c in long[1..].chars { all = all + all.map(word => "{word}{c}") }
+  all
+}
+
+test "of all that a street's letters can spell, only a prefix, a typo or a skeleton leads to it" {
+  long = each("madison", "kensington", "patrick", "prince", "mitchell", "boulevard")
+  places = tree_of(["Salem/{long} street"])
+  for word in shortenings(long) {
+    is_prefix = word.size >= 3 and long.starts_with(word)
+    is_typo = long.size - word.size <= if long.size >= 8 { 2 } else { 1 }
+    is_meant = is_prefix or is_typo or plain_scores.is_skeleton(word)
+    expect verdict("{word} street salem", places)
+      == [if is_meant { "Salem/{long} street" } else { "Salem" }]
+  }
 }

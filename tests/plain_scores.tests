@@ -97,7 +97,13 @@ pub fn word_points(typed: Str, known: Str) -> Int {
   if typos == 2 and size >= 8 { return 50 }
 
   // The distance is the difference in size only if dropping letters is enough.
-  if typed[0] == known[0] and typos == known.size - typed.size { abbreviation_points } else { 0 }
+  is_shortened = typed[0] == known[0] and typos == known.size - typed.size
+  if is_shortened and is_skeleton(typed) { abbreviation_points } else { 0 }
+}
+
+// Whether only the word's first and last letters may be vowels.
+pub fn is_skeleton(word: Str) -> Bool {
+  word.size <= 2 or "aeiou".bytes.all(vowel => not word[1..word.size - 1].has(vowel))
 }
 
 fn has_digit(word: Str) -> Bool { word.bytes.any(byte => byte.is_digit()) }
