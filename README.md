@@ -195,10 +195,15 @@ isn't matched, it takes the earlier.
 | The span is only part of the name | -10 |
 | The span is the whole name with other gaps, as in "newyork" | -15 |
 
+An abbreviation is a word's first letter and some of its others, in order. It has no a, e, i, o or u
+between its own first and last letters, so "rte" is short for Route, but "main" isn't for Madison.
+
 ## Limits
 
 - Only equal scores tie, and no vocabulary is built in. So without a synonym, "oak ave" may go
   confidently to Ave Maria's Oak Street, and not to an Oak Avenue.
+- An abbreviation with a vowel inside it, such as "dept", needs a synonym. An ordinary word without
+  one can still be taken for an abbreviation, as "elm" is for Eltham.
 - Any exact name makes a rival, however short. If Indiana has the alias "IN", "elm street in
   springfield" stops above Illinois, and an unused "5" makes a rival of a place named "5". Filler and
   labels are the remedy.

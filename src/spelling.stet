@@ -78,6 +78,7 @@ fn is_within_typos(a: [Char], b: [Char], typos: Size) -> Bool {
 }
 
 // Whether `short` is the first letter of `long` and some of its others, in order, as in "blvd".
+// A vowel between its ends makes it a word of its own, so "main" isn't short for Madison.
 fn abbreviates(short: [Char], long: [Char]) -> Bool {
   if short.is_empty() or short.first() != long.first() { return false }
 
@@ -86,5 +87,9 @@ fn abbreviates(short: [Char], long: [Char]) -> Bool {
     if short.get(found) == c { found += 1 }
   }
 
-  found == short.size
+  found == short.size and not has_inner_vowel(short)
+}
+
+fn has_inner_vowel(word: [Char]) -> Bool {
+  word.size > 2 and word[1..word.size - 1].any(c => c is 'a' | 'e' | 'i' | 'o' | 'u')
 }
