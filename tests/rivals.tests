@@ -1,5 +1,5 @@
-// What the words that a best place leaves over do to the confident answer.
-import ./atlas { atlas, label, midwest, verdict }
+// What the words that a best place doesn't explain do to the confident answer.
+import ./atlas { atlas, label, midwest, sole_best, tree_of, verdict }
 
 const elm_street = "USA/Illinois/Springfield/Elm Street"
 const capital = "USA/Illinois/Springfield"
@@ -65,4 +65,51 @@ test "a number is trusted if every word is used, or its place is named in full" 
 
   // Only the number tells the two Main Streets apart.
   expect verdict("150 main street please", atlas()) == ["{ozarks}/Main Street"]
+}
+
+const shop: List<Text> = ["Shop/Aisle 1/Bins*", "Shop/Aisle 1/Wood Screws", "Shop/Aisle 2"]
+
+test "a name that's split between another place and a range is a rival" {
+  places = tree_of(shop)
+  expect sole_best("aisle 2 bins", places) == ("Shop/Aisle 1/Bins", 210, [])
+  expect places.resolve("aisle 2 bins").candidates[0].number == 2
+  expect verdict("aisle 2 bins", places) == ["Shop", "Shop/Aisle 2"]
+  expect verdict(each("aisle 1 bins 2", "aisle 9"), places) == ["Shop/Aisle 1/Bins"]
+}
+
+test "a name that lends a word to part of another is a rival" {
+  (places, screws) = (tree_of(shop), "Shop/Aisle 1/Wood Screws")
+  expect sole_best("wood screws aisle 2", places) == (screws, 295, ["2"])
+  expect verdict("wood screws aisle 2", places) == ["Shop", "Shop/Aisle 2"]
+  expect verdict("wood screws aisle", places) == [screws]
+}
+
+test "a word of a contradicting name doesn't break a tie" {
+  places = tree_of([
+    "USA/New Jersey/Springfield/Elm Street",
+    "USA/Virginia/Springfield/Elm Street",
+    "USA/New York",
+    "USA/West Virginia",
+  ])
+
+  expect verdict("elm street springfield new york", places) == ["USA", "USA/New York"]
+  expect verdict("elm street springfield west virginia", places) == ["USA", "USA/West Virginia"]
+}
+
+test "a name is no rival within one match, or if whole names and the number have all its words" {
+  places = tree_of([
+    "Shop/Garden/Tools/Rake",
+    "Shop/Garden Tools",
+    "Shop/Garage/Small Wood Screws",
+    "Shop/Wood Screws",
+  ])
+
+  expect verdict("rake garden tools", places) == ["Shop/Garden/Tools/Rake"]
+  expect verdict("garage wood screws", places) == ["Shop/Garage/Small Wood Screws"]
+  expect verdict("rake garden tools please", places) == ["Shop/Garden/Tools/Rake"]
+  expect verdict("shed bay 2", tree_of(["Big Shed/Bay*", "Bay 2"])) == ["Big Shed/Bay"]
+}
+
+test "part of a name still breaks a tie if no word is left over" {
+  expect verdict("avenue springfield") == ["{ozarks}/Oak Avenue"]
 }
