@@ -171,12 +171,23 @@ fn last_named_in_full(candidate: Candidate) -> Int? {
   candidate.matches.filter(each => each.kind == :whole_name).map(each => Int(each.place)).max()
 }
 
-// The places that a run of the candidate's unused words names exactly, if none is on its path.
-fn named_by_unused(world: World, candidate: Candidate) -> List<Int> {
+// Whether the run lies within one match, or each of its words is in a whole name or is the number.
+fn is_excused(candidate: Candidate, start: Int, end: Int) -> Bool {
+  owners = List.filled_by(end - start, at => {
+    candidate.matches.find_where(each => each.start <= start + at < each.end)
+  })
+
+  matches = owners.filter_map(owner => owner).map(at => candidate.matches[at])
+  if matches.size < owners.size { return false }
+  matches.all(each => each == matches[0]) or matches.all(each => each.kind is :whole_name | :number)
+}
+
+// The places that any other run names exactly, if none of them is on the candidate's path.
+fn named_elsewhere(world: World, candidate: Candidate) -> List<Int> {
   var rivals = List<Int>()
   for start in 0..world.query.size {
     for end in start + 1..=world.query.size {
-      if candidate.matches.any(each => each.start < end and start < each.end) { continue }
+      if is_excused(candidate, start, end) { continue }
       named = world.all_places().filter(at => {
         world.nodes[at].names.any(name => {
           world.glossary.is_exactly(world.query[start..end], plain_scores.words_of(name))
@@ -216,7 +227,7 @@ fn expect_confidence(world: World, answer: Answer) {
     return
   }
 
-  rivals = tops.flat_map(top => named_by_unused(world, top) + best_for_trusted_words(world, top))
+  rivals = tops.flat_map(top => named_elsewhere(world, top) + best_for_trusted_words(world, top))
   expect answer.confident.map(id => Int(id)) == plain_ancestor(world, rivals + [place])
   expect answer.rivals.map(id => Int(id))
     == world.all_places().filter(at => rivals.has(at) and not world.nodes[at].path.has(place))

@@ -1,7 +1,8 @@
 // Types a known name loosely, and checks where it leads. These say nothing about points, so they
 // can find a fault in the table of scores, which model.tests takes as given.
-import locate { Hierarchy, Id, Range }
+import locate { Hierarchy, Id, Range, Vocabulary }
 import random
+import ./atlas { tree_of }
 
 const street_words: List<Text> = ["north", "main", "street", "road", "fort", "drive", "улица"]
 
@@ -77,6 +78,45 @@ test "words that name two places never settle on just one of them" {
     shared = places.shared_ancestor([meant, other])
     expected = if shared == meant { other } else if shared == other { meant } else { shared }
     expect places.resolve(typed.join(" ")).confident == expected
+  }
+}
+
+// The first of each pair can take some of the second's words.
+const overlapping_names: List<(Text, Text)> = [
+  ("Aisle 1", "Aisle 2"),
+  ("Aisle A", "Aisle B"),
+  ("Dock 7", "Gate 7"),
+  ("New Jersey", "New York"),
+  ("South Wing", "North Wing"),
+  ("Virginia", "West Virginia"),
+  ("Old Mill Road", "Old Mill Lane"),
+  ("Portland Heights", "Port Arthur"),
+  ("Saint Vincent", "Saint Lucia"),
+  ("Isle of Man", "Isle of Wight"),
+]
+
+test "a place that's named exactly is never ruled out by another that borrows some of its words" {
+  vocabulary = Vocabulary.new(synonyms: [("st", "saint")], filler: ["of"], labels: ["apt"])
+  (borrower, named) = each(overlapping_names)
+  for seed in 0..100 {
+    var rng = random.new(u32(seed))
+    item = ["Crates*", "Brass Screws", "Brass Screws*"][rng.below(3)]
+    var paths: List<Text> = ["Utopia/{borrower}/Kyoto/{item}", "Utopia/{named}"]
+    if rng.chance(0.3) { paths.push("Utopia/{borrower}/Fiji/{item}") }
+    if rng.chance(0.3) { paths.push("Utopia/Peru/{named}") }
+    rng.shuffle(edit paths)
+
+    var typed: List<Text> = [item]
+    for aside in ["kyoto", "please", "42", "apt 5"] {
+      if rng.chance(0.3) { typed.push(aside) }
+    }
+
+    has_vocabulary = rng.chance(0.5)
+    typed.push(if has_vocabulary { named.replace("Saint", "st") } else { named })
+    rng.shuffle(edit typed)
+
+    places = if has_vocabulary { tree_of(paths, vocabulary) } else { tree_of(paths) }
+    expect places.resolve(typed.join(" ")).confident.map(id => places.full_name(id)) == "Utopia"
   }
 }
 
