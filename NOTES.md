@@ -8,8 +8,8 @@ None.
 2. Each word of mine is accounted for exactly once in each candidate: matched, ignored, in a detail
    or unused.
 3. The confident answer is at or above every best place and every rival, however few results I asked
-   to see. A rival never takes it deeper. If the best places use every word, there are no rivals, and
-   a tie stops exactly at their shared ancestor.
+   to see. A rival never takes it deeper. If the best places use every word in a whole-name match or
+   as their number, there are no rivals, and a tie stops exactly at their shared ancestor.
 4. My number is only ever put in a range that contains it, and is never read as another number. A
    label's value is never put in a range.
 5. A place that fits my words better is never ranked below one that fits them worse, or left out
@@ -21,6 +21,8 @@ None.
 9. I'm never shown more choices than my limit, and each place that I'm asked about is in exactly one
    of them.
 10. My limit on choices changes nothing in my answer but its question.
+11. If I name a place exactly, borrowing only some of those words for part of another name never hides
+    that place as a rival.
 
 ## Other rules
 - Only exactly equal scores are a tie. Depth and skipped levels don't affect a score.
@@ -37,8 +39,8 @@ None.
   unless that would change which place is trusted.
 - A detail counts as two words between a number and its street, so "7 chicago main street apt 5 42"
   gives 7.
-- Unused words that also name a place on the best place's path make no rival. With synonyms, "st
-  john" is both Saint John and St John, and if either is on that path, neither is a rival.
+- With synonyms, "st john" is both Saint John and St John, and if either is on the best place's path,
+  neither is a rival.
 - Siblings may have the same name. They tie, and no question is asked if nothing else tells them apart.
 - Words are split at spaces and punctuation, so text in a script without spaces needs them added.
   Invisible characters are ignored, and so are apostrophes, except that one keeps two digits apart.

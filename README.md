@@ -160,14 +160,19 @@ of a pair.
 The best places *settle* their shared ancestor, or the best place if there's just one. But if that
 one left words over, they settle the last place on its path that was named in full.
 
-A best place that leaves words over may have *rivals*:
-- If a run of those words is exactly a whole name or alias, word for word, every place of that name
-  is a rival, unless one of them is on the best place's path. So "elm street chicago" isn't confident
-  of Springfield's Elm Street. A synonym is as good as the word, but a misspelled or partial name
-  makes no rival.
-- If a place on its path was named in full, keep just the words that were matched at the last such
-  place or above it, with that place's own number. The places that would be best for those words are
-  rivals. So "pine avenue springfield" doesn't pick the Springfield that has some other avenue.
+Each best place may have *rivals*, of two kinds:
+- If a run of the query's words is exactly a whole name or alias, word for word, every place of that
+  name is a rival. So "elm street chicago" isn't confident of Springfield's Elm Street, nor "aisle 2
+  bins" of bin 2 in Aisle 1. A synonym is as good as the word, but a misspelled or partial name makes
+  no rival. Nor does a run if:
+  - one of those places is on the best place's path,
+  - it lies within one of the best place's matches, as "wood screws" may for Small Wood Screws, or
+  - each of its words is in a whole-name match or is the best place's number, as "garden tools" may
+    be for Garden > Tools.
+- If it leaves words over, and a place on its path was named in full, keep just the words that were
+  matched at the last such place or above it, with that place's own number. The places that would be
+  best for those words are rivals. So "pine avenue springfield" doesn't pick the Springfield that has
+  some other avenue.
 
 `confident` is the shared ancestor of the settled place and all the rivals, and `rivals` lists those
 that lie outside the settled place. If no place is settled, they're none and empty. Rivals have no
@@ -207,6 +212,7 @@ between its own first and last letters, so "rte" is short for Route, but "main" 
 - Any exact name makes a rival, however short. If Indiana has the alias "IN", "elm street in
   springfield" stops above Illinois, and an unused "5" makes a rival of a place named "5". Filler and
   labels are the remedy.
+- Only a place in the tree can be a rival. With no Aisle 9, "aisle 9" gives bin 9 in Aisle 1.
 - A name or alias that's all filler never matches, so the filler "in" costs Indiana its alias "IN".
   Filler goes before labels too, so with the filler "a", "unit a 42" has the detail "unit" "42".
 - A synonym costs a word its looser matches. If "st" stands only for "street", it no longer
@@ -270,7 +276,7 @@ words match a name, and which places are rivals.
   only if no place does, or none is settled.
 - `rivals` has only places outside the settled one, each once and in the order they were added. It's
   empty if no place is settled, or if none of the best places can earn the top score with a word left
-  over.
+  over or taken for part of a name.
 
 **Questions,** if one is asked. For a call to `question`, read its `ids` in place of `best`.
 - There are at least two choices, and no more than `max_choices`.
@@ -292,7 +298,7 @@ words match a name, and which places are rivals.
   and the plain version works out all but the refusals.
 - **Which places are rivals,** and that `max_candidates` doesn't change them or the confident answer.
   The plain version works them out for each best place on the same trees. Other tests draw two places
-  that contradict each other, and streets that the tree lacks.
+  that contradict each other, with and without a word in common, and streets that the tree lacks.
 - **Which number is taken** when several would earn the same, and that the choice doesn't change the
   settled place. The plain version tries each nearer number.
 - **The choice of question:** that one is asked whenever it would help, that no level would do

@@ -318,10 +318,10 @@ fn Hierarchy.answer_for(
       and every id in result.rivals { @tree.holds(confident, id) }
   }
 
-  // Only a word that's left over can make a rival.
+  // Only a word that's left over, or is taken for part of a name, can make a rival.
   claim if succeeds {
     spans = @evidence_for(query, old budget)
-    if every id in result.best { reading.uses_every_word(@tree, spans, id) } {
+    if every id in result.best { reading.uses_every_word_firmly(@tree, spans, id) } {
       result.rivals.is_empty()
     }
   }
@@ -386,7 +386,7 @@ fn Hierarchy.held_back(
   edit budget: Budget,
 ) -> (Id?, List<Id>) {
   claim if succeeds { is_held_back(result.0, result.1, settled, @tree) }
-  claim if succeeds and every id in samples { reading.uses_every_word(@tree, found, id) } {
+  claim if succeeds and every id in samples { reading.uses_every_word_firmly(@tree, found, id) } {
     result.1.is_empty()
   }
 

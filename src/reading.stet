@@ -306,11 +306,13 @@ pub spec fn is_best_reading(candidate: Candidate, tree: Tree, evidence: Evidence
   }
 }
 
-// Whether the query mentions the place, and no best way to share out the words leaves one over.
-pub spec fn uses_every_word(tree: Tree, evidence: Evidence, place: Id) -> Bool {
+// Whether the query mentions the place, and each best way to share out the words has all of them in
+// a whole name or as the number.
+pub spec fn uses_every_word_firmly(tree: Tree, evidence: Evidence, place: Id) -> Bool {
   is_mentioned(tree, evidence, place) and every matches: List<Match> {
     if are_best_matches(matches, tree, evidence, place) {
       leaves_nothing_over(matches, evidence.words)
+        and every each in matches { each.kind != :partial_name }
     }
   }
 }

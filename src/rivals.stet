@@ -9,8 +9,8 @@ import ./tree { Id, Tree }
 // Ranking a place that's mentioned takes several lookups, which cost far more than a comparison.
 const steps_per_ranked_place = 20
 
-// A best place that leaves words over.
-data Doubt { place: Id, matches: List<Match> }
+// A best place that leaves words over, or takes some for only part of a name.
+data Doubt { place: Id, matches: List<Match>, has_words_over: Bool }
 
 // Returns the rivals of the best places that lie outside `settled`, in the order they were added.
 //
@@ -26,7 +26,7 @@ pub fn outside(
   edit budget: Budget,
 ) -> List<Id> {
   claim if succeeds { tree.lie_outside(result, settled) }
-  claim if succeeds and every id in samples { reading.uses_every_word(tree, evidence, id) } {
+  claim if succeeds and every id in samples { reading.uses_every_word_firmly(tree, evidence, id) } {
     result.is_empty()
   }
 
@@ -43,6 +43,7 @@ pub fn outside(
 
   var tried = Set<List<Bool>>()
   for doubt in doubts {
+    if not doubt.has_words_over { continue }
     is_kept = words_in(doubt.trusted_part() else continue, evidence, edit budget)
     if tried.has(is_kept) { continue }
     rivals.extend(best_for(tree, evidence.keeping(tree, is_kept, edit budget), edit budget))
@@ -55,14 +56,17 @@ pub fn outside(
 }
 
 fn doubts_among(samples: [Id], tree: Tree, evidence: Evidence, edit budget: Budget) -> List<Doubt> {
-  claim if succeeds and every id in samples { reading.uses_every_word(tree, evidence, id) } {
+  claim if succeeds and every id in samples { reading.uses_every_word_firmly(tree, evidence, id) } {
     result.is_empty()
   }
 
   var doubts = List<Doubt>()
   for place in samples {
     matches = reading.matches_for(tree, evidence, place, edit budget)
-    if leaves_words_over(matches, evidence, edit budget) { doubts.push(Doubt { place, matches }) }
+    has_words_over = leaves_words_over(matches, evidence, edit budget)
+    if has_words_over or matches.any(each => each.kind == :partial_name) {
+      doubts.push(Doubt { place, matches, has_words_over })
+    }
   }
 
   doubts
@@ -87,17 +91,27 @@ fn words_in(matches: [Match], evidence: Evidence, edit budget: Budget) -> List<B
   List.filled_by(evidence.words.size, at => matches.any(each => each.start <= at < each.end))
 }
 
-// Whether the name is among the words that are left over, and no place on the path goes by it.
+// Whether the matches don't explain some run of the name, and no place on the path goes by it.
 fn Doubt.is_contradicted_by(self, name: ExactName, tree: Tree, edit budget: Budget) -> Bool {
   budget.spend(name.runs.size * @matches.size)
-  is_left_over = name.runs.any(((start, end)) => {
-    @matches.all(each => each.end <= start or end <= each.start)
-  })
+  if name.runs.all(((start, end)) => @explains(start, end)) { return false }
 
-  if not is_left_over { return false }
   path = tree.path(@place)
   budget.spend(path.size * name.places.size)
   not path.any(id => name.belongs_to(id))
+}
+
+// Whether a run of words lies within one match, or each of them is in a whole name or is the
+// number.
+fn Doubt.explains(self, start: Size, end: Size) -> Bool {
+  if @matches.any(each => each.start <= start and end <= each.end) { return true }
+
+  // No word is in two matches, so it's enough to count them.
+  firm_words = @matches.sum(each => {
+    if each.kind == :partial_name { 0 } else { max(min(end, each.end) - max(start, each.start), 0) }
+  })
+
+  firm_words == end - start
 }
 
 // Returns the matches down to the last place that was named in full, or none if there's no such
