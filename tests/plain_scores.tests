@@ -48,8 +48,19 @@ fn word_by_word(typed: [Text], known: [Text], glossary: Glossary) -> Fit? {
   }
 
   if typed is [word] and word.size <= 2 and not has_digit(word) and known.size > 1 { points = 40 }
-  is_whole_name = typed.size == known.size
-  Fit { points: if is_whole_name { points } else { points - 10 }, is_whole_name }
+  if typed.size < known.size { return Fit { points: points - 10, is_whole_name: false } }
+
+  closeness = List.filled_by(way.size, at => is_close(glossary, typed[at], known[way[at].offset]))
+  Fit { points, is_whole_name: closeness.has(true) }
+}
+
+// Whether a word that resembles `known` is that word, a synonym for it or within the typos allowed.
+fn is_close(glossary: Glossary, typed: Str, known: Str) -> Bool {
+  if glossary.is_same(typed, known) { return true }
+
+  size = max(typed.size, known.size)
+  typos = distance(typed, known)
+  (typos == 1 and size >= 4) or (typos == 2 and size >= 8)
 }
 
 data Pair { offset: Int, points: Int }

@@ -1,4 +1,5 @@
 // Which spans name a place in full.
+import locate { Vocabulary }
 import ./atlas { sole_best, tree_of, verdict }
 
 const california: List<Text> = ["USA/California/Sanger", "USA/California/Oak Avenue"]
@@ -21,4 +22,32 @@ test "a prefix is trusted if no word is left over, it could be a typo, or it's b
 
 test "a name with other gaps is named in full, though it begins with a prefix" {
   expect verdict("san ger california please", tree_of(california)) == [sanger]
+}
+
+// A way to type a word, and whether it's that word, a synonym for it or within the typos allowed.
+data Typing { text: Text, is_close: Bool }
+
+fn typings(word: Str) -> List<Typing> {
+  typos = if word.size >= 8 { 2 } else if word.size >= 4 { 1 } else { 0 }
+  beginnings = List.filled_by(word.size, dropped => {
+    Typing { text: word[..word.size - dropped], is_close: dropped <= typos }
+  })
+
+  slips = List.filled_by(typos, at => "x".repeat(at + 1) + word[at + 1..])
+  beginnings + (slips + ["aka{word.size}"]).map(text => Typing { text, is_close: true })
+}
+
+test "with a word left over, a place is settled just if some word of its name is typed closely" {
+  words: List<Text> = ["elm", "bays", "chicago", "portland", "springfield"]
+  vocabulary = Vocabulary.new(synonyms: words.map(word => ("aka{word.size}", word)))
+  (first, second) = (each(words), each(words))
+  name = if first == second { first } else { "{first} {second}" }
+  places = tree_of(["Utopia/{name}"], vocabulary)
+  for one in typings(first) {
+    others = if first == second { [Typing { text: "", is_close: false }] } else { typings(second) }
+    for other in others {
+      expect verdict("{one.text} {other.text} utopia zzz", places)
+        == [if one.is_close or other.is_close { "Utopia/{name}" } else { "Utopia" }]
+    }
+  }
 }
