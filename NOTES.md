@@ -23,6 +23,8 @@ None.
 10. My limit on choices changes nothing in my answer but its question.
 11. If I name a place exactly, borrowing only some of those words for part of another name never hides
     that place as a rival.
+12. If my one best place leaves words over, a mere prefix, too short to be a typo, never settles a
+    place.
 
 ## Other rules
 - Only exactly equal scores are a tie. Depth and skipped levels don't affect a score.
@@ -61,6 +63,7 @@ None.
   Chinese.
 - A span's words are paired with a name's for the most points, before the bonus for neighbors. If
   several ways tie, the earlier words take the earlier ones of the name, even if that loses a bonus.
+  Whether it names the place in full goes by those pairs.
 - Only the vocabulary's filler is passed over. Any other word ends a span, so unless "and" is filler,
   "home and garden" matches only one word of "Home & Garden".
 - A refusal gives the first bad entry as it was written, going through the synonyms, the filler and

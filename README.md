@@ -160,6 +160,11 @@ of a pair.
 The best places *settle* their shared ancestor, or the best place if there's just one. But if that
 one left words over, they settle the last place on its path that was named in full.
 
+A place is *named in full* by a `:whole_name` match. That's a span that covers all of a name or alias,
+and has at least one word that's the name's own, a synonym for it, or within the typos allowed. A
+whole name with other gaps counts too. So "sange" names Sanger in full, and "oak ave" Oak Avenue. "san"
+is a `:partial_name` of Sanger, though it doesn't lose the 10 points for leaving out a word.
+
 Each best place may have *rivals*, of two kinds:
 - If a run of the query's words is exactly a whole name or alias, word for word, every place of that
   name is a rival. So "elm street chicago" isn't confident of Springfield's Elm Street, nor "aisle 2
@@ -197,7 +202,7 @@ isn't matched, it takes the earlier.
 | A number that's in the name, as in "Route 66" | 30 |
 | A number that's in a range | 20 |
 | Each two words that are neighbors in the name too, in the same order | +5 |
-| The span is only part of the name | -10 |
+| The span leaves out some of the name's words | -10 |
 | The span is the whole name with other gaps, as in "newyork" | -15 |
 
 An abbreviation is a word's first letter and some of its others, in order. It has no a, e, i, o or u
@@ -209,6 +214,7 @@ between its own first and last letters, so "rte" is short for Route, but "main" 
   confidently to Ave Maria's Oak Street, and not to an Oak Avenue.
 - An abbreviation with a vowel inside it, such as "dept", needs a synonym. An ordinary word without
   one can still be taken for an abbreviation, as "elm" is for Eltham.
+- A prefix is trusted if no word is left over, so "san california" may be confident of Sanger.
 - Any exact name makes a rival, however short. If Indiana has the alias "IN", "elm street in
   springfield" stops above Illinois, and an unused "5" makes a rival of a place named "5". Filler and
   labels are the remedy.
@@ -270,8 +276,7 @@ words match a name, and which places are rivals.
 - Several best places settle their deepest shared ancestor, if they have one. A single best place
   settles itself if it uses every word.
 - If a single best place leaves words over, it settles the deepest place on its path that matched as
-  a whole name. That this place was really named in full isn't proved, and today a prefix or a typo
-  counts: "san jose" can settle Sanger.
+  a whole name. Which matches count as whole names is only tested.
 - `confident` is the deepest place that holds both the settled place and all of `rivals`. It's none
   only if no place does, or none is settled.
 - `rivals` has only places outside the settled one, each once and in the order they were added. It's
@@ -292,7 +297,8 @@ words match a name, and which places are rivals.
   table has examples. A plain version of the table, which tries every reading, is compared with
   whole answers on 9,000 small random trees, a third of them with every kind of slip and a third
   with a vocabulary. Other tests check that shuffling a name's words changes only the bonus, and that
-  "st" stays with its own name.
+  "st" stays with its own name. For some names, every way to shorten a word is tried as an
+  abbreviation, and every prefix with a word left over.
 - **The vocabulary:** which ones are refused, which words are filler, labels or fit to be values,
   what synonyms and a name's filler do, and which labels and values make a detail. All have examples,
   and the plain version works out all but the refusals.

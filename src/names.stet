@@ -209,8 +209,9 @@ fn add_spans(
 
     end = start + at + 1
     points = points_for(assignment.chosen, query)
-    is_whole_name = end - start == name_size
-    earned = if is_whole_name { points } else { points_as_part(query[start..end], points) }
+    covers_name = end - start == name_size
+    earned = if covers_name { points } else { points_as_part(query[start..end], points) }
+    is_whole_name = covers_name and assignment.chosen.any(each => each.likeness.names_in_full)
     spans.push(Span { start, end, points: earned, is_whole_name })
   }
 }

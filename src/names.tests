@@ -36,7 +36,7 @@ test "an abbreviation only counts beside a closer word" {
 
 test "gaps may be added or left out, except between digits" {
   expect spans("New York", "newyork") == "newyork 85"
-  expect spans("Oakland", "oak land") == "oak 70, oak land 185"
+  expect spans("Oakland", "oak land") == "oak 70~, oak land 185"
   expect spans("A-07", "a7") == "a7 85"
   expect spans("12", "1 2") == ""
 }

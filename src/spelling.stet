@@ -3,12 +3,16 @@ import unicode
 
 // From the closest to the loosest. An abbreviation, such as "st" or "n", resembles so many words
 // that it can't stand alone. It only counts beside a closer word of the same name.
-pub table Likeness | points: Int | stands_alone: Bool {
-  same             | 100         | true
-  prefix           | 70          | true
-  one_typo         | 70          | true
-  two_typos        | 50          | true
-  abbreviation     | 40          | false
+//
+// A long prefix lacks so few letters that it could be a typo. A short one, such as "san", may well
+// belong to some other name, so it's too little to name a place in full.
+pub table Likeness | points: Int | stands_alone: Bool | names_in_full: Bool {
+  same             | 100         | true               | true
+  long_prefix      | 70          | true               | true
+  one_typo         | 70          | true               | true
+  short_prefix     | 70          | true               | false
+  two_typos        | 50          | true               | true
+  abbreviation     | 40          | false              | false
 }
 
 const shortest_prefix = 3
@@ -34,21 +38,20 @@ pub fn likeness(typed: Spelling, known: Spelling) -> Likeness? {
 
   // One wrong digit is a different house or aisle, and not a slip.
   if typed.has_digit or known.has_digit { return none }
+
+  typos = typos_allowed(max(typed.chars.size, known.chars.size))
   if typed.chars.size >= shortest_prefix
       and known.chars.first_items(typed.chars.size) == typed.chars {
-    return :prefix
+    return if known.chars.size - typed.chars.size <= typos { :long_prefix } else { :short_prefix }
   }
 
-  size = max(typed.chars.size, known.chars.size)
-  if size >= shortest_with_one_typo and is_within_typos(typed.chars, known.chars, 1) {
-    return :one_typo
-  }
-
-  if size >= shortest_with_two_typos and is_within_typos(typed.chars, known.chars, 2) {
-    return :two_typos
-  }
-
+  if typos >= 1 and is_within_typos(typed.chars, known.chars, 1) { return :one_typo }
+  if typos >= 2 and is_within_typos(typed.chars, known.chars, 2) { return :two_typos }
   if foreign_letters == 0 and abbreviates(typed.chars, known.chars) { :abbreviation } else { none }
+}
+
+fn typos_allowed(size: Size) -> Size {
+  if size >= shortest_with_two_typos { 2 } else if size >= shortest_with_one_typo { 1 } else { 0 }
 }
 
 // Whether a word's key is as short as "st" or "n". In a script that has no capitals, such as

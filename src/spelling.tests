@@ -4,7 +4,8 @@ fn compare(typed: Str, known: Str) -> Likeness? { likeness(Spelling(typed), Spel
 
 test "each kind of likeness" {
   expect compare("springfield", "springfield") == :same
-  expect compare("spr", "springfield") == :prefix
+  expect compare(each("spr", "springfi"), "springfield") == :short_prefix
+  expect compare(each("springfie", "springfiel"), "springfield") == :long_prefix
   expect compare(each("sprngfield", "springfeild", "springfields", "zpringfield"), "springfield")
     == :one_typo
   expect compare("sprngfeild", "springfield") == :two_typos
