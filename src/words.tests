@@ -16,6 +16,24 @@ test "a key ignores case, accents, apostrophes and invisible characters" {
   expect keys("C C++ C# salt+pepper") == "c|c++|c#|salt|pepper"
 }
 
+test "two or more pluses, or a letter's #, stay with their word whatever follows" {
+  (next, next_key) = each(("17", "17"), ("m", "m"), ("É", "e"), ("3.5", "3.5"), ("'11", "11"))
+  for letter in "abcdefghijklmnopqrstuvwxyzABCDEFGHIJKLMNOPQRSTUVWXYZＣ".chars {
+    for word in ["{letter}#", "{letter}＃", "{letter}++", "{letter}+++", "note{letter}++"] {
+      expect split("in {word}{next}")[1].text == word
+      expect keys("in {word}{next}") == "in|{keys(word)}|{next_key}"
+    }
+  }
+}
+
+test "any other + or # is a gap before a letter or a digit, and is kept at the end of a word" {
+  (word, mark) = each(("c", "+"), ("apt", "#"), ("7", "#"), ("é", "#"), ("楼", "#"), ("c#", "#"))
+  next = each("5", "m")
+  expect keys("{word}{mark}{next}") == "{keys(word)}|{next}"
+  expect keys("{word}{mark} {next}") == "{keys(word)}{mark}|{next}"
+  expect keys("{word} {mark}{mark}{next}") == "{keys(word)}|{next}"
+}
+
 test "digits of any script are read, without their leading zeros" {
   expect keys("007 0 00 100 A07 ４２ ٤٢ 1.05 1,001") == "7|0|0|100|a7|42|42|1.05|1,001"
 }

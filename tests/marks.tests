@@ -22,3 +22,13 @@ test "one plus between words is a gap, and so is a # after a longer word" {
   expect places.resolve("salt+pepper").words == ["salt", "pepper"]
   expect places.resolve("Apt#5").details == [Detail { label: "Apt", value: "5" }]
 }
+
+test "C, C++ and C# stay different before any version, with or without a gap" {
+  languages: List<Text> = ["C", "C++", "C#"]
+  version = each("7", "17", "03", "7.3", "2x", "１７")
+  (name_gap, query_gap) = (each("", " "), each("", " ", "-"))
+  names = languages.map(language => "{language}{name_gap}{version}")
+  for at, language in languages {
+    expect verdict("{language}{query_gap}{version}", tree_of(names)) == [names[at]]
+  }
+}
