@@ -25,6 +25,7 @@ None.
     that place as a rival.
 12. If my one best place leaves words over, a mere prefix, too short to be a typo, never settles a
     place.
+13. C, C++ and C# stay different before a version number.
 
 ## Other rules
 - Only exactly equal scores are a tie. Depth and skipped levels don't affect a score.
@@ -47,6 +48,8 @@ None.
 - Words are split at spaces and punctuation, so text in a script without spaces needs them added.
   Invisible characters are ignored, and so are apostrophes, except that one keeps two digits apart.
   A trailing + or # is kept, as in "C++". An accent or an Arabic tatweel by itself isn't a word.
+- The single letter that keeps a # may be full-width, but may not have an accent. Only one # ends its
+  word, so "F##" keeps both. "C++'11" is C++ and 11.
 - A name with no letters or digits is accepted, but never matches. Its children and ranges still do.
 - A word with a digit in it is never corrected or completed. Leading zeros are ignored.
 - Only a whole number can match a range. Its digits may be of any script, or one symbol such as ⑫.

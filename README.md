@@ -227,6 +227,9 @@ between its own first and last letters, so "rte" is short for Route, but "main" 
   leaves a 7. A name with a label and a value in it has to be typed exactly: "unit 4 raod" has a
   detail.
 - A number may match the same number in a name, as in "Route 66", whatever that place's ranges are.
+- Two or more pluses after a word, or one # after a single letter from A to Z, stay with that word
+  and end it. So "c++17" is C++ and 17, and "c#10" is C# and 10, but "b#5" isn't B and 5. In
+  "salt+pepper" and "Apt#5", the mark is a gap.
 - "1 200" and "12:30" are each two numbers, so a range can match either half.
 - The nearest number isn't always the house, unless "apt" is a label. Otherwise "apt 5, main street
   42" and "main street apt 5, 42" both give 5, with 42 unused.
@@ -314,7 +317,7 @@ words match a name, and which places are rivals.
 - **Splitting text into words,** beyond what's said of numbers above. That proof takes as given which
   characters are letters, digits or invisible, and which typeset or Arabic marks count as plain ones.
   Those are tested, as are a sign with no space before it ("floor:-1"), digits around an apostrophe
-  ("5'6"), and that a number that stands alone is always noticed.
+  ("5'6"), a + or # before a version ("c++17"), and that a number that stands alone is always noticed.
 - **That a query gets an answer,** and not `TooMuchWork`, and how long it takes. Filler counts toward
   `max_steps`, and a limit on choices doesn't. test/large.stet runs a million places and some hostile
   queries.

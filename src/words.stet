@@ -44,9 +44,17 @@ pub fn split(text: Str) -> List<Word> {
   for at in 0..chars.size + 1 {
     invariant 0 <= start <= at and not joins_number(chars, start - 1)
 
-    if at < chars.size and is_in_word(chars, at, follows_word: start < at) { continue }
-    if start < at {
-      word = Word(text[offsets[start].0..offsets[at - 1].1], chars[start..at])
+    var end = at
+    if at < chars.size {
+      if is_closing_mark(chars, start, at) {
+        end += 1
+      } else if is_in_word(chars, at, follows_word: start < at) {
+        continue
+      }
+    }
+
+    if start < end {
+      word = Word(text[offsets[start].0..offsets[end - 1].1], chars[start..end])
       if not word.key.is_empty() { words.push(word) }
     }
 
@@ -108,6 +116,21 @@ table ascii_mark(c: Char) -> Char {
 }
 
 fn is_word_char(c: Char) -> Bool { unicode.category(c).label[0] is 'L' | 'M' | 'N' }
+
+// Whether the character at `at` is the last of the word that began at `start`, even if a letter or
+// a digit follows. So "c++17" and "c#10" keep their marks, but "salt+pepper" and "apt#5" don't.
+fn is_closing_mark(chars: [Char], start: Size, at: Size) -> Bool {
+  if start == at or chars.get(at + 1) == chars[at] { return false }
+
+  match chars[at] {
+    '+' => chars[at - 1] == '+'
+    '#' => chars[start..at] is [letter] and is_a_to_z(letter)
+    else => false
+  }
+}
+
+// A full-width letter counts, and one with an accent doesn't.
+fn is_a_to_z(c: Char) -> Bool { unicode.nfkc("{c}").char_list() is ['a'..='z' | 'A'..='Z'] }
 
 // Whether the character at `at` is part of a word, and not a gap between two.
 fn is_in_word(chars: [Char], at: Size, follows_word: Bool) -> Bool {
