@@ -105,6 +105,10 @@ fn check_wide_tree() {
   check(places, "zzz avenue springfield illinois", city, 21)
   check(places, "42 main street springfield illinois utopia please", "{city} > Main Street", 1)
 
+  // Part of a name starts a search for rivals, though no word is left over.
+  check(places, "42 main springfield illinois", "{city} > Main Street", 1)
+  check(places, "main spr", "Utopia", 50)
+
   // Three of the 50 states are shown.
   check_folded(places, "42 main street", max_choices: 4, level: 1, left: 9400)
   check_folded(places, "1", max_choices: 4, level: 1, left: 940_000)
@@ -152,6 +156,7 @@ fn check_vocabulary() {
   }
 
   check(places, "{query} zzz", street, 1)
+  check(places, "42 main st spr illinois", street, 1)
   check(places, "{query} ".repeat(40), street, 1)
   check(places, "in ".repeat(1_000_000) + query, street, 1)
   check(places, "apt 5 ".repeat(10_000) + query, street, 1)
@@ -168,6 +173,21 @@ fn check_labels_in_names() {
   check(places, "depot unit 4", "Depot", 1)
   check(places, "unit 4 r77", "Depot > Unit 4 r77", 1)
   check_refused(places, "unit 4 ".repeat(10_000))
+}
+
+// Every aisle but the one that's named has bins, so half a million of them tie.
+fn check_borrowed_name() {
+  var places = Hierarchy.new()
+  depot = places.add("Depot")
+  stores = places.add("Stores", depot)
+  for at in 100..500_100 {
+    _ = places.add("Bins", places.add("Aisle {at}", stores), ranges: [Range { first: 1, last: 99 }])
+  }
+
+  _ = places.add("Aisle 2", depot)
+  check(places, "aisle 2 bins", "Depot", 500_000)
+  check(places, "aisle 100 bins 2", "Depot > Stores > Aisle 100 > Bins", 1)
+  check(places, "c++c#".repeat(100_000), "none", 0)
 }
 
 // Each of a million places is a choice of its own.
@@ -232,6 +252,7 @@ fn main() {
   check_wide_tree()
   check_vocabulary()
   check_labels_in_names()
+  check_borrowed_name()
   check_many_choices()
   check_deep_tree()
   check_tangled_tree()
