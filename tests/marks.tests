@@ -32,3 +32,9 @@ test "C, C++ and C# stay different before any version, with or without a gap" {
     expect verdict("{language}{query_gap}{version}", tree_of(names)) == [names[at]]
   }
 }
+
+test "a letter abbreviates its marked forms, but not before a version" {
+  places = tree_of(["C 11", "C++17", "C# Primer"])
+  expect verdict("c 17", places) == ["none"]
+  expect sole_best("c primer", places) == ("C# Primer", 145, [])
+}
