@@ -29,7 +29,11 @@ test "C, C++ and C# stay different before any version, with or without a gap" {
   (name_gap, query_gap) = (each("", " "), each("", " ", "-"))
   names = languages.map(language => "{language}{name_gap}{version}")
   for at, language in languages {
-    expect verdict("{language}{query_gap}{version}", tree_of(names)) == [names[at]]
+    query = "{language}{query_gap}{version}"
+    expect verdict(query, tree_of(names)) == [names[at]]
+    for other in names.filter(name => name != names[at]) {
+      expect verdict(query, tree_of([other])) == ["none"]
+    }
   }
 }
 
