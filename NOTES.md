@@ -50,6 +50,8 @@ None.
   A trailing + or # is kept, as in "C++". An accent or an Arabic tatweel by itself isn't a word.
 - The single letter that keeps a # may be full-width, but may not have an accent. Only one # ends its
   word, so "F##" keeps both. "C++'11" is C++ and 11.
+- A letter abbreviates itself with + or #, as in "c primer" for C++ Primer, unless the query's next
+  word begins with a digit. So by rule 13, "c 17" isn't C++17.
 - A name with no letters or digits is accepted, but never matches. Its children and ranges still do.
 - A word with a digit in it is never corrected or completed. Leading zeros are ignored.
 - Only a whole number can match a range. Its digits may be of any script, or one symbol such as ⑫.

@@ -175,6 +175,8 @@ fn spans_of(
       // A pairing is looked at for each span that it could be in.
       budget.spend(hit.positions.size * name.terms.size)
       for position in hit.positions {
+        // "c 17" is a version of C, and isn't short for C++17.
+        if hit.likeness == :bare_letter and is_before_digit(query, position) { continue }
         pairings.push(Pairing { position, offset, likeness: hit.likeness })
       }
     }
@@ -189,6 +191,10 @@ fn spans_of(
   }
 
   spans
+}
+
+fn is_before_digit(query: [Word], position: Size) -> Bool {
+  query.get(position + 1) is some(next) and next.key.get(0) is some('0'..='9')
 }
 
 // Adds the spans that begin at the first of some words. `choices` has the pairings for each.

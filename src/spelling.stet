@@ -2,7 +2,8 @@
 import unicode
 
 // From the closest to the loosest. An abbreviation, such as "st" or "n", resembles so many words
-// that it can't stand alone. It only counts beside a closer word of the same name.
+// that it can't stand alone. It only counts beside a closer word of the same name. So does a bare
+// letter, which is "c" for C++ or C#.
 //
 // A long prefix lacks so few letters that it could be a typo. A short one, such as "san", may well
 // belong to some other name, so it's too little to name a place in full.
@@ -13,6 +14,7 @@ pub table Likeness | points: Int | stands_alone: Bool | names_in_full: Bool {
   short_prefix     | 70          | true               | false
   two_typos        | 50          | true               | true
   abbreviation     | 40          | false              | false
+  bare_letter      | 40          | false              | false
 }
 
 const shortest_prefix = 3
@@ -47,7 +49,9 @@ pub fn likeness(typed: Spelling, known: Spelling) -> Likeness? {
 
   if typos >= 1 and is_within_typos(typed.chars, known.chars, 1) { return :one_typo }
   if typos >= 2 and is_within_typos(typed.chars, known.chars, 2) { return :two_typos }
-  if foreign_letters == 0 and abbreviates(typed.chars, known.chars) { :abbreviation } else { none }
+  if foreign_letters > 0 or not abbreviates(typed.chars, known.chars) { return none }
+  if typed.chars is [_] and known.chars is [_, '+' | '#', ..] { return :bare_letter }
+  :abbreviation
 }
 
 fn typos_allowed(size: Size) -> Size {
