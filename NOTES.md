@@ -1,7 +1,10 @@
 # Notes
 
 ## Open questions
-None.
+- **Should a short prefix still make the second kind of rival in a tie?** It doesn't name its place
+  in full, so it makes none. If only one of two Springfields has Streets, and they tie, "pine street
+  spr" is confident of that Springfield, while "pine street springfield" stops above both. Rule 12
+  covers only a single best place.
 
 ## Rules that must always hold
 1. Everything in one result lies on one real path of my tree.

@@ -214,7 +214,8 @@ between its own first and last letters, so "rte" is short for Route, but "main" 
   confidently to Ave Maria's Oak Street, and not to an Oak Avenue.
 - An abbreviation with a vowel inside it, such as "dept", needs a synonym. An ordinary word without
   one can still be taken for an abbreviation, as "elm" is for Eltham.
-- A prefix is trusted if no word is left over, so "san california" may be confident of Sanger.
+- A prefix is trusted if no word is left over, so "san california" may be confident of Sanger. A tie
+  is trusted too, so "pine street spr" may pick the only Springfield that has several Streets.
 - Any exact name makes a rival, however short. If Indiana has the alias "IN", "elm street in
   springfield" stops above Illinois, and an unused "5" makes a rival of a place named "5". Filler and
   labels are the remedy.

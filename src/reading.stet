@@ -6,6 +6,8 @@ import ./words { Word }
 import ./selection { Pick }
 import ./tree { Id, Tree }
 
+// A whole name has a word for each of the name's, and at least one of those is more than a short
+// prefix or an abbreviation. A name with other gaps is whole too.
 pub type MatchKind = whole_name | partial_name | number
 
 // The query's words from `start` up to but not including `end`, and what they were taken for.

@@ -23,6 +23,7 @@ test "an abbreviation has no vowel between its first and last letters" {
   expect sole_best("sunset blvd", places) == ("Town/Sunset Boulevard", 145, [])
   expect sole_best("toy dept", places) == ("Town/Toy Department", 90, ["dept"])
   expect sole_best(each("old rte", "old apt"), tree_of(["Old Route", "Old Apartment"])).1 == 145
+  expect verdict("elm street", tree_of(["Eltham Street"])) == ["Eltham Street"]
 }
 
 test "a synonym may have any vowels" {
