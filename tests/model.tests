@@ -171,6 +171,14 @@ fn last_named_in_full(candidate: Candidate) -> Int? {
   candidate.matches.filter(each => each.kind == :whole_name).map(each => Int(each.place)).max()
 }
 
+fn last_covered(world: World, candidate: Candidate) -> Int? {
+  covering = candidate.matches.filter(each => {
+    each.kind != :number and world.fit(each.start, each.end, Int(each.place))?.covers_name == true
+  })
+
+  covering.map(each => Int(each.place)).max()
+}
+
 // Whether the run lies within one match, or each of its words is in a whole name or is the number.
 fn is_excused(candidate: Candidate, start: Int, end: Int) -> Bool {
   owners = List.filled_by(end - start, at => {
@@ -201,17 +209,25 @@ fn named_elsewhere(world: World, candidate: Candidate) -> List<Int> {
   rivals
 }
 
-// The places that would be best if only the words that the candidate trusts matched anything.
-fn best_for_trusted_words(world: World, candidate: Candidate) -> List<Int> {
-  if candidate.unused.is_empty() { return [] }
-  last = last_named_in_full(candidate) else return []
-
+// The places that would be best if only the words that matched at `last` or above matched anything.
+fn best_for_words_down_to(world: World, candidate: Candidate, last: Int) -> List<Int> {
   var query: List<Text> = world.query.map(_ => "zzz")
   for each in candidate.matches.filter(each => world.nodes[last].path.has(Int(each.place))) {
     for at in each.start..each.end { query[at] = world.query[at] }
   }
 
   plain_best(plain_ranking(World { ..world, query }))
+}
+
+fn plain_rivals(world: World, candidate: Candidate) -> List<Int> {
+  var rivals = named_elsewhere(world, candidate)
+  if candidate.unused.is_empty() { return rivals }
+
+  for last in [last_named_in_full(candidate), last_covered(world, candidate)] {
+    rivals.append(best_for_words_down_to(world, candidate, last else continue))
+  }
+
+  rivals
 }
 
 fn expect_confidence(world: World, answer: Answer) {
@@ -227,7 +243,7 @@ fn expect_confidence(world: World, answer: Answer) {
     return
   }
 
-  rivals = tops.flat_map(top => named_elsewhere(world, top) + best_for_trusted_words(world, top))
+  rivals = tops.flat_map(top => plain_rivals(world, top))
   expect answer.confident.map(id => Int(id)) == plain_ancestor(world, rivals + [place])
   expect answer.rivals.map(id => Int(id))
     == world.all_places().filter(at => rivals.has(at) and not world.nodes[at].path.has(place))

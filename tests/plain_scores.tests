@@ -2,14 +2,15 @@
 // them. It shares no code and no constants with the package.
 import ./plain_words { Glossary }
 
-pub data Fit { points: Int, is_whole_name: Bool }
+pub data Fit { points: Int, covers_name: Bool, is_whole_name: Bool }
 
 const abbreviation_points = 40
 
-// The best that `typed` does with any of a place's names. At equal points, a whole name is better.
+// The best that `typed` does with any of a place's names. At equal points, a whole name is best,
+// and then one that's covered.
 pub fn best_fit(typed: [Text], names: [Text], glossary: Glossary = Glossary {}) -> Fit? {
   all = names.flat_map(name => fits(typed, name, glossary))
-  all.max_by(fit => (fit.points, fit.is_whole_name))
+  all.max_by(fit => (fit.points, fit.is_whole_name, fit.covers_name))
 }
 
 // Returns each way that all of `typed` can stand for `name`.
@@ -48,10 +49,12 @@ fn word_by_word(typed: [Text], known: [Text], glossary: Glossary) -> Fit? {
   }
 
   if typed is [word] and word.size <= 2 and not has_digit(word) and known.size > 1 { points = 40 }
-  if typed.size < known.size { return Fit { points: points - 10, is_whole_name: false } }
+  if typed.size < known.size {
+    return Fit { points: points - 10, covers_name: false, is_whole_name: false }
+  }
 
   closeness = List.filled_by(way.size, at => is_close(glossary, typed[at], known[way[at].offset]))
-  Fit { points, is_whole_name: closeness.has(true) }
+  Fit { points, covers_name: true, is_whole_name: closeness.has(true) }
 }
 
 // Whether a word that resembles `known` is that word, a synonym for it or within the typos allowed.
@@ -85,7 +88,8 @@ fn ways_to_pair(typed: [Text], known: [Text], glossary: Glossary) -> List<List<P
 
 fn with_other_gaps(typed: [Text], known: [Text]) -> Fit? {
   if typed == known or without_gaps(typed) != without_gaps(known) { return none }
-  Fit { points: typed.sum(word => word_points(word, word)) - 15, is_whole_name: true }
+  points = typed.sum(word => word_points(word, word)) - 15
+  Fit { points, covers_name: true, is_whole_name: true }
 }
 
 fn points_with(glossary: Glossary, typed: Str, known: Str) -> Int {

@@ -1,5 +1,6 @@
 // The rivals that a name makes if it's shortened, but has none of its words left out.
-import locate { Hierarchy, Vocabulary }
+import locate { Hierarchy, Range, Vocabulary }
+import random
 import ./atlas { label, tree_of, verdict }
 
 const capital = "USA/Illinois/Springfield"
@@ -80,4 +81,69 @@ test "a name with a word missing makes no such rival" {
   town = "USA/Indiana/Fort Wayne"
   places = tree_of(["{town}/Main Street", "{town}/Elm Street", "USA/Texas/Fort Worth/Oak Avenue"])
   expect verdict("pine street fort", places) == [town]
+}
+
+test "a span covers a name even if part of another of the place's names fits as well" {
+  // Two short prefixes out of order earn 140, as do a word and a double typo in part of a name.
+  (covered, partial) = ("Oakland Portlandia", "Oak Portlend Road")
+  (name, alias) = each((covered, partial), (partial, covered))
+  var places = Hierarchy.new()
+  root = places.add("Utopia")
+  (town, other) = (places.add(name, root, aliases: [alias]), places.add(partial, root))
+  for street in ["Main Street", "Elm Street"] { _ = places.add(street, town) }
+
+  answer = places.resolve("pine street portlan oak")
+  top = answer.candidates[0]
+  expect top.score == 140 + 90 and top.matches[0].kind == :partial_name
+  expect answer.confident == root and answer.rivals == [other]
+}
+
+// Some of these begin alike, but none can be taken for part of another.
+const states: List<Text> = ["Mississippi", "Missouri", "Kentucky"]
+const towns: List<Text> = ["Springfield", "Springdale", "Salem", "Salemburg", "Council Bluffs"]
+const street_kinds: List<Text> = ["Street", "Avenue"]
+
+// Towns repeat, even in one state, and each has up to two streets of a kind.
+fn draw_country(edit rng: random.Rng) -> Hierarchy {
+  var places = Hierarchy.new()
+  root = places.add("Utopia")
+  state_ids = states.map(name => places.add(name, root))
+  for name in towns + towns + towns.filter(_ => rng.chance(0.5)) {
+    names: List<Text> = if rng.chance(0.2) { ["Dover", name] } else { [name] }
+    town = places.add(names[0], rng.choice(state_ids), names[1..])
+    for kind in street_kinds {
+      for first_word in ["Oak", "Elm"][..rng.below(3)] {
+        ranges = [Range { first: 1, last: rng.between(1, 9) }]
+        _ = places.add("{first_word} {kind}", town, ranges: ranges)
+      }
+    }
+  }
+
+  places
+}
+
+// Types one of `names`, with three letters or more of each of its words.
+fn draw_shortened(edit rng: random.Rng, names: [Text]) -> Text {
+  name = names[rng.below(names.size)]
+  name.words().map(word => word[..rng.between(3, word.size)]).join(" ")
+}
+
+test "a street that the tree lacks never rules out a town that a shortened name fits best" {
+  for seed in 0..2000 {
+    var rng = random.new(u32(seed))
+    places = draw_country(edit rng)
+    var parts: List<Text> = [draw_shortened(edit rng, towns)]
+    if rng.chance(0.3) { parts.push(draw_shortened(edit rng, states)) }
+
+    // If the state has no such town, the words contradict each other.
+    meant = places.resolve(parts.join(" "))
+    if not meant.unused.is_empty() { continue }
+
+    parts.push("Pine {if rng.chance(0.7) { street_kinds[rng.below(2)] } else { "" }}")
+    if rng.chance(0.5) { parts.push("{rng.between(1, 12)}") }
+    rng.shuffle(edit parts)
+
+    confident = places.resolve(parts.join(" ")).confident else continue
+    expect meant.best.all(town => places.path(town).has(confident))
+  }
 }
