@@ -114,17 +114,21 @@ fn keep_best_spans(edit spans: List<Span>) {
     any kept in spans { can_replace(kept, span) }
   }
 
-  spans.sort_by(span => (span.start, span.end, -span.points, not span.is_whole_name))
+  spans.sort_by(
+    span => (span.start, span.end, -span.points, not span.is_whole_name, not span.covers_name)
+  )
   spans.dedup_by(span => (span.start, span.end))
   spans.sort_by(span => -span.points)
 }
 
 // At equal points a whole name is better than a part, since it lets the confident answer go deeper.
+// Next best is a span that covers a name, since it can make a rival.
 spec fn can_replace(kept: Span, other: Span) -> Bool {
   kept.start == other.start
     and kept.end == other.end
     and kept.points >= other.points
     and (kept.points > other.points or kept.is_whole_name or not other.is_whole_name)
+    and (kept.points > other.points or kept.covers_name or not other.covers_name)
 }
 
 // Returns none if nothing in the query resembles the place's name or its aliases.
@@ -158,6 +162,7 @@ pub fn Evidence.number_spans(self, ranges: [Range], edit budget: Budget) -> List
         start: at,
         end: at + 1,
         points: number_in_range_points,
+        covers_name: false,
         is_whole_name: false,
       })
     }
@@ -182,7 +187,15 @@ spec fn Evidence.numbers_among(self, positions: [Size], ranges: [Range]) -> List
   at = positions.last() else return []
   earlier = @numbers_among(positions[..positions.size - 1], ranges)
   if not @is_in_range(at, ranges) { return earlier }
-  earlier + [Span { start: at, end: at + 1, points: number_in_range_points, is_whole_name: false }]
+  earlier + [
+    Span {
+      start: at,
+      end: at + 1,
+      points: number_in_range_points,
+      covers_name: false,
+      is_whole_name: false,
+    },
+  ]
 }
 
 // Where the numbers are, among the first `count` words.

@@ -14,8 +14,10 @@ const partial_name_penalty = 10
 const spacing_penalty = 15
 
 // The query's words from `start` up to but not including `end`, and how well they fit something.
-pub data Span { start: Size, end: Size, points: Int, is_whole_name: Bool }
-  where start < end and points > 0
+// They cover a name if they have a word for each of its own, even if none is more than a short
+// prefix.
+pub data Span { start: Size, end: Size, points: Int, covers_name: Bool, is_whole_name: Bool }
+  where start < end and points > 0 and (covers_name or not is_whole_name)
 
 // Where some adjacent words of the query start and end.
 type Run = (Size, Size)
@@ -218,7 +220,7 @@ fn add_spans(
     covers_name = end - start == name_size
     earned = if covers_name { points } else { points_as_part(query[start..end], points) }
     is_whole_name = covers_name and assignment.chosen.any(each => each.likeness.names_in_full)
-    spans.push(Span { start, end, points: earned, is_whole_name })
+    spans.push(Span { start, end, points: earned, covers_name, is_whole_name })
   }
 }
 
@@ -244,7 +246,8 @@ fn Index.respaced_names(self, query: [Word], edit budget: Budget) -> Map<NameId,
   @each_spelled_out(query, edit budget, (id, start, end, has_same_gaps) => {
     if not has_same_gaps {
       points = query[start..end].sum(word => word_points(word, :same)) - spacing_penalty
-      found.get_or_insert(id, []).push(Span { start, end, points, is_whole_name: true })
+      found.get_or_insert(id, [])
+        .push(Span { start, end, points, covers_name: true, is_whole_name: true })
     }
   })
 

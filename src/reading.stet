@@ -62,14 +62,21 @@ pub fn read_as(tree: Tree, evidence: Evidence, place: Id, edit budget: Budget) -
   }
 }
 
-// Returns the matches that `read_as` would give the place, and copies none of the words.
-pub fn matches_for(tree: Tree, evidence: Evidence, place: Id, edit budget: Budget) -> List<Match> {
+// Returns the matches that `read_as` would give the place, and the last place on its path whose
+// name one of them covers. It copies none of the words.
+pub fn matches_for(
+  tree: Tree,
+  evidence: Evidence,
+  place: Id,
+  edit budget: Budget,
+) -> (List<Match>, Id?) {
   claim if succeeds and is_mentioned(tree, evidence, place) {
-    are_best_matches(result, tree, evidence, place)
+    are_best_matches(result.0, tree, evidence, place)
   }
 
   (owners, picks) = picks_for(tree, evidence, tree.path(place), edit budget)
-  matches_of(picks, owners)
+  last_covered = picks.first_where(pick => pick.span.covers_name).map(pick => owners[pick.slot])
+  (matches_of(picks, owners), last_covered)
 }
 
 // Returns the score that `read_as` would give the place, for much less work.

@@ -10,7 +10,7 @@ import ./tree { Id, Tree }
 const steps_per_ranked_place = 20
 
 // A best place that leaves words over, or takes some for only part of a name.
-data Doubt { place: Id, matches: List<Match>, has_words_over: Bool }
+data Doubt { place: Id, matches: List<Match>, last_covered: Id?, has_words_over: Bool }
 
 // Returns the rivals of the best places that lie outside `settled`, in the order they were added.
 //
@@ -44,10 +44,12 @@ pub fn outside(
   var tried = Set<List<Bool>>()
   for doubt in doubts {
     if not doubt.has_words_over { continue }
-    is_kept = words_in(doubt.trusted_part() else continue, evidence, edit budget)
-    if tried.has(is_kept) { continue }
-    rivals.extend(best_for(tree, evidence.keeping(tree, is_kept, edit budget), edit budget))
-    tried.add(is_kept)
+    for kept in doubt.parts_to_keep() {
+      is_kept = words_in(kept, evidence, edit budget)
+      if tried.has(is_kept) { continue }
+      rivals.extend(best_for(tree, evidence.keeping(tree, is_kept, edit budget), edit budget))
+      tried.add(is_kept)
+    }
   }
 
   if rivals.is_empty() { return [] }
@@ -62,10 +64,10 @@ fn doubts_among(samples: [Id], tree: Tree, evidence: Evidence, edit budget: Budg
 
   var doubts = List<Doubt>()
   for place in samples {
-    matches = reading.matches_for(tree, evidence, place, edit budget)
+    (matches, last_covered) = reading.matches_for(tree, evidence, place, edit budget)
     has_words_over = leaves_words_over(matches, evidence, edit budget)
     if has_words_over or matches.any(each => each.kind == :partial_name) {
-      doubts.push(Doubt { place, matches, has_words_over })
+      doubts.push(Doubt { place, matches, last_covered, has_words_over })
     }
   }
 
@@ -114,11 +116,14 @@ fn Doubt.explains(self, start: Size, end: Size) -> Bool {
   firm_words == end - start
 }
 
-// Returns the matches down to the last place that was named in full, or none if there's no such
-// place. It's also none if that's all of them, since only the best places fit those words as well.
-fn Doubt.trusted_part(self) -> [Match]? {
-  last = try @matches.find_last_where(each => each.kind == :whole_name)
-  if @matches[last].place == @place { none } else { @matches[..=last] }
+// Returns the matches down to the last place that was named in full, and those down to the last
+// that was covered. Either is left out if that's all of them, since only the best places fit those
+// words as well.
+fn Doubt.parts_to_keep(self) -> List<List<Match>> {
+  last_named = @matches.last_where(each => each.kind == :whole_name)?.place
+  var ends = [last_named, @last_covered].filter_map(end => end).filter(end => end != @place)
+  ends.dedup()
+  ends.map(end => @matches.filter(each => each.place <= end))
 }
 
 fn best_for(tree: Tree, evidence: Evidence, edit budget: Budget) -> List<Id> {
