@@ -109,6 +109,10 @@ fn check_wide_tree() {
   check(places, "42 main springfield illinois", "{city} > Main Street", 1)
   check(places, "main spr", "Utopia", 50)
 
+  // With a word left over, the tree is ranked again for a shortened town, and for a state in full.
+  check(places, "zzz avenue spr illin", city, 21)
+  check(places, "zzz avenue spr illinois", "Utopia > Illinois", 21)
+
   // Three of the 50 states are shown.
   check_folded(places, "42 main street", max_choices: 4, level: 1, left: 9400)
   check_folded(places, "1", max_choices: 4, level: 1, left: 940_000)

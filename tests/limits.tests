@@ -114,3 +114,16 @@ test "each ranking of the trusted words counts toward the limit" {
   expect places.resolve(query, Options { max_steps: 400_000 }).confident == root
   expect places.resolve(query, Options { max_steps: 100_000 }) fails TooMuchWork { .. }
 }
+
+test "so does the ranking for a shortened name, which is only made if a word is left over" {
+  var places = Hierarchy.new()
+  root = places.add("Root")
+  town = places.add("Springfield", root)
+  for street in ["Main Street", "Elm Street"] { _ = places.add(street, town) }
+  for _ in 0..5000 { _ = places.add("Springfield", root) }
+
+  tight = Options { max_steps: 100_000 }
+  expect places.resolve("pine street spr", Options { max_steps: 200_000 }).rivals.size == 5000
+  expect places.resolve("pine street spr", tight) fails TooMuchWork { .. }
+  expect places.resolve("street spr", tight).confident == town
+}
