@@ -6,8 +6,9 @@ import ./plain_scores
 import ./plain_words { Glossary }
 
 // A simple world has the most ties. In a loose one, the words of different names resemble each
-// other, and the query has every kind of slip. Only a trade's world has a vocabulary.
-pub type Wording = simple | loose | trade
+// other, and the query has every kind of slip. Only a trade's world has a vocabulary. A hasty
+// query has mostly short prefixes, each of which fits several names.
+pub type Wording = simple | loose | trade | hasty
 
 const simple_name_words: List<Text> = ["oak", "elm", "fir", "3"]
 const simple_query_words: List<Text> = ["oak", "elm", "fir", "oaks", "elms", "2", "3", "6", "zzz"]
@@ -30,6 +31,12 @@ const trade_words = Glossary {
   filler: ["the", "of"],
   labels: ["unit", "row", "a"],
 }
+
+const hasty_names: List<Text> = [
+  "Portland", "Portugal", "Oakland", "Oakville", "Oakland Portugal", "Elm Street", "Fir Street",
+]
+
+const hasty_query_words: List<Text> = ["port", "oak", "portl", "oakland", "street", "3", "zzz"]
 
 // `path` has the positions of the place's ancestors and its own, from the root down.
 pub data Node { path: List<Int>, level: Size, names: List<Text>, ranges: List<Range> }
@@ -70,6 +77,7 @@ pub fn random_world(seed: u32, wording: Wording) -> World {
     :simple => pick_words(edit rng, simple_query_words, 5)
     :loose => loose_query(edit rng, all_names)
     :trade => trade_query(edit rng, all_names)
+    :hasty => hasty_query(edit rng)
   }
 
   reading = glossary.reading_of(typed, all_names.map(name => plain_scores.words_of(name)))
@@ -99,6 +107,7 @@ fn pick_words(edit rng: random.Rng, from: [Text], most: Int) -> List<Text> {
 
 fn random_name(edit rng: random.Rng, wording: Wording) -> Text {
   if wording == :simple { return pick_words(edit rng, simple_name_words, 2).join(" ") }
+  if wording == :hasty { return hasty_names[rng.below(hasty_names.size)] }
   if wording == :trade {
     if rng.chance(0.3) { return trade_names[rng.below(trade_names.size)] }
     return pick_words(edit rng, trade_name_words, 3).join(" ")
@@ -142,6 +151,12 @@ fn trade_query(edit rng: random.Rng, names: [Text]) -> List<Text> {
   }
 
   query.truncate(7)
+  query
+}
+
+fn hasty_query(edit rng: random.Rng) -> List<Text> {
+  var query = hasty_query_words.filter(_ => rng.chance(0.6))
+  rng.shuffle(edit query)
   query
 }
 
