@@ -1,10 +1,10 @@
 # Notes
 
 ## Open questions
-- **Should a short prefix still make the second kind of rival in a tie?** It doesn't name its place
-  in full, so it makes none. If only one of two Springfields has Streets, and they tie, "pine street
-  spr" is confident of that Springfield, while "pine street springfield" stops above both. Rule 12
-  covers only a single best place.
+- **Should every covered place on a path make rivals, and not just the last?** If only one of two
+  Californias has Sanger and Santee, "san jose calif" is confident of that California, since "san"
+  covers a name further down. "san jose california" stops above both. So rule 14's "partial name" is
+  taken to mean one with a word missing, though "san" is reported as `:partial_name` too.
 
 ## Rules that must always hold
 1. Everything in one result lies on one real path of my tree.
@@ -29,6 +29,10 @@
 12. If my one best place leaves words over, a mere prefix, too short to be a typo, never settles a
     place.
 13. C, C++ and C# stay different before a version number.
+14. If I shorten a name without leaving out any of its words, and other words are left over, a partial
+    name or a number further down never decides among the places that it fits best.
+15. A covered name only adds rivals. It never costs me another rival, or takes the confident answer
+    deeper.
 
 ## Other rules
 - Only exactly equal scores are a tie. Depth and skipped levels don't affect a score.

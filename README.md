@@ -165,6 +165,10 @@ and has at least one word that's the name's own, a synonym for it, or within the
 whole name with other gaps counts too. So "sange" names Sanger in full, and "oak ave" Oak Avenue. "san"
 is a `:partial_name` of Sanger, though it doesn't lose the 10 points for leaving out a word.
 
+A match *covers* a name or alias if it has a word for each of that name's words, as "san" does for
+Sanger. Every whole-name match covers. So does a span that earns the same for covering one of a
+place's names and as part of another.
+
 Each best place may have *rivals*, of two kinds:
 - If a run of the query's words is exactly a whole name or alias, word for word, every place of that
   name is a rival. So "elm street chicago" isn't confident of Springfield's Elm Street, nor "aisle 2
@@ -177,7 +181,8 @@ Each best place may have *rivals*, of two kinds:
 - If it leaves words over, and a place on its path was named in full, keep just the words that were
   matched at the last such place or above it, with that place's own number. The places that would be
   best for those words are rivals. So "pine avenue springfield" doesn't pick the Springfield that has
-  some other avenue.
+  some other avenue. The same is done for the last place that a match covers, and both sets of rivals
+  count. So "pine street spr" doesn't pick the Springfield that has other Streets.
 
 `confident` is the shared ancestor of the settled place and all the rivals, and `rivals` lists those
 that lie outside the settled place. If no place is settled, they're none and empty. Rivals have no
@@ -214,8 +219,11 @@ between its own first and last letters, so "rte" is short for Route, but "main" 
   confidently to Ave Maria's Oak Street, and not to an Oak Avenue.
 - An abbreviation with a vowel inside it, such as "dept", needs a synonym. An ordinary word without
   one can still be taken for an abbreviation, as "elm" is for Eltham.
-- A prefix is trusted if no word is left over, so "san california" may be confident of Sanger. A tie
-  is trusted too, so "pine street spr" may pick the only Springfield that has several Streets.
+- A prefix is trusted if no word is left over, so "san california" may be confident of Sanger.
+- A tie is trusted unless it has a rival, and a name with a word missing makes none. So "pine street
+  fort" may pick Fort Wayne over Fort Worth, if only Fort Wayne has several Streets. Of the names on a
+  path that only short prefixes cover, just the last makes rivals. So "san jose calif" may pick the
+  California that has Sanger and Santee.
 - Any exact name makes a rival, however short. If Indiana has the alias "IN", "elm street in
   springfield" stops above Illinois, and an unused "5" makes a rival of a place named "5". Filler and
   labels are the remedy.
@@ -299,21 +307,22 @@ words match a name, and which places are rivals.
 
 - **Which spans resemble a name, their points, and whether they're the whole name.** Each row of the
   table has examples. A plain version of the table, which tries every reading, is compared with
-  whole answers on 9,000 small random trees, a third of them with every kind of slip and a third
-  with a vocabulary. Other tests check that shuffling a name's words changes only the bonus, and that
-  "st" stays with its own name. For some names, every way to shorten a word is tried as an
-  abbreviation, and every prefix with a word left over.
+  whole answers on 12,000 small random trees. A quarter of them have every kind of slip, a quarter a
+  vocabulary, and a quarter many short prefixes. Other tests check that shuffling a name's words
+  changes only the bonus, and that "st" stays with its own name. For some names, every way to shorten
+  a word is tried as an abbreviation, and every prefix with a word left over.
 - **The vocabulary:** which ones are refused, which words are filler, labels or fit to be values,
   what synonyms and a name's filler do, and which labels and values make a detail. All have examples,
   and the plain version works out all but the refusals.
 - **Which places are rivals,** and that `max_candidates` doesn't change them or the confident answer.
   The plain version works them out for each best place on the same trees. Other tests draw two places
-  that contradict each other, with and without a word in common, and streets that the tree lacks.
+  that contradict each other, with and without a word in common, and streets that the tree lacks, in
+  towns that are typed in full or shortened.
 - **Which number is taken** when several would earn the same, and that the choice doesn't change the
   settled place. The plain version tries each nearer number.
 - **The choice of question:** that one is asked whenever it would help, that no level would do
   better, which names are one choice, and that each place is under the right name. Those are compared
-  on the same trees. On 3,000 of them, so are whole questions with limits of 0 to 5, including which
+  on the same trees. On 4,000 of them, so are whole questions with limits of 0 to 5, including which
   choices are shown, for the query and for a random list of places.
 - **Splitting text into words,** beyond what's said of numbers above. That proof takes as given which
   characters are letters, digits or invisible, and which typeset or Arabic marks count as plain ones.
