@@ -1,11 +1,5 @@
 # Notes
 
-## Open questions
-- **Should every covered place on a path make rivals, and not just the last?** If only one of two
-  Californias has Sanger and Santee, "san jose calif" is confident of that California, since "san"
-  covers a name further down. "san jose california" stops above both. So rule 14's "partial name" is
-  taken to mean one with a word missing, though "san" is reported as `:partial_name` too.
-
 ## Rules that must always hold
 1. Everything in one result lies on one real path of my tree.
 2. Each word of mine is accounted for exactly once in each candidate: matched, ignored, in a detail
@@ -29,8 +23,11 @@
 12. If my one best place leaves words over, a mere prefix, too short to be a typo, never settles a
     place.
 13. C, C++ and C# stay different before a version number.
-14. If I shorten a name without leaving out any of its words, and other words are left over, a partial
-    name or a number further down never decides among the places that it fits best.
+14. If a best place leaves words over, and my words cover a name on its path, take the last such
+    name. No partial name or number further down decides among the places that best fit the words
+    matched down to there. A covered name higher up has no such promise unless it's the last one
+    named in full ("san jose calif"). Nor has a shortened name that the best place matches only in
+    part ("pine street fort wor").
 15. A covered name only adds rivals. It never costs me another rival, or takes the confident answer
     deeper.
 
