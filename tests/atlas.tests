@@ -93,12 +93,13 @@ pub fn postal() -> Hierarchy {
   places
 }
 
-// Returns the candidate in `postal` whose full name ends with `name`.
-pub fn postal_candidate(query: Str, name: Str) -> Candidate {
-  places = postal()
+// Returns the candidate whose full name ends with `name`.
+pub fn candidate(query: Str, name: Str, places: Hierarchy) -> Candidate {
   places.resolve(query).candidates.first_where(each => label(places, each.place).ends_with(name))
     else panic("it isn't a candidate")
 }
+
+pub fn postal_candidate(query: Str, name: Str) -> Candidate { candidate(query, name, postal()) }
 
 // The confident answer in `postal`, and then the rivals.
 pub fn postal_verdict(query: Str) -> List<Text> {
@@ -126,12 +127,18 @@ pub fn tree_of(paths: [Text], vocabulary: Vocabulary = Vocabulary.empty()) -> Hi
   places
 }
 
-// The one best place, its score and the words that it leaves over.
-pub fn sole_best(query: Str, places: Hierarchy) -> (Text, Int, List<Text>) {
+// Each best place, its score and the words that it leaves over.
+pub fn all_best(query: Str, places: Hierarchy) -> List<(Text, Int, List<Text>)> {
   answer = places.resolve(query)
-  top = answer.candidates[0]
-  expect answer.best == [top.place]
-  (label(places, top.place), top.score, top.unused)
+  tops = answer.candidates[..answer.best.size]
+  expect answer.best == tops.map(top => top.place)
+  tops.map(top => (label(places, top.place), top.score, top.unused))
+}
+
+pub fn sole_best(query: Str, places: Hierarchy) -> (Text, Int, List<Text>) {
+  tops = all_best(query, places)
+  expect tops.size == 1
+  tops[0]
 }
 
 // The confident answer and then the rivals, however few candidates are listed.

@@ -1,7 +1,7 @@
 // The rivals that a name makes if it's shortened, but has none of its words left out.
 import locate { Hierarchy, Range, Vocabulary }
 import random
-import ./atlas { label, tree_of, verdict }
+import ./atlas { all_best, candidate, label, tree_of, verdict }
 
 const capital = "USA/Illinois/Springfield"
 const ozarks = "USA/Missouri/Springfield"
@@ -77,10 +77,30 @@ test "a name in full keeps its rivals if a short prefix covers one further down"
   expect verdict("san jose california", places) == ["World", "World/Colombia/California"]
 }
 
+test "of the names on a path that are only covered, just the last makes rivals" {
+  (california, other) = ("World/USA/California", "World/Colombia/California")
+  places = tree_of(["{california}/Sanger", "{california}/Santee", other])
+  expect all_best("san jose calif", places)
+    == [("{california}/Sanger", 140, ["jose"]), ("{california}/Santee", 140, ["jose"])]
+  expect verdict("san jose calif", places) == [california]
+  expect verdict("san jose california", places) == ["World", other]
+}
+
+const wayne = "USA/Indiana/Fort Wayne"
+const worth = "USA/Texas/Fort Worth"
+const forts: List<Text> = ["{wayne}/Main Street", "{wayne}/Elm Street", "{worth}/Oak Avenue"]
+
 test "a name with a word missing makes no such rival" {
-  town = "USA/Indiana/Fort Wayne"
-  places = tree_of(["{town}/Main Street", "{town}/Elm Street", "USA/Texas/Fort Worth/Oak Avenue"])
-  expect verdict("pine street fort", places) == [town]
+  expect verdict("pine street fort", tree_of(forts)) == [wayne]
+}
+
+test "nor does a name that's covered only on another path" {
+  (places, query) = (tree_of(forts), "pine street fort wor")
+  expect all_best(query, places)
+    == [("{wayne}/Main Street", 180, ["pine", "wor"]), ("{wayne}/Elm Street", 180, ["pine", "wor"])]
+
+  expect verdict(query, places) == [wayne] and candidate(query, worth, places).score == 175
+  expect verdict(each("fort wor", "pine street fort worth"), places) == [worth]
 }
 
 test "a span covers a name even if part of another of the place's names fits as well" {
