@@ -1,5 +1,6 @@
 import random
 import /tests/plain_scores
+import /tests/worlds { draw_alike }
 
 // Returns the spans of `query` that resemble `name`, with their points. A partial one ends in "~".
 fn spans(name: Str, query: Str) -> Text {
@@ -71,11 +72,11 @@ test "any name is a whole match for itself" (name: ShortText) {
 }
 
 test "words that compete for a name's are paired as well as by trying every way" {
-  alike: List<Text> = ["w", "wl", "wal", "wall", "well", "west", "wallace", "waterfall"]
   for seed in 0..1000 {
     var rng = random.new(u32(seed)), expected = List<Text>()
-    name = List.filled_by(rng.between(2, 6), _ => alike[rng.below(alike.size)]).join(" ")
-    typed = List.filled_by(rng.between(2, 6), _ => alike[rng.below(alike.size)])
+    (name_size, typed_size) = (rng.between(2, 6), rng.between(2, 6))
+    name = draw_alike(edit rng, name_size).join(" ")
+    typed = draw_alike(edit rng, typed_size)
     for start in 0..typed.size {
       for end in start + 1..=typed.size {
         fit = plain_scores.best_fit(typed[start..end], [name]) else continue

@@ -1,6 +1,6 @@
 // Resolves ordinary and hostile queries in a million places, checks the answers and prints the
 // times.
-import locate { Answer, Hierarchy, Id, Options, Range, Vocabulary }
+import locate { Answer, Hierarchy, Id, Options, Range, TooMuchWork, Vocabulary }
 import random
 
 const syllables: List<Text> = [
@@ -39,14 +39,20 @@ const longest_query = 20s
 
 data TooSlow { query: Text, seconds: Int }
 
-fn timed(places: Hierarchy, query: Str, options: Options = Options {}) -> Answer {
+// Prints how long the query takes, and fails if that's over the limit. It's none if it's refused.
+fn timed(
+  places: Hierarchy,
+  query: Str,
+  options: Options = Options {},
+  limit: Duration = longest_query,
+) -> Answer? {
   start = Clock.monotonic()
-  answer = places.resolve(query, options)
+  answer = some(places.resolve(query, options)) catch TooMuchWork(_) { none }
   time = Clock.monotonic() - start
-  Console.print(
-    "{time.ms()} ms, {answer.words.size} words, {answer.best.size} best: {query.first_bytes(50)}"
-  )
-  if time > longest_query {
+
+  outcome = answer.map(each => "{each.words.size} words, {each.best.size} best") else "refused"
+  Console.print("{time.ms()} ms, {outcome}: {query.first_bytes(50)}")
+  if time > limit {
     fail TooSlow { query: query.first_bytes(50), seconds: time.seconds() }
   }
 
@@ -55,30 +61,26 @@ fn timed(places: Hierarchy, query: Str, options: Options = Options {}) -> Answer
 
 data WrongAnswer { query: Text, found: Text }
 
+fn answered(places: Hierarchy, query: Str, options: Options = Options {}) -> Answer {
+  timed(places, query, options)
+    else fail WrongAnswer { query: query.first_bytes(50), found: "a refusal" }
+}
+
 fn check(places: Hierarchy, query: Str, confident: Str, best_count: Int) {
-  answer = timed(places, query)
+  answer = answered(places, query)
   found = answer.confident.map(id => places.full_name(id)) else "none"
   if found != confident or answer.best.size != best_count { fail WrongAnswer { query, found } }
 }
 
 fn check_refused(places: Hierarchy, query: Str, limit: Duration = longest_query) {
-  start = Clock.monotonic()
-  _ = places.resolve(query) catch _ {
-    time = Clock.monotonic() - start
-    Console.print("{time.ms()} ms, refused: {query.first_bytes(50)}")
-    if time > limit {
-      fail TooSlow { query: query.first_bytes(50), seconds: time.seconds() }
-    }
-
-    return
+  if timed(places, query, limit: limit) is not none {
+    fail WrongAnswer { query: query.first_bytes(50), found: "an answer" }
   }
-
-  fail WrongAnswer { query: query.first_bytes(50), found: "an answer" }
 }
 
 // Checks a question that has too many choices, and how many places its other choice is left with.
 fn check_folded(places: Hierarchy, query: Str, max_choices: Size, level: Size, left: Size) {
-  answer = timed(places, query, Options { max_choices })
+  answer = answered(places, query, Options { max_choices })
   question = answer.question else fail WrongAnswer { query, found: "no question" }
   others = question.choices.filter(choice => choice.is_other).sum(choice => choice.places.size)
   found = (question.choices.size, question.level, others)
@@ -118,7 +120,7 @@ fn check_wide_tree() {
   check_folded(places, "1", max_choices: 4, level: 1, left: 940_000)
 
   var rng = random.new(2)
-  _ = timed(places, List.filled_by(50, _ => made_up_name(edit rng)).join(" ") + " street 12 400")
+  _ = answered(places, List.filled_by(50, _ => made_up_name(edit rng)).join(" ") + " street 12 400")
   check_refused(places, "street ".repeat(10_000))
   check_refused(places, "1 ".repeat(10_000))
   check_refused(places, List.filled_by(10_000, _ => made_up_name(edit rng)).join(" "))
@@ -206,7 +208,7 @@ fn check_many_choices() {
 fn check_deep_tree() {
   var places = Hierarchy.new(), last: Id? = none
   for depth in 0..100_000 { last = places.add("d{depth}", last) }
-  answer = timed(places, "d99999 d5 d70000")
+  answer = answered(places, "d99999 d5 d70000")
   if answer.confident != last {
     fail WrongAnswer { query: "d99999", found: "{answer.best.size} best" }
   }

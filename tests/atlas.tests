@@ -1,5 +1,5 @@
-// Small hierarchies that the tests share.
-import locate { Candidate, Hierarchy, Id, Options, Range, Vocabulary }
+// Small hierarchies that the tests share, and short ways to read their answers.
+import locate { Candidate, Hierarchy, Id, Options, Question, Range, Vocabulary }
 
 pub fn atlas() -> Hierarchy {
   var places = Hierarchy.new()
@@ -101,13 +101,6 @@ pub fn candidate(query: Str, name: Str, places: Hierarchy) -> Candidate {
 
 pub fn postal_candidate(query: Str, name: Str) -> Candidate { candidate(query, name, postal()) }
 
-// The confident answer in `postal`, and then the rivals.
-pub fn postal_verdict(query: Str) -> List<Text> {
-  places = postal()
-  answer = places.resolve(query)
-  [label(places, answer.confident)] + answer.rivals.map(id => label(places, id))
-}
-
 // Builds a tree from paths such as "Shop/Aisle 1/Bins*". A star gives a leaf the numbers 1 to 99.
 pub fn tree_of(paths: [Text], vocabulary: Vocabulary = Vocabulary.empty()) -> Hierarchy {
   var places = Hierarchy.new(vocabulary), ids = Map<(Id?, Text), Id>()
@@ -147,6 +140,31 @@ pub fn verdict(query: Str, places: Hierarchy = midwest()) -> List<Text> {
   listed = places.resolve(query)
   expect listed.confident == answer.confident and listed.rivals == answer.rivals
   [label(places, answer.confident)] + answer.rivals.map(id => label(places, id))
+}
+
+// The level, and then each choice's name and the ids of its places.
+pub fn show(question: Question?) -> Text {
+  Question { level, choices } = question else return "none"
+  shown = choices.map(choice => {
+    flag = if choice.is_other { "other" } else { "" }
+    "{choice.name else ""}{flag}({choice.places.map(id => "{Int(id)}").join(" ")})"
+  })
+
+  "{level}: {shown.join(" ")}"
+}
+
+// Shows the query's question, however few candidates are listed.
+pub fn asked(query: Str, places: Hierarchy, max_choices: Size? = none) -> Text {
+  question = places.resolve(query, Options { max_choices }).question
+  expect places.resolve(query, Options { max_candidates: 1, max_choices }).question == question
+  show(question)
+}
+
+// What the query earns for a lone place, which has the numbers 500 to 599.
+pub fn score(name: Str, query: Str, synonyms: [(Text, Text)] = []) -> Int? {
+  var places = Hierarchy.new(Vocabulary.new(synonyms))
+  _ = places.add(name, ranges: [Range { first: 500, last: 599 }])
+  places.resolve(query).candidates.first()?.score
 }
 
 pub fn label(places: Hierarchy, id: Id?) -> Text { places.full_name(id else return "none", "/") }

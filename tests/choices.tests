@@ -1,5 +1,6 @@
 // A limit on how many choices a question has.
-import locate { Answer, Choice, Hierarchy, Options, Question }
+import locate { Answer, Choice, Hierarchy, Options }
+import ./atlas { asked, show }
 
 // Shop is 0, its rooms are 1 to 5, and their Screws are 6 to 13. Any `loose` ones are in no room.
 fn shop(loose: Size = 0) -> Hierarchy {
@@ -11,28 +12,14 @@ fn shop(loose: Size = 0) -> Hierarchy {
   places
 }
 
-fn show(question: Question?) -> Text {
-  asked = question else return "none"
-  choices = asked.choices.map(choice => {
-    flag = if choice.is_other { "other" } else { "" }
-    "{choice.name else ""}{flag}({choice.places.map(id => "{Int(id)}").join(" ")})"
-  })
-
-  "{asked.level}: {choices.join(" ")}"
-}
-
-fn asked(places: Hierarchy, max_choices: Size?) -> Text {
-  show(places.resolve("screws", Options { max_choices }).question)
-}
-
 test "choices that fit the limit are all shown" {
-  expect asked(shop(), each(none, some(5), some(9), some(2.pow(56))))
+  expect asked("screws", shop(), each(none, some(5), some(9), some(2.pow(56))))
     == "1: Garage(8 11 13) Shed(10 12) Attic(6) Basement(7) Kitchen(9)"
 }
 
 test "the choices that don't fit become the other choice" {
-  expect asked(shop(), 4) == "1: Garage(8 11 13) Shed(10 12) Attic(6) other(7 9)"
-  expect asked(shop(), 3) == "1: Garage(8 11 13) Shed(10 12) other(6 7 9)"
+  expect asked("screws", shop(), 4) == "1: Garage(8 11 13) Shed(10 12) Attic(6) other(7 9)"
+  expect asked("screws", shop(), 3) == "1: Garage(8 11 13) Shed(10 12) other(6 7 9)"
 }
 
 test "a limited question is about all of the best places, however few are listed" {
@@ -90,8 +77,8 @@ test "a limit makes no question where there's no tie" {
 }
 
 test "the nameless choice is shown or folded in like a named one" {
-  expect asked(shop(loose: 2), 4) == "1: Garage(8 11 13) Shed(10 12) (14 15) other(6 7 9)"
-  expect asked(shop(loose: 2), 3) == "1: Garage(8 11 13) Shed(10 12) other(6 7 9 14 15)"
+  expect asked("screws", shop(loose: 2), 4) == "1: Garage(8 11 13) Shed(10 12) (14 15) other(6 7 9)"
+  expect asked("screws", shop(loose: 2), 3) == "1: Garage(8 11 13) Shed(10 12) other(6 7 9 14 15)"
 }
 
 test "the level is the one that does best with the choices that there's room for" {
@@ -103,11 +90,11 @@ test "the level is the one that does best with the choices that there's room for
     }
   }
 
-  expect asked(places, none) == "1: N1(2) N2(4) N3(6) S1(9) S2(11) S3(13)"
-  expect asked(places, 4) == "1: N1(2) N2(4) N3(6) other(9 11 13)"
+  expect asked("screws", places, none) == "1: N1(2) N2(4) N3(6) S1(9) S2(11) S3(13)"
+  expect asked("screws", places, 4) == "1: N1(2) N2(4) N3(6) other(9 11 13)"
 
   // With three choices, the bins do only as well as the wings, which are nearer the root.
-  expect asked(places, each(2, 3)) == "0: North(2 4 6) South(9 11 13)"
+  expect asked("screws", places, each(2, 3)) == "0: North(2 4 6) South(9 11 13)"
 }
 
 fn is_answered(places: Hierarchy, options: Options) -> Bool {

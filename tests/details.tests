@@ -1,5 +1,5 @@
 import locate { Detail, Hierarchy, Options, Range, TooMuchWork, Vocabulary }
-import ./atlas { postal, postal_candidate, postal_verdict, postal_words }
+import ./atlas { postal, postal_candidate, postal_words, verdict }
 
 const in_gary = "USA/Indiana/Gary/Main Street"
 const in_chicago = "USA/Illinois/Chicago/Main Street"
@@ -10,7 +10,7 @@ fn details(query: Str, places: Hierarchy = postal()) -> Text {
 
 test "a label's value isn't taken for the house" {
   query = "apt 5, 150 main street"
-  expect postal_verdict(query) == [in_gary]
+  expect verdict(query, postal()) == [in_gary]
   expect postal().resolve(query).details == [Detail { label: "apt", value: "5" }]
 
   (gary, chicago) = (postal_candidate(query, in_gary), postal_candidate(query, in_chicago))
@@ -21,11 +21,11 @@ test "a label's value isn't taken for the house" {
 test "details are listed as typed, and aren't left over" {
   query = "main street chicago Apt no 5 unit B"
   street = postal_candidate(query, in_chicago)
-  expect postal_verdict(query) == [in_chicago]
+  expect verdict(query, postal()) == [in_chicago]
   expect street.score == 305 and street.number is none and street.unused.is_empty()
   expect postal().resolve(query).ignored == ["no"] and details(query) == "Apt=5 unit=B"
 
-  expect postal_verdict("summit apt 5") == ["USA/Illinois/Chicago/Oak Summit"]
+  expect verdict("summit apt 5", postal()) == ["USA/Illinois/Chicago/Oak Summit"]
   expect postal().resolve("apt 5 narnia").unused == ["narnia"] and details("apt 5") == "apt=5"
 }
 
@@ -53,7 +53,7 @@ test "the query is read from the left" {
 test "a detail ends a span" {
   expect postal_candidate("main apt 5 street gary", in_gary).score == 190
   expect postal().resolve("ga apt 5 ry").candidates.is_empty()
-  expect postal_verdict("42 elm court saint apt 5 john") == ["USA/Illinois/Chicago/Elm Court"]
+  expect verdict("42 elm court saint apt 5 john", postal()) == ["USA/Illinois/Chicago/Elm Court"]
 }
 
 test "a detail stands between a number and a name" {

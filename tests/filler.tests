@@ -1,16 +1,16 @@
 import locate { Hierarchy, Options, TooMuchWork, Vocabulary }
-import ./atlas { postal, postal_candidate, postal_verdict, postal_words }
+import ./atlas { postal, postal_candidate, postal_words, verdict }
 
 const chicago = "USA/Illinois/Chicago"
 
 test "filler is listed, and isn't left over" {
   query = "42 main st in chicago please"
   street = postal_candidate(query, "Chicago/Main Street")
-  expect postal_verdict(query) == ["{chicago}/Main Street"]
+  expect verdict(query, postal()) == ["{chicago}/Main Street"]
   expect street.score == 325 and street.number == 42 and street.unused.is_empty()
   expect postal().resolve(query).ignored == ["in", "please"]
 
-  expect postal_verdict("the summit please") == ["{chicago}/Oak Summit"]
+  expect verdict("the summit please", postal()) == ["{chicago}/Oak Summit"]
   expect postal_candidate("the summit please", "Oak Summit").score == 90
 }
 

@@ -2,7 +2,7 @@
 import locate { Answer, Candidate, Choice, Hierarchy, Id, Match, Options, Parity, Question }
 import random
 import ./plain_scores
-import ./plain_words
+import ./plain_words { blank }
 import ./worlds { Node, World, Wording, random_world }
 
 fn World.fit(self, start: Int, end: Int, place: Int) -> plain_scores.Fit? {
@@ -65,7 +65,7 @@ fn World.without_filler(self, found: Match) -> Match {
   }
 }
 
-fn outside_details(words: [Text]) -> List<Text> { words.filter(word => word != plain_words.blank) }
+fn outside_details(words: [Text]) -> List<Text> { words.filter(word => word != blank) }
 
 fn expect_sound(world: World, candidate: Candidate) {
   node = world.nodes[Int(candidate.place)]
@@ -112,7 +112,7 @@ fn expect_nearest_number(world: World, candidate: Candidate) {
     if (distance(at, named), at) >= (distance(taken.start, named), taken.start) { continue }
 
     var query = copy world.query
-    for used in named + [at] { query[used] = "zzz" }
+    for used in named + [at] { query[used] = blank }
     above = plain_score(World { ..world, query }, place, 0, [place], true) else panic("it's named")
     expect above + name_points + 20 < candidate.score
   }
@@ -211,7 +211,7 @@ fn named_elsewhere(world: World, candidate: Candidate) -> List<Int> {
 
 // The places that would be best if only the words that matched at `last` or above matched anything.
 fn best_for_words_down_to(world: World, candidate: Candidate, last: Int) -> List<Int> {
-  var query: List<Text> = world.query.map(_ => "zzz")
+  var query: List<Text> = world.query.map(_ => blank)
   for each in candidate.matches.filter(each => world.nodes[last].path.has(Int(each.place))) {
     for at in each.start..each.end { query[at] = world.query[at] }
   }

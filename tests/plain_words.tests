@@ -6,7 +6,7 @@ pub data Glossary {
   labels: List<Text> = [],
 }
 
-// Stands in for each word of a detail. It resembles no name.
+// Stands in for a word that's set aside, as those of a detail are. It resembles no name.
 pub const blank = "qqq"
 
 // `words` has no filler, and blanks for details. `values` says which of them a label owns.

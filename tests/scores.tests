@@ -1,11 +1,5 @@
 // Each row of README.md's table of scores, on both sides of its limits.
-import locate { Hierarchy, Range }
-
-fn score(name: Str, query: Str) -> Int? {
-  var places = Hierarchy.new()
-  _ = places.add(name, ranges: [Range { first: 500, last: 599 }])
-  places.resolve(query).candidates.first()?.score
-}
+import ./atlas { score }
 
 test "the same word earns 100" {
   expect score("Québec", each("Québec", "QUEBEC")) == 100

@@ -3,6 +3,7 @@
 import locate { Hierarchy, Id, Range, Vocabulary }
 import random
 import ./atlas { tree_of }
+import ./worlds { draw_alike }
 
 const street_words: List<Text> = ["north", "main", "street", "road", "fort", "drive", "улица"]
 
@@ -25,13 +26,6 @@ test "a short abbreviation stays with its name, whatever else has it as a word" 
 
   answer = places.resolve(typed.join(" "))
   expect answer.best == streets and answer.unused.is_empty()
-}
-
-// Each of these resembles some of the others, as a prefix, a typo or an abbreviation.
-const alike_words: List<Text> = ["w", "wl", "wal", "wall", "well", "west", "wallace", "waterfall"]
-
-fn draw_alike(edit rng: random.Rng, count: Size) -> List<Text> {
-  List.filled_by(count, _ => alike_words[rng.below(alike_words.size)])
 }
 
 // It's none unless one span has all of `typed`.

@@ -101,6 +101,13 @@ fn random_glossary(edit rng: random.Rng) -> Glossary {
   }
 }
 
+// Each of these resembles some of the others, as a prefix, a typo or an abbreviation.
+const alike_words: List<Text> = ["w", "wl", "wal", "wall", "well", "west", "wallace", "waterfall"]
+
+pub fn draw_alike(edit rng: random.Rng, count: Size) -> List<Text> {
+  List.filled_by(count, _ => alike_words[rng.below(alike_words.size)])
+}
+
 fn pick_words(edit rng: random.Rng, from: [Text], most: Int) -> List<Text> {
   List.filled_by(rng.between(1, most), _ => from[rng.below(from.size)])
 }
