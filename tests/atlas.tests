@@ -101,23 +101,33 @@ pub fn candidate(query: Str, name: Str, places: Hierarchy) -> Candidate {
 
 pub fn postal_candidate(query: Str, name: Str) -> Candidate { candidate(query, name, postal()) }
 
-// Builds a tree from paths such as "Shop/Aisle 1/Bins*". A star gives a leaf the numbers 1 to 99.
+// Builds a tree from paths such as "Shop/Aisle 1=A1/Bins*". An = comes before each alias, where a
+// place is first mentioned. A star gives a leaf the numbers 1 to 99.
 pub fn tree_of(paths: [Text], vocabulary: Vocabulary = Vocabulary.empty()) -> Hierarchy {
   var places = Hierarchy.new(vocabulary), ids = Map<(Id?, Text), Id>()
   for path in paths {
     var parent: Id? = none
-    for name in path.split('/') {
-      ranges: List<Range> = if name.ends_with("*") { [Range { first: 1, last: 99 }] } else { [] }
-      key: (Id?, Text) = (parent, name)
-      if not ids.has(key) {
-        ids[key] = places.add(name.trim_suffix("*"), parent, ranges: ranges)
-      }
-
+    for step in path.split('/') {
+      names = step.trim_suffix("*").split('=').map(name => copy name)
+      ranges: List<Range> = if step.ends_with("*") { [Range { first: 1, last: 99 }] } else { [] }
+      key: (Id?, Text) = (parent, names[0])
+      if not ids.has(key) { ids[key] = places.add(names[0], parent, names[1..], ranges) }
       parent = ids[key]
     }
   }
 
   places
+}
+
+// Puts each place inside the one before. Unlike `tree_of`, it takes any text as a name.
+pub fn chain(names: [Text]) -> Hierarchy {
+  var places = Hierarchy.new(), last: Id? = none
+  for name in names { last = places.add(name, last) }
+  places
+}
+
+pub fn best(query: Str, places: Hierarchy = midwest()) -> List<Text> {
+  places.resolve(query).best.map(id => label(places, id))
 }
 
 // Each best place, its score and the words that it leaves over.

@@ -1,6 +1,6 @@
 // A limit on how many choices a question has.
 import locate { Answer, Choice, Hierarchy, Options }
-import ./atlas { asked, show }
+import ./atlas { asked, show, tree_of }
 
 // Shop is 0, its rooms are 1 to 5, and their Screws are 6 to 13. Any `loose` ones are in no room.
 fn shop(loose: Size = 0) -> Hierarchy {
@@ -82,14 +82,8 @@ test "the nameless choice is shown or folded in like a named one" {
 }
 
 test "the level is the one that does best with the choices that there's room for" {
-  var places = Hierarchy.new()
-  for name in ["North", "South"] {
-    wing = places.add(name)
-    for bin in 1..=3 {
-      _ = places.add("Screws", places.add("{name[..1]}{bin}", wing))
-    }
-  }
-
+  bins: List<Text> = ["North/N1", "North/N2", "North/N3", "South/S1", "South/S2", "South/S3"]
+  places = tree_of(bins.map(bin => "{bin}/Screws"))
   expect asked("screws", places, none) == "1: N1(2) N2(4) N3(6) S1(9) S2(11) S3(13)"
   expect asked("screws", places, 4) == "1: N1(2) N2(4) N3(6) other(9 11 13)"
 

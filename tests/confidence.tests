@@ -1,5 +1,5 @@
 import locate { Hierarchy, Options }
-import ./atlas { atlas, label }
+import ./atlas { atlas, label, tree_of, verdict }
 
 fn confident(query: Str, max_candidates: Size = 10) -> Text {
   places = atlas()
@@ -56,9 +56,7 @@ test "a place is named in full even if part of another of its names fits as well
   // Two prefixes out of order earn 140, as do a word and a double typo in part of a name.
   (whole, partial) = ("Oakland Portlandia", "Oak Purtlend Road")
   (name, alias) = each((whole, partial), (partial, whole))
-  var places = Hierarchy.new()
-  city = places.add("Salem")
-  street = places.add(name, city, aliases: [alias])
-  answer = places.resolve("portland oak salem please")
-  expect answer.candidates[0].score == 140 + 100 and answer.confident == street
+  (places, query) = (tree_of(["Salem/{name}={alias}"]), "portland oak salem please")
+  expect places.resolve(query).candidates[0].score == 140 + 100
+  expect verdict(query, places) == ["Salem/{name}"]
 }

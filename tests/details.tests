@@ -1,5 +1,5 @@
-import locate { Detail, Hierarchy, Options, Range, TooMuchWork, Vocabulary }
-import ./atlas { postal, postal_candidate, postal_words, verdict }
+import locate { Detail, Hierarchy, Options, TooMuchWork, Vocabulary }
+import ./atlas { postal, postal_candidate, postal_words, tree_of, verdict }
 
 const in_gary = "USA/Indiana/Gary/Main Street"
 const in_chicago = "USA/Illinois/Chicago/Main Street"
@@ -43,11 +43,9 @@ test "a label with no value is an ordinary word" {
 }
 
 test "the query is read from the left" {
-  var places = Hierarchy.new(Vocabulary.new(labels: ["row", "b"]))
-  expect details("row b 5 b 6", places) == "row=b b=6"
-
-  _ = places.add("Row B")
-  expect details("row b 5 b 6", places) == "b=6"
+  vocabulary = Vocabulary.new(labels: ["row", "b"])
+  expect details("row b 5 b 6", tree_of([], vocabulary)) == "row=b b=6"
+  expect details("row b 5 b 6", tree_of(["Row B"], vocabulary)) == "b=6"
 }
 
 test "a detail ends a span" {
@@ -62,22 +60,16 @@ test "a detail stands between a number and a name" {
 
 test "a detail doesn't let a nearer number make the answer surer" {
   // "purtlend 7" earns 120 as part of the name, as "5 n purtlend" does as part of the alias.
-  var places = Hierarchy.new(postal_words())
-  zone = places.add("7 Big Purtlend", aliases: ["Big 5 North Portland"])
-  _ = places.add("Storage Bins", zone, ranges: [Range { first: 1, last: 9 }])
-
+  places = tree_of(["7 Big Purtlend=Big 5 North Portland/Storage Bins*"], postal_words())
   answer = places.resolve("5 n purtlend 7 storage {each("", "apt 9")}")
   expect answer.candidates[0].number == 5 and answer.unused == ["n"] and answer.confident is none
 }
 
 test "neither word of a detail matches anything or makes a rival" {
-  var places = Hierarchy.new(postal_words())
-  for name in ["Apt", "B", "Aptb", "Bend", "B End", "Road Apt"] { _ = places.add(name) }
-  road = places.add("Old Mill Road")
+  names: List<Text> = ["Apt", "B", "Aptb", "Bend", "B End", "Road Apt", "Old Mill Road"]
+  places = tree_of(names, postal_words())
   expect places.resolve("apt b").candidates.is_empty()
-
-  answer = places.resolve("old mill road apt b end")
-  expect answer.confident == road and answer.rivals.is_empty()
+  expect verdict("old mill road apt b end", places) == ["Old Mill Road"]
 }
 
 test "a label and its value are no detail inside a whole name" {
@@ -95,16 +87,13 @@ test "a label and its value are no detail inside a whole name" {
 }
 
 test "that name may be an alias, and be typed with synonyms and filler" {
-  var places = Hierarchy.new(postal_words())
-  _ = places.add("Depot", aliases: ["The Unit 4 Street"], ranges: [Range { first: 1, last: 9 }])
+  places = tree_of(["Depot=The Unit 4 Street*"], postal_words())
   answer = places.resolve("unit no 4 st")
   expect answer.details.is_empty() and answer.candidates.map(each => each.score) == [240]
 }
 
 test "looking for a name around a label counts toward the limit" {
-  var places = Hierarchy.new(postal_words())
-  for at in 0..1000 { _ = places.add("Unit 4 r{at}") }
-
+  places = tree_of(List.filled_by(1000, at => "Unit 4 r{at}"), postal_words())
   options = Options { max_steps: 10_000 }
   expect places.resolve("unit 4 ".repeat(10), options) fails TooMuchWork { .. }
   expect places.resolve("unit 5 ".repeat(10), options).details.size == 10

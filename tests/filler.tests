@@ -1,5 +1,5 @@
-import locate { Hierarchy, Options, TooMuchWork, Vocabulary }
-import ./atlas { postal, postal_candidate, postal_words, verdict }
+import locate { Options, TooMuchWork, Vocabulary }
+import ./atlas { all_best, asked, label, postal, postal_candidate, postal_words, tree_of, verdict }
 
 const chicago = "USA/Illinois/Chicago"
 
@@ -47,30 +47,24 @@ test "a name matches with other gaps if it has all of its filler or none" {
 }
 
 test "names that differ only in filler tie, but are different choices and spellings" {
-  var places = Hierarchy.new(postal_words())
-  towns = [places.add("The Dalles"), places.add("Dalles")]
-  answer = places.resolve("the dalles")
-  expect answer.best == towns and answer.candidates.map(each => each.score) == [100, 100]
-
-  question = answer.question else panic("the names differ")
-  expect question.choices.filter_map(choice => choice.name) == ["The Dalles", "Dalles"]
-  expect places.resolve("thedalles").candidates.map(each => each.place) == towns[..1]
+  places = tree_of(["The Dalles", "Dalles"], postal_words())
+  expect all_best("the dalles", places) == [("The Dalles", 100, []), ("Dalles", 100, [])]
+  expect asked("the dalles", places) == "0: The Dalles(0) Dalles(1)"
+  expect places.resolve("thedalles").candidates.map(each => label(places, each.place))
+    == ["The Dalles"]
 }
 
 test "names that differ only in filler are one name for rivals" {
-  var places = Hierarchy.new(postal_words())
-  towns = [places.add("The Dalles"), places.add("Dalles")]
-  dam = places.add("Old Dam", towns[each(0, 1)])
-  _ = places.add("Mount Hood")
-  expect places.resolve("mount hood dalles").rivals == towns
-  expect places.resolve("dalles old dam dalles").confident == dam
+  dam = "{each("The Dalles", "Dalles")}/Old Dam"
+  places = tree_of(["The Dalles", "Dalles", dam, "Mount Hood"], postal_words())
+  expect verdict("mount hood dalles", places) == ["none", "The Dalles", "Dalles"]
+  expect verdict("dalles old dam dalles", places) == [dam]
 }
 
 test "a name that's all filler never matches, though its children do" {
-  var places = Hierarchy.new(Vocabulary.new(filler: ["the", "please"]))
-  song = places.add("Misery", places.add("Please Please", aliases: ["The"]))
+  places = tree_of(["Please Please=The/Misery"], Vocabulary.new(filler: ["the", "please"]))
   expect places.resolve(each("please please", "pleaseplease", "pleas", "t he")).best.is_empty()
-  expect places.resolve("please please misery").confident == song
+  expect verdict("please please misery", places) == ["Please Please/Misery"]
 }
 
 test "filler counts toward the limit" {

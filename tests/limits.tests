@@ -1,11 +1,5 @@
 import locate { Hierarchy, Id, Options, TooMuchWork }
-import ./atlas { atlas }
-
-fn chain(names: [Text]) -> Hierarchy {
-  var places = Hierarchy.new(), last: Id? = none
-  for name in names { last = places.add(name, last) }
-  places
-}
+import ./atlas { atlas, chain }
 
 test "a search that's over its limit fails, and doesn't guess" {
   expect atlas().resolve("main street", Options { max_steps: 3 }) fails TooMuchWork { max_steps: 3 }

@@ -1,5 +1,5 @@
 import locate { Hierarchy }
-import ./atlas { asked, atlas, label, show }
+import ./atlas { asked, atlas, best, label, show, tree_of, verdict }
 
 test "the question is at the level where the names differ" {
   expect asked("main street", atlas()) == "1: Illinois(3) Missouri(10)"
@@ -31,11 +31,10 @@ test "a reply leads to the next question, and then to one place" {
 }
 
 test "twins that no reply could tell apart get no question" {
-  var places = Hierarchy.new()
-  state = places.add("Minnesota")
-  twins = [places.add("St. Paul", state), places.add("ST PAUL", state)]
-  answer = places.resolve("st paul")
-  expect answer.best == twins and answer.confident == state and answer.question is none
+  twins: List<Text> = ["Minnesota/St. Paul", "Minnesota/ST PAUL"]
+  places = tree_of(twins)
+  expect best("st paul", places) == twins and verdict("st paul", places) == ["Minnesota"]
+  expect asked("st paul", places) == "none"
 }
 
 test "a branch that skips a level is still compared city with city" {

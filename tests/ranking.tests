@@ -1,5 +1,5 @@
 import locate { Hierarchy, Options, Range }
-import ./atlas { atlas, label, midwest }
+import ./atlas { atlas, best, label, midwest, tree_of, verdict }
 
 fn ranked(query: Str, max_candidates: Size = 10) -> List<Text> {
   places = atlas()
@@ -21,11 +21,9 @@ test "order, skipped levels, aliases and typos all lead to the same path" {
 }
 
 test "each of a place's aliases finds it" {
-  aliases: List<Text> = ["NYC", "Gotham", "?", "Big Apple", "Nueva York"]
-  var places = Hierarchy.new()
-  city = places.add("New York", aliases: aliases)
-  answer = places.resolve(each("new york", "nyc", "gotham", "big apple", "nueva york"))
-  expect answer.confident == city and answer.unused.is_empty()
+  places = tree_of(["New York=NYC=Gotham=?=Big Apple=Nueva York"])
+  query = each("new york", "nyc", "gotham", "big apple", "nueva york")
+  expect verdict(query, places) == ["New York"] and places.resolve(query).unused.is_empty()
 }
 
 test "the parts that agree settle the part that's ambiguous" {
@@ -82,33 +80,29 @@ test "the unused words don't depend on how many candidates are listed" {
 }
 
 test "the st of a street isn't taken for St. Louis" {
-  var places = Hierarchy.new()
-  state = places.add("Missouri")
-  (st_louis, springfield) = (places.add("St. Louis", state), places.add("Springfield", state))
-  mains = [places.add("Main Street", st_louis), places.add("Main Street", springfield)]
-  _ = places.add("Oak Avenue", st_louis)
-  oak_street = places.add("Oak Street", springfield)
+  (st_louis, springfield) = ("Missouri/St. Louis", "Missouri/Springfield")
+  places = tree_of([
+    "{st_louis}/Main Street",
+    "{springfield}/Main Street",
+    "{st_louis}/Oak Avenue",
+    "{springfield}/Oak Street",
+  ])
 
-  expect places.resolve("main st").confident == state
-  expect places.resolve("oak st missouri").confident == oak_street
-  expect places.resolve("main st st louis").confident == mains[0]
+  expect verdict("main st", places) == ["Missouri"]
+  expect verdict("oak st missouri", places) == ["{springfield}/Oak Street"]
+  expect verdict("main st st louis", places) == ["{st_louis}/Main Street"]
 }
 
 test "a shortened word doesn't take the word of a name that a later one needs" {
-  var places = Hierarchy.new()
-  west = places.add("Washington Avenue West")
-  _ = places.add("Washington Avenue East")
-  tools = places.add("Screwdrivers & Screws")
-
-  expect places.resolve(each("washington ave w", "w washington ave")).confident == west
-  expect places.resolve(each("screwdrivers screw", "screw screwdrivers")).confident == tools
+  (west, tools) = ("Washington Avenue West", "Screwdrivers & Screws")
+  places = tree_of([west, "Washington Avenue East", tools])
+  expect verdict(each("washington ave w", "w washington ave"), places) == [west]
+  expect verdict(each("screwdrivers screw", "screw screwdrivers"), places) == [tools]
 }
 
 test "a tatweel that's used as a dash earns nothing" {
-  var places = Hierarchy.new()
-  _ = places.add("Garage")
-  meant = places.add("Garage Shelves")
-  expect places.resolve(each("garage shelv", "\u{640} garage shelv")).best == [meant]
+  places = tree_of(["Garage", "Garage Shelves"])
+  expect best(each("garage shelv", "\u{640} garage shelv"), places) == ["Garage Shelves"]
 }
 
 fn number_for(query: Str) -> Int? { midwest().resolve(query).candidates[0].number }

@@ -1,14 +1,9 @@
 // What the words that a best place doesn't explain do to the confident answer.
-import ./atlas { atlas, label, midwest, sole_best, tree_of, verdict }
+import ./atlas { atlas, best, midwest, sole_best, tree_of, verdict }
 
 const elm_street = "USA/Illinois/Springfield/Elm Street"
 const capital = "USA/Illinois/Springfield"
 const ozarks = "USA/Missouri/Springfield"
-
-fn best(query: Str) -> List<Text> {
-  places = midwest()
-  places.resolve(query).best.map(id => label(places, id))
-}
 
 test "a word that names a place elsewhere holds the confident answer back" {
   expect best("elm street springfield mo") == [elm_street]

@@ -8,14 +8,12 @@ const ozarks = "USA/Missouri/Springfield"
 
 // Only Illinois's town has Streets.
 fn two_towns(in_missouri: Str = "Springfield") -> Hierarchy {
-  var places = Hierarchy.new()
-  usa = places.add("USA")
-  town = places.add("Springfield", places.add("Illinois", usa, aliases: ["IL"]))
-  for street in ["Main Street", "Elm Street"] { _ = places.add(street, town) }
-
-  missouri = places.add("Missouri", usa)
-  _ = places.add("Oak Avenue", places.add(in_missouri, missouri))
-  places
+  tree_of([
+    "USA/Illinois=IL",
+    "{capital}/Main Street",
+    "{capital}/Elm Street",
+    "USA/Missouri/{in_missouri}/Oak Avenue",
+  ])
 }
 
 test "streets that tie don't pick one of the towns that a short prefix fits" {

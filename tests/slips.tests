@@ -36,10 +36,10 @@ fn score_for_all(places: Hierarchy, typed: [Text]) -> Int? {
 
 test "the order of a name's words changes nothing but the bonus for neighbors" {
   for seed in 0..2000 {
-    var rng = random.new(u32(seed)), places = Hierarchy.new()
+    var rng = random.new(u32(seed))
     size = rng.between(2, 4)
     name = draw_alike(edit rng, size + rng.below(2))
-    _ = places.add(name.join(" "))
+    places = tree_of([name.join(" ")])
 
     var typed = draw_alike(edit rng, size)
     before = score_for_all(places, typed)
@@ -139,12 +139,9 @@ test "a street that the tree lacks never makes the answer surer of its town" {
 }
 
 test "the number beside a street is its house, whatever other numbers are further off" {
+  places = tree_of(["Salem/Main Street*"])
   for seed in 0..500 {
-    var rng = random.new(u32(seed)), places = Hierarchy.new()
-    town = places.add("Salem")
-    _ = places.add("Main Street", town, ranges: [Range { first: 1, last: 99 }])
-
-    var numbers = List.filled_by(99, at => at + 1)
+    var rng = random.new(u32(seed)), numbers = List.filled_by(99, at => at + 1)
     rng.shuffle(edit numbers)
     street = ["main street", "main st", "mian"][rng.below(3)]
     address = if rng.chance(0.5) { "{numbers[0]} {street}" } else { "{street} {numbers[0]}" }

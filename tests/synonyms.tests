@@ -1,5 +1,5 @@
 import locate { Hierarchy, Options, TooMuchWork, Vocabulary }
-import ./atlas { postal, postal_candidate, postal_words, score, verdict }
+import ./atlas { postal, postal_candidate, postal_words, score, tree_of, verdict }
 
 const chicago = "USA/Illinois/Chicago"
 
@@ -42,15 +42,13 @@ test "a synonym makes a rival" {
 }
 
 test "every name that a run stands for is a rival, unless one is on the path" {
-  var places = Hierarchy.new(postal_words())
-  root = places.add("Canada")
-  towns = ["Saint John", "St. John"].map(name => places.add(name, root))
-  _ = places.add("Old Mill Pond", root)
-  expect places.resolve("old mill pond st john").rivals == towns
-  expect places.resolve("old mill pond saint john").rivals == towns[..1]
+  towns: List<Text> = ["Canada/Saint John", "Canada/St. John"]
+  places = tree_of(towns + ["Canada/Old Mill Pond"], postal_words())
+  expect verdict("old mill pond st john", places) == ["Canada", towns[0], towns[1]]
+  expect verdict("old mill pond saint john", places) == ["Canada", towns[0]]
 
-  wharf = places.add("Long Wharf", towns[each(0, 1)])
-  expect places.resolve("st john long wharf st john").confident == wharf
+  wharf = "{towns[each(0, 1)]}/Long Wharf"
+  expect verdict("st john long wharf st john", tree_of(towns + [wharf], postal_words())) == [wharf]
 }
 
 test "a word's synonyms count toward the limit" {
