@@ -13,6 +13,7 @@ import ./src/details
 import ./src/evidence { Evidence }
 import ./src/filler
 import ./src/names { Index }
+import ./src/numbers
 import ./src/questions
 import ./src/ranking { Ranking }
 import ./src/reading
@@ -139,7 +140,7 @@ pub fn Hierarchy.resolve(self, query: Str, options: Options = Options {}) -> Ans
   // A number that's put in a range is one that the query really has.
   claim if succeeds {
     every candidate in result.candidates {
-      if candidate.number is some(number) { words.is_typed_in(query, number) }
+      if candidate.number is some(number) { numbers.is_typed_in(query, number) }
     }
   }
 

@@ -1,6 +1,7 @@
 // An index of names and aliases, which finds the spans of a query that resemble each one.
 import ./budget { Budget, TooMuchWork }
 import ./filler
+import ./keys
 import ./pairing { Assignment, Pairing }
 import ./spelling { Likeness, Spelling }
 import ./tree { Id }
@@ -356,7 +357,7 @@ fn Index.each_spelled_out(
     var joined = ""
     for end in start + 1..=query.size {
       budget.spend(1)
-      words.run_on(edit joined, query[end - 1])
+      keys.run_on(edit joined, query[end - 1].key)
       if joined.size > @longest_run_together { break }
       if not @run_together_sizes.has(joined.size) { continue }
 

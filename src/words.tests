@@ -1,19 +1,22 @@
-fn keys(text: Str) -> Text { split(text).map(word => word.key).join("|") }
+// Keys and numbers are tested here too, since only `split` leads to them.
+import ./characters { plain_form }
 
-fn numbers(text: Str) -> List<Int> { split(text).filter_map(word => word.number) }
+fn keys_in(text: Str) -> Text { split(text).map(word => word.key).join("|") }
+
+fn numbers_in(text: Str) -> List<Int> { split(text).filter_map(word => word.number) }
 
 test "words are split at spaces and punctuation, and keep their spelling" {
   expect split(" Saint-Étienne,  (Loire)").map(word => word.text) == ["Saint", "Étienne", "Loire"]
   expect split("O’Fallon −３．５ Café 東京").map(word => word.text)
     == ["O’Fallon", "−３．５", "Café", "東京"]
-  expect keys("a/b>c_d #4 St. Paul") == "a|b|c|d|4|st|paul"
+  expect keys_in("a/b>c_d #4 St. Paul") == "a|b|c|d|4|st|paul"
   expect split(each("", " ", "?! - ' # +", "\u{640}\u{640}", " \u{301}")).is_empty()
 }
 
 test "a key ignores case, accents, apostrophes and invisible characters" {
-  expect keys("ÉTIENNE E\u{301}tienne Straße ΑΘΉΝΑ") == "etienne|etienne|strasse|αθηνα"
-  expect keys("O'Fallon O’Fallon 'Tis Spring\u{ad}field") == "ofallon|ofallon|tis|springfield"
-  expect keys("C C++ C# salt+pepper") == "c|c++|c#|salt|pepper"
+  expect keys_in("ÉTIENNE E\u{301}tienne Straße ΑΘΉΝΑ") == "etienne|etienne|strasse|αθηνα"
+  expect keys_in("O'Fallon O’Fallon 'Tis Spring\u{ad}field") == "ofallon|ofallon|tis|springfield"
+  expect keys_in("C C++ C# salt+pepper") == "c|c++|c#|salt|pepper"
 }
 
 test "two or more pluses, or a letter's #, stay with their word whatever follows" {
@@ -21,7 +24,7 @@ test "two or more pluses, or a letter's #, stay with their word whatever follows
   for letter in "abcdefghijklmnopqrstuvwxyzABCDEFGHIJKLMNOPQRSTUVWXYZＣ".chars {
     for word in ["{letter}#", "{letter}＃", "{letter}++", "{letter}+++", "note{letter}++"] {
       expect split("in {word}{next}")[1].text == word
-      expect keys("in {word}{next}") == "in|{keys(word)}|{next_key}"
+      expect keys_in("in {word}{next}") == "in|{keys_in(word)}|{next_key}"
     }
   }
 }
@@ -29,13 +32,13 @@ test "two or more pluses, or a letter's #, stay with their word whatever follows
 test "any other + or # is a gap before a letter or a digit, and is kept at the end of a word" {
   (word, mark) = each(("c", "+"), ("apt", "#"), ("7", "#"), ("é", "#"), ("楼", "#"), ("c#", "#"))
   next = each("5", "m")
-  expect keys("{word}{mark}{next}") == "{keys(word)}|{next}"
-  expect keys("{word}{mark} {next}") == "{keys(word)}{mark}|{next}"
-  expect keys("{word} {mark}{mark}{next}") == "{keys(word)}|{next}"
+  expect keys_in("{word}{mark}{next}") == "{keys_in(word)}|{next}"
+  expect keys_in("{word}{mark} {next}") == "{keys_in(word)}{mark}|{next}"
+  expect keys_in("{word} {mark}{mark}{next}") == "{keys_in(word)}|{next}"
 }
 
 test "digits of any script are read, without their leading zeros" {
-  expect keys("007 0 00 100 A07 ４２ ٤٢ 1.05 1,001") == "7|0|0|100|a7|42|42|1.05|1,001"
+  expect keys_in("007 0 00 100 A07 ４２ ٤٢ 1.05 1,001") == "7|0|0|100|a7|42|42|1.05|1,001"
 }
 
 test "only a whole number is a number" {
@@ -52,18 +55,19 @@ test "any number is read back, in any script and with any leading zeros" (number
     text.push_char(try Char.of(u32(Int(zero) + Int(digit - '0'))))
   }
 
-  expect numbers("at {text}, please") == [number] and keys(text) == "{number}"
+  expect numbers_in("at {text}, please") == [number] and keys_in(text) == "{number}"
 }
 
 test "a number that's too large for an Int has no value" {
-  expect numbers("9223372036854775807 -9223372036854775808") == [Int.max_value(), Int.min_value()]
-  expect numbers("9223372036854775808 -9223372036854775809 18446744073709551621").is_empty()
+  expect numbers_in("9223372036854775807 -9223372036854775808")
+    == [Int.max_value(), Int.min_value()]
+  expect numbers_in("9223372036854775808 -9223372036854775809 18446744073709551621").is_empty()
 }
 
 test "digits that were typed apart don't make one number" {
-  expect numbers(each("5'6", "5’6\"", "5ʼ6", "1'200", "10²", "①②", "1\u{640}2")).is_empty()
-  expect keys("5'6 10² 1½ 90's m² B₁₂ x¹⁰") == "5 6|10 2|1 1/2|90s|m2|b12|x10"
-  expect numbers("⑫ 5' 6ʼ 1\u{200b}2") == [12, 5, 6, 12]
+  expect numbers_in(each("5'6", "5’6\"", "5ʼ6", "1'200", "10²", "①②", "1\u{640}2")).is_empty()
+  expect keys_in("5'6 10² 1½ 90's m² B₁₂ x¹⁰") == "5 6|10 2|1 1/2|90s|m2|b12|x10"
+  expect numbers_in("⑫ 5' 6ʼ 1\u{200b}2") == [12, 5, 6, 12]
 }
 
 test "no visible character vanishes from a number, or turns into one of its digits" {
@@ -78,22 +82,22 @@ test "no visible character vanishes from a number, or turns into one of its digi
 }
 
 test "a decimal, a fraction or a grouped number isn't cut into whole numbers" {
-  expect numbers(
+  expect numbers_in(
     each("３．５", "１，２００", "１\u{ff0f}２", "٣٫٥", "١٬٢٠٠", "1\u{2044}2", "1\u{2215}2")
   ).is_empty()
-  expect numbers(each(".5", "bin .5", "(.5)", "-.5")).is_empty()
-  expect keys("３．５ ٣٫٠٥ ١٬٢٠٠ ½ -.5 1-.5") == "3.5|3.05|1,200|1/2|-.5|1|.5"
-  expect numbers("No.5 6. 7, 8 ...9") == [5, 6, 7, 8, 9]
+  expect numbers_in(each(".5", "bin .5", "(.5)", "-.5")).is_empty()
+  expect keys_in("３．５ ٣٫٠٥ ١٬٢٠٠ ½ -.5 1-.5") == "3.5|3.05|1,200|1/2|-.5|1|.5"
+  expect numbers_in("No.5 6. 7, 8 ...9") == [5, 6, 7, 8, 9]
 }
 
 test "a minus sign is kept wherever it can't be a hyphen" {
-  expect numbers(each("(-5)", "[−5]", "garage,-5", "floor:-5", "garage/-5", "－５", "at –5"))
+  expect numbers_in(each("(-5)", "[−5]", "garage,-5", "floor:-5", "garage/-5", "－５", "at –5"))
     == [-5]
-  expect numbers("floor{each(";", "=", ">", "，", "（")}-5") == [-5]
-  expect numbers(each("a-5", "a - 5", "No.-5", "(a)-5", "a--5", "a–5")) == [5]
-  expect numbers(each(`"a"-5`, "“a”-5", "C++-5", "a—5", "a\u{2011}5")) == [5]
-  expect numbers(each("5%-6%", `5'-6"`, `5"-6"`, "5°-6°", "5€-6€")) == [5, 6]
-  expect numbers(each(`a "-5"`, "a|-5", "a_-5", "a→-5", "a、-5", "a \u{2011}5", "a —5")) == [-5]
+  expect numbers_in("floor{each(";", "=", ">", "，", "（")}-5") == [-5]
+  expect numbers_in(each("a-5", "a - 5", "No.-5", "(a)-5", "a--5", "a–5")) == [5]
+  expect numbers_in(each(`"a"-5`, "“a”-5", "C++-5", "a—5", "a\u{2011}5")) == [5]
+  expect numbers_in(each("5%-6%", `5'-6"`, `5"-6"`, "5°-6°", "5€-6€")) == [5, 6]
+  expect numbers_in(each(`a "-5"`, "a|-5", "a_-5", "a→-5", "a、-5", "a \u{2011}5", "a —5")) == [-5]
 }
 
 // Every character that's a mark, a symbol or a space.
@@ -105,8 +109,8 @@ fn all_marks() -> List<Char> {
 test "no mark before a number takes its sign or its point away" {
   set_time_limit(120s)
   for c in all_marks() {
-    expect numbers("at {c}-5") == [-5] or plain_form(c) is '.' | '-'
-    expect numbers("at {c}.5").is_empty() or plain_form(c) == '.'
+    expect numbers_in("at {c}-5") == [-5] or plain_form(c) is '.' | '-'
+    expect numbers_in("at {c}.5").is_empty() or plain_form(c) == '.'
   }
 }
 
@@ -116,7 +120,7 @@ test "a wide, small or raised form of a mark does what the plain one does" {
     [plain] = unicode.nfkc("{c}").char_list() else continue
     if not unicode.is_punctuation_or_symbol(plain) { continue }
     for (before, after) in [("", "5"), ("3", "5"), ("a", "-5"), ("c", ""), ("o", "f")] {
-      expect keys("{before}{c}{after}") == keys("{before}{plain}{after}")
+      expect keys_in("{before}{c}{after}") == keys_in("{before}{plain}{after}")
     }
   }
 }
@@ -125,7 +129,7 @@ test "invisible characters change no word, wherever they are" {
   text = "-12 3.5 O'Fallon C++ 4-5 .5"
   at = each(0..=text.size)
   hidden = "{text[..at]}{each("\u{200e}", "\u{200b}\u{ad}")}{text[at..]}"
-  expect keys(hidden) == keys(text) and numbers(hidden) == [-12, 4, 5]
+  expect keys_in(hidden) == keys_in(text) and numbers_in(hidden) == [-12, 4, 5]
 }
 
 test "words run together, but numbers don't" {
