@@ -1,6 +1,7 @@
 // What one query says about each place, before any places are combined.
 import ./budget { Budget }
-import ./names { Index, Span }
+import ./names { Index }
+import ./span { Span }
 import ./tree { Id, Range, Tree }
 import ./words { Word }
 
@@ -114,9 +115,7 @@ fn keep_best_spans(edit spans: List<Span>) {
     any kept in spans { can_replace(kept, span) }
   }
 
-  spans.sort_by(
-    span => (span.start, span.end, -span.points, not span.is_whole_name, not span.covers_name)
-  )
+  spans.sort_by(span => (span.start, span.end, -span.points, -Int(span.firmness)))
   spans.dedup_by(span => (span.start, span.end))
   spans.sort_by(span => -span.points)
 }
@@ -127,8 +126,7 @@ spec fn can_replace(kept: Span, other: Span) -> Bool {
   kept.start == other.start
     and kept.end == other.end
     and kept.points >= other.points
-    and (kept.points > other.points or kept.is_whole_name or not other.is_whole_name)
-    and (kept.points > other.points or kept.covers_name or not other.covers_name)
+    and (kept.points > other.points or kept.firmness.is_at_least(other.firmness))
 }
 
 // Returns none if nothing in the query resembles the place's name or its aliases.
@@ -158,13 +156,7 @@ pub fn Evidence.number_spans(self, ranges: [Range], edit budget: Budget) -> List
   var spans = List<Span>()
   for at in @number_positions {
     if @words[at].number is some(number) and ranges.any(range => range.contains(number)) {
-      spans.push(Span {
-        start: at,
-        end: at + 1,
-        points: number_in_range_points,
-        covers_name: false,
-        is_whole_name: false,
-      })
+      spans.push(Span { start: at, end: at + 1, points: number_in_range_points })
     }
   }
 
@@ -187,15 +179,7 @@ spec fn Evidence.numbers_among(self, positions: [Size], ranges: [Range]) -> List
   at = positions.last() else return []
   earlier = @numbers_among(positions[..positions.size - 1], ranges)
   if not @is_in_range(at, ranges) { return earlier }
-  earlier + [
-    Span {
-      start: at,
-      end: at + 1,
-      points: number_in_range_points,
-      covers_name: false,
-      is_whole_name: false,
-    },
-  ]
+  earlier + [Span { start: at, end: at + 1, points: number_in_range_points }]
 }
 
 // Where the numbers are, among the first `count` words.

@@ -1,3 +1,4 @@
+import ./span { Firmness }
 import /tests/plain_scores
 import /tests/worlds { random_world }
 
@@ -27,13 +28,15 @@ fn plain_spans(query: [Text], place_names: [Text]) -> List<Span> {
   for start in 0..query.size {
     for end in start + 1..=query.size {
       fit = plain_scores.best_fit(query[start..end], place_names) else continue
-      spans.push(Span {
-        start,
-        end,
-        points: fit.points,
-        covers_name: fit.covers_name,
-        is_whole_name: fit.is_whole_name,
-      })
+      firmness: Firmness = if fit.is_whole_name {
+        :whole
+      } else if fit.covers_name {
+        :covered
+      } else {
+        :partial
+      }
+
+      spans.push(Span { start, end, points: fit.points, firmness })
     }
   }
 

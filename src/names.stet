@@ -3,6 +3,7 @@ import ./budget { Budget, TooMuchWork }
 import ./filler
 import ./keys
 import ./pairing { Assignment, Pairing }
+import ./span { Firmness, Span }
 import ./spelling { Likeness, Spelling }
 import ./tree { Id }
 import ./vocabulary { Vocabulary }
@@ -13,12 +14,6 @@ const number_in_name_points = 30
 const in_order_bonus = 5
 const partial_name_penalty = 10
 const spacing_penalty = 15
-
-// The query's words from `start` up to but not including `end`, and how well they fit something.
-// They cover a name if they have a word for each of its own, even if none is more than a short
-// prefix.
-pub data Span { start: Size, end: Size, points: Int, covers_name: Bool, is_whole_name: Bool }
-  where start < end and points > 0 and (covers_name or not is_whole_name)
 
 // Where some adjacent words of the query start and end.
 type Run = (Size, Size)
@@ -218,11 +213,15 @@ fn add_spans(
 
     end = start + at + 1
     points = points_for(assignment.chosen, query)
-    covers_name = end - start == name_size
-    earned = if covers_name { points } else { points_as_part(query[start..end], points) }
-    is_whole_name = covers_name and assignment.chosen.any(each => each.likeness.names_in_full)
-    spans.push(Span { start, end, points: earned, covers_name, is_whole_name })
+    firmness = firmness_of(assignment.chosen, name_size)
+    earned = if firmness == :partial { points_as_part(query[start..end], points) } else { points }
+    spans.push(Span { start, end, points: earned, firmness })
   }
+}
+
+fn firmness_of(pairings: [Pairing], name_size: Size) -> Firmness {
+  if pairings.size < name_size { return :partial }
+  if pairings.any(each => each.likeness.names_in_full) { :whole } else { :covered }
 }
 
 fn points_for(pairings: [Pairing], query: [Word]) -> Int {
@@ -247,8 +246,7 @@ fn Index.respaced_names(self, query: [Word], edit budget: Budget) -> Map<NameId,
   @each_spelled_out(query, edit budget, (id, start, end, has_same_gaps) => {
     if not has_same_gaps {
       points = query[start..end].sum(word => word_points(word, :same)) - spacing_penalty
-      found.get_or_insert(id, [])
-        .push(Span { start, end, points, covers_name: true, is_whole_name: true })
+      found.get_or_insert(id, []).push(Span { start, end, points, firmness: :whole })
     }
   })
 

@@ -12,7 +12,7 @@ fn spans(name: Str, query: Str) -> Text {
   found
     .map(span => {
       text = typed[span.start..span.end].map(word => word.text).join(" ")
-      "{text} {span.points}{if span.is_whole_name { "" } else { "~" }}"
+      "{text} {span.points}{if span.firmness == :whole { "" } else { "~" }}"
     })
     .join(", ")
 }

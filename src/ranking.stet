@@ -3,8 +3,8 @@ part proofs/ranking
 
 import ./budget { Budget }
 import ./evidence { Evidence, ListId }
-import ./names { Span }
 import ./reading { Candidate }
+import ./span { Span }
 import ./tree { Id, Tree }
 
 pub data Ranked { place: Id, score: Int }

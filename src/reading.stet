@@ -1,10 +1,10 @@
 // Reads a query as a description of one particular place.
 import ./budget { Budget }
 import ./evidence { Evidence, avoid_details }
-import ./names { Span }
-import ./words { Word }
 import ./selection { Pick }
+import ./span { Span }
 import ./tree { Id, Tree }
+import ./words { Word }
 
 // A whole name has a word for each of the name's, and at least one of those is more than a short
 // prefix or an abbreviation. A name with other gaps is whole too.
@@ -75,7 +75,9 @@ pub fn matches_for(
   }
 
   (owners, picks) = picks_for(tree, evidence, tree.path(place), edit budget)
-  last_covered = picks.first_where(pick => pick.span.covers_name).map(pick => owners[pick.slot])
+  last_covered = picks
+    .first_where(pick => pick.span.firmness.is_at_least(:covered))
+    .map(pick => owners[pick.slot])
   (matches_of(picks, owners), last_covered)
 }
 
@@ -217,7 +219,7 @@ fn matches_of(picks: [Pick], owners: [Id]) -> List<Match> {
 
 fn kind_of(pick: Pick) -> MatchKind {
   if pick.slot == number_slot { return :number }
-  if pick.span.is_whole_name { :whole_name } else { :partial_name }
+  if pick.span.firmness == :whole { :whole_name } else { :partial_name }
 }
 
 pub fn unused_words(query: [Word], matches: [Match]) -> List<Text> {
@@ -348,7 +350,7 @@ spec fn reports(matches: [Match], picks: [Pick], owners: [Id]) -> Bool {
     owners.get(pick.slot) == each.place
       and (each.start, each.end) == (pick.span.start, pick.span.end)
       and (each.kind == :number) == (pick.slot == number_slot)
-      and (each.kind == :number or (each.kind == :whole_name) == pick.span.is_whole_name)
+      and (each.kind == :number or (each.kind == :whole_name) == (pick.span.firmness == :whole))
   }
 }
 

@@ -7,7 +7,7 @@
 part proofs/selection
 
 import ./budget { Budget }
-import ./names { Span }
+import ./span { Span }
 
 // Keeping a pick costs far more than comparing one. Charging for it also limits the memory.
 const steps_per_kept_pick = 20

@@ -1,9 +1,7 @@
 import random
 import ./budget { TooMuchWork }
 
-fn span(start: Size, end: Size, points: Int) -> Span {
-  Span { start, end, points, covers_name: true, is_whole_name: true }
-}
+fn span(start: Size, end: Size, points: Int) -> Span { Span { start, end, points } }
 
 fn best_total(slots: [List<Span>], leading: Size, max_steps: Size = 100_000) -> Int {
   var budget = Budget(max_steps)
