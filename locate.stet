@@ -267,13 +267,7 @@ fn Hierarchy.answer_for(
 
   claim if succeeds {
     spans = @evidence_for(query, old budget)
-    every candidate in result.candidates {
-      reading.lies_on_one_path(candidate, @tree)
-        and reading.uses_no_word_twice(candidate)
-        and reading.keeps_numbers_in_range(candidate, @tree, spans.words)
-        and reading.matches_no_detail(candidate, spans.words)
-        and candidate.unused == reading.left_over(spans.words, candidate.matches)
-    }
+    every candidate in result.candidates { reading.is_well_formed(candidate, @tree, spans.words) }
   }
 
   // Given the spans that were found for each name, every score is the most that its place can earn,
@@ -330,8 +324,11 @@ fn Hierarchy.answer_for(
   marked = details.mark(query, @index, edit budget)
   found = Evidence(@tree, @index, marked.words, edit budget)
   Ranking { places: ranked, searched } = ranking.rank(@tree, found, edit budget)
-  candidates = ranked.first_items(max_candidates)
+
+  // The answer rests on the first place, so that's read even if no candidates are listed.
+  readings = ranked.first_items(max(max_candidates, 1))
     .map(each => reading.read_as(@tree, found, each.place, edit budget))
+  candidates = readings.first_items(max_candidates).map(each => each.candidate)
   proof ranking.first_places_are_best(candidates, max_candidates, ranked, @tree, found)
   best = ranking.tied_for_first(ranked)
   proof ranking.ties_fit_best(best, ranked, @tree, found)
@@ -348,11 +345,11 @@ fn Hierarchy.answer_for(
     details: marked.details,
   }
 
-  top = candidates.first() else reading.read_as(@tree, found, first.place, edit budget)
+  top = readings[0].candidate
   prove best.first() == top.place and reading.is_best_reading(top, @tree, found)
-  prove reading.goes_downward(top.matches) and reading.lies_on_one_path(top, @tree)
+  prove reading.lies_on_one_path(top, @tree)
   proof tree.path_holds_its_end(@tree, top.path)
-  settled = if best.size > 1 { @tree.shared_ancestor(best) } else { trusted_place(top) }
+  settled = if best.size > 1 { @tree.shared_ancestor(best) } else { readings[0].trusted }
   prove if settled is some(outer) {
     every id in best { @tree.holds(outer, id) }
   }
@@ -409,16 +406,6 @@ fn Hierarchy.held_back(
   }
 
   (shared, others)
-}
-
-// A word that's left over may be the name of something that the tree lacks. "Elm Street, Chicago"
-// fits Chicago's State Street better than anything else, but isn't it. So then only a place that
-// was named in full is trusted.
-fn trusted_place(candidate: Candidate) -> Id? {
-  claim if reading.goes_downward(candidate.matches) { is_trusted(result, candidate) }
-
-  if candidate.unused.is_empty() { return candidate.place }
-  candidate.matches.last_where(each => each.kind == :whole_name)?.place
 }
 
 // The next three are steps of `resolve`, in a form that claims can call.
@@ -532,7 +519,7 @@ spec fn rests_on(answer: Answer, top: Candidate, query: [words.Word]) -> Bool {
 spec fn is_settled(place: Id?, best: [Id], top: Candidate, tree: Tree) -> Bool {
   opaque
 
-  if best.size > 1 { is_shared_ancestor(place, best, tree) } else { is_trusted(place, top) }
+  if best.size > 1 { is_shared_ancestor(place, best, tree) } else { reading.is_trusted(place, top) }
 }
 
 // Whether the confident answer has gone up from `settled` just far enough to hold the rivals.
@@ -555,14 +542,4 @@ spec fn is_shared_ancestor(place: Id?, ids: [Id], tree: Tree) -> Bool {
         place is some(shared) and tree.holds(other, shared)
       }
     }
-}
-
-// Whether `place` is the candidate's own if it used every word, or else the deepest one that was
-// named in full. On one path, a deeper place has a greater id.
-spec fn is_trusted(place: Id?, candidate: Candidate) -> Bool {
-  if candidate.unused.is_empty() { return place == candidate.place }
-
-  id = place else return every each in candidate.matches { each.kind != :whole_name }
-  (any each in candidate.matches { each.kind == :whole_name and each.place == id })
-    and every each in candidate.matches { each.kind != :whole_name or each.place <= id }
 }

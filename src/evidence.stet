@@ -176,6 +176,8 @@ pub spec fn Evidence.numbers_in(self, ranges: [Range]) -> List<Span> {
 }
 
 spec fn Evidence.numbers_among(self, positions: [Size], ranges: [Range]) -> List<Span> {
+  claim every span in result { span.firmness == :unnamed }
+
   at = positions.last() else return []
   earlier = @numbers_among(positions[..positions.size - 1], ranges)
   if not @is_in_range(at, ranges) { return earlier }

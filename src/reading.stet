@@ -1,8 +1,10 @@
 // Reads a query as a description of one particular place.
+part proofs/reading
+
 import ./budget { Budget }
 import ./evidence { Evidence, avoid_details }
 import ./selection { Pick }
-import ./span { Span }
+import ./span { Firmness, Span }
 import ./tree { Id, Tree }
 import ./words { Word }
 
@@ -23,62 +25,56 @@ pub data Candidate {
   unused: List<Text>,  // The words that are in no match or detail and aren't filler, as typed.
 }
 
+// A candidate, and the deepest place on its path that its words can be trusted for.
+pub data Reading { candidate: Candidate, trusted: Id? }
+
 // A place's slots are its number, its own name, and then its ancestors' names from the nearest up.
-// An ancestor that the query says nothing about has no slot.
+// An ancestor that the query says nothing about has no slot. Picks are in the order of their slots,
+// so the deepest come first.
 const number_slot = 0
-const name_slot = 1
+pub const name_slot = 1
 const own_slots = 2
 
 // Returns the reading with the most points, among those that match something of the place's own.
-pub fn read_as(tree: Tree, evidence: Evidence, place: Id, edit budget: Budget) -> Candidate {
-  claim if succeeds { result.place == place and lies_on_one_path(result, tree) }
-  claim if succeeds { uses_no_word_twice(result) and goes_downward(result.matches) }
-  claim if succeeds { keeps_numbers_in_range(result, tree, evidence.words) }
-  claim if succeeds { matches_no_detail(result, evidence.words) }
-  claim if succeeds { result.unused == left_over(evidence.words, result.matches) }
+pub fn read_as(tree: Tree, evidence: Evidence, place: Id, edit budget: Budget) -> Reading {
+  claim if succeeds {
+    result.candidate.place == place and is_well_formed(result.candidate, tree, evidence.words)
+  }
+
+  claim if succeeds { goes_downward(result.candidate.matches) }
+  claim if succeeds { is_trusted(result.trusted, result.candidate) }
   claim if succeeds and is_mentioned(tree, evidence, place) {
-    is_best_reading(result, tree, evidence)
+    is_best_reading(result.candidate, tree, evidence)
   }
 
   path = tree.path(place)
-  (owners, picks) = picks_for(tree, evidence, path, edit budget)
+  (owners, picks) = share_out(tree, evidence, path, edit budget)
   budget.spend(picks.size * evidence.words.size)
 
   prove every pick in picks { avoid_details([pick.span], evidence.words) }
   matches = matches_of(picks, owners)
+  proof first_whole_pick_is_deepest(matches, picks, owners)
   number = if picks.first() is some(pick) and pick.slot == number_slot {
     evidence.words[pick.span.start].number
   } else {
     none
   }
 
-  Candidate {
-    place,
-    path,
-    score: picks.sum(pick => pick.span.points),
-    matches,
-    number,
-    unused: unused_words(evidence.words, matches),
+  unused = unused_words(evidence.words, matches)
+  Reading {
+    candidate: Candidate { place, path, score: selection.total(picks), matches, number, unused },
+    trusted: trusted_slot(picks, has_words_over: not unused.is_empty()).map(slot => owners[slot]),
   }
 }
 
-// Returns the matches that `read_as` would give the place, and the last place on its path whose
-// name one of them covers. It copies none of the words.
-pub fn matches_for(
-  tree: Tree,
-  evidence: Evidence,
-  place: Id,
-  edit budget: Budget,
-) -> (List<Match>, Id?) {
+// Returns the picks behind the matches that `read_as` would give the place.
+pub fn picks_of(tree: Tree, evidence: Evidence, place: Id, edit budget: Budget) -> List<Pick> {
   claim if succeeds and is_mentioned(tree, evidence, place) {
-    are_best_matches(result.0, tree, evidence, place)
+    selection.is_best(slots_for(tree, evidence, place), own_slots, result)
   }
 
-  (owners, picks) = picks_for(tree, evidence, tree.path(place), edit budget)
-  last_covered = picks
-    .first_where(pick => pick.span.firmness.is_at_least(:covered))
-    .map(pick => owners[pick.slot])
-  (matches_of(picks, owners), last_covered)
+  (_, picks) = share_out(tree, evidence, tree.path(place), edit budget)
+  picks
 }
 
 // Returns the score that `read_as` would give the place, for much less work.
@@ -88,11 +84,11 @@ pub fn score_of(tree: Tree, evidence: Evidence, place: Id, edit budget: Budget) 
   }
 
   (_, slots) = slots_along(tree, evidence, tree.path(place), edit budget)
-  selection.best_picks(slots, own_slots, edit budget).sum(pick => pick.span.points)
+  selection.total(selection.best_picks(slots, own_slots, edit budget))
 }
 
 // Shares out the words for the last place on `path`. Returns each slot's place, and the picks.
-fn picks_for(
+fn share_out(
   tree: Tree,
   evidence: Evidence,
   path: [Id],
@@ -100,6 +96,10 @@ fn picks_for(
 ) -> (List<Id>, List<Pick>) {
   proved require tree.is_path(path)
   spec last = path[path.size - 1]
+  claim if succeeds {
+    every owner in result.0 { path.has(owner) }
+  }
+
   claim if succeeds {
     result.0 == owners_for(tree, evidence, last)
       and selection.is_selection(slots_for(tree, evidence, last), result.1)
@@ -123,6 +123,10 @@ fn slots_along(
 ) -> (List<Id>, List<List<Span>>) {
   proved require tree.is_path(path)
   spec last = path[path.size - 1]
+  claim if succeeds {
+    every owner in result.0 { path.has(owner) }
+  }
+
   claim if succeeds {
     result.0 == owners_for(tree, evidence, last) and result.1 == slots_for(tree, evidence, last)
   }
@@ -171,7 +175,8 @@ fn with_nearest_number(
 
     // Choosing a number mustn't make the answer surer, so the same place has to be trusted.
     if selection.total(other) == selection.total(picks)
-        and trusted_slot(other, word_count) == trusted_slot(picks, word_count) {
+        and trusted_slot(other, has_words_over: words_taken(other) < word_count)
+          == trusted_slot(picks, has_words_over: words_taken(picks) < word_count) {
       return other
     }
   }
@@ -198,10 +203,18 @@ fn leaving_room(
   }))
 }
 
-// A place that uses every word is trusted. Otherwise it's the deepest that was named in full.
-fn trusted_slot(picks: [Pick], word_count: Size) -> Size? {
-  if picks.sum(pick => pick.span.end - pick.span.start) == word_count { return name_slot }
-  picks.first_where(pick => kind_of(pick) == :whole_name)?.slot
+fn words_taken(picks: [Pick]) -> Int { picks.sum(pick => pick.span.end - pick.span.start) }
+
+// A word that's left over may be the name of something that the tree lacks. "Elm Street, Chicago"
+// fits Chicago's State Street better than anything else, but isn't it. So then only a place that
+// was named in full is trusted.
+fn trusted_slot(picks: [Pick], has_words_over: Bool) -> Size? {
+  if has_words_over { last_named(picks, :whole) } else { name_slot }
+}
+
+// Returns the slot of the last place on the path that was named at least this firmly.
+pub fn last_named(picks: [Pick], least: Firmness) -> Size? {
+  picks.first_where(pick => pick.span.firmness.is_at_least(least))?.slot
 }
 
 fn matches_of(picks: [Pick], owners: [Id]) -> List<Match> {
@@ -217,7 +230,7 @@ fn matches_of(picks: [Pick], owners: [Id]) -> List<Match> {
   })
 }
 
-fn kind_of(pick: Pick) -> MatchKind {
+pub fn kind_of(pick: Pick) -> MatchKind {
   if pick.slot == number_slot { return :number }
   if pick.span.firmness == :whole { :whole_name } else { :partial_name }
 }
@@ -234,6 +247,15 @@ pub fn unused_words(query: [Word], matches: [Match]) -> List<Text> {
   unused
 }
 
+// The rules that every candidate keeps, whatever the scores are.
+pub spec fn is_well_formed(candidate: Candidate, tree: Tree, query: [Word]) -> Bool {
+  lies_on_one_path(candidate, tree)
+    and uses_no_word_twice(candidate)
+    and keeps_numbers_in_range(candidate, tree, query)
+    and matches_no_detail(candidate, query)
+    and candidate.unused == left_over(query, candidate.matches)
+}
+
 // The path is a real one that ends at the place, and every match is to a place on it.
 pub spec fn lies_on_one_path(candidate: Candidate, tree: Tree) -> Bool {
   tree.is_path(candidate.path)
@@ -242,7 +264,7 @@ pub spec fn lies_on_one_path(candidate: Candidate, tree: Tree) -> Bool {
 }
 
 // A parent's id is less than its children's.
-pub spec fn goes_downward(matches: [Match]) -> Bool {
+spec fn goes_downward(matches: [Match]) -> Bool {
   every i in 0..matches.size {
     every j in 0..i { matches[j].place <= matches[i].place }
   }
@@ -257,7 +279,7 @@ pub spec fn uses_no_word_twice(candidate: Candidate) -> Bool {
   }
 }
 
-pub spec fn matches_no_detail(candidate: Candidate, query: [Word]) -> Bool {
+spec fn matches_no_detail(candidate: Candidate, query: [Word]) -> Bool {
   every each in candidate.matches {
     every at, word in query { not (word.is_in_detail and each.start <= at < each.end) }
   }
@@ -290,6 +312,21 @@ pub spec fn left_over(query: [Word], matches: [Match]) -> [Text] {
   if any each in matches { each.start <= at < each.end } { earlier } else { earlier + [last.text] }
 }
 
+// Whether `place` is the candidate's own if it used every word, or else the deepest one that was
+// named in full.
+pub spec fn is_trusted(place: Id?, candidate: Candidate) -> Bool {
+  if candidate.unused.is_empty() { return place == candidate.place }
+
+  id = place else return every each in candidate.matches { each.kind != :whole_name }
+  is_last_in_full(id, candidate.matches)
+}
+
+// On one path, a deeper place has a greater id.
+spec fn is_last_in_full(place: Id, matches: [Match]) -> Bool {
+  (any each in matches { each.kind == :whole_name and each.place == place })
+    and every each in matches { each.kind != :whole_name or each.place <= place }
+}
+
 // Whether the query matches one of the place's own names or ranges.
 pub spec fn is_mentioned(tree: Tree, evidence: Evidence, place: Id) -> Bool {
   selection.can_lead(slots_for(tree, evidence, place), own_slots)
@@ -320,26 +357,17 @@ pub spec fn is_best_reading(candidate: Candidate, tree: Tree, evidence: Evidence
 // Whether the query mentions the place, and each best way to share out the words has all of them in
 // a whole name or as the number.
 pub spec fn uses_every_word_firmly(tree: Tree, evidence: Evidence, place: Id) -> Bool {
-  is_mentioned(tree, evidence, place) and every matches: List<Match> {
-    if are_best_matches(matches, tree, evidence, place) {
-      leaves_nothing_over(matches, evidence.words)
-        and every each in matches { each.kind != :partial_name }
+  is_mentioned(tree, evidence, place) and every picks: List<Pick> {
+    if selection.is_best(slots_for(tree, evidence, place), own_slots, picks) {
+      leaves_nothing_over(picks, evidence.words)
+        and every pick in picks { pick.slot == number_slot or pick.span.firmness == :whole }
     }
   }
 }
 
-pub spec fn leaves_nothing_over(matches: [Match], query: [Word]) -> Bool {
+pub spec fn leaves_nothing_over(picks: [Pick], query: [Word]) -> Bool {
   every at, word in query {
-    word.is_in_detail or any each in matches { each.start <= at < each.end }
-  }
-}
-
-spec fn are_best_matches(matches: [Match], tree: Tree, evidence: Evidence, place: Id) -> Bool {
-  opaque
-
-  any picks: List<Pick> {
-    selection.is_best(slots_for(tree, evidence, place), own_slots, picks)
-      and reports(matches, picks, owners_for(tree, evidence, place))
+    word.is_in_detail or any pick in picks { pick.span.start <= at < pick.span.end }
   }
 }
 
@@ -379,15 +407,4 @@ spec fn named_ancestors(tree: Tree, evidence: Evidence, place: Id) -> [Id] {
   parent = tree.places.get(Int(place))?.parent else return []
   further = named_ancestors(tree, evidence, parent)
   if evidence.list_for(parent) is none { further } else { [parent] + further }
-}
-
-proof fn path_has_named_ancestors(tree: Tree, evidence: Evidence, path: [Id]) {
-  require tree.is_path(path)
-  claim path[..path.size - 1].filter(id => evidence.list_for(id) is not none).reversed()
-    == named_ancestors(tree, evidence, path[path.size - 1])
-  decreases path.size
-
-  if path.size > 1 {
-    path_has_named_ancestors(tree, evidence, path[..path.size - 1])
-  }
 }

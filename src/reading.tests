@@ -12,7 +12,7 @@ fn read_chain(names: [Str], query: Str) -> Candidate {
   }
 
   found = Evidence(places, index, words.split(query), edit budget)
-  read_as(places, found, last else panic("there's a name"), edit budget)
+  read_as(places, found, last else panic("there's a name"), edit budget).candidate
 }
 
 test "spans are combined along the path, in any order and with levels skipped" {

@@ -3,14 +3,16 @@ import ./budget { Budget }
 import ./evidence { Evidence }
 import ./names { ExactName, Index }
 import ./ranking
-import ./reading { Match }
+import ./reading
+import ./selection { Pick }
+import ./span { Firmness }
 import ./tree { Id, Tree }
 
 // Ranking a place that's mentioned takes several lookups, which cost far more than a comparison.
 const steps_per_ranked_place = 20
 
 // A best place that leaves words over, or takes some for only part of a name.
-data Doubt { place: Id, matches: List<Match>, last_covered: Id?, has_words_over: Bool }
+data Doubt { place: Id, picks: List<Pick>, has_words_over: Bool }
 
 // Returns the rivals of the best places that lie outside `settled`, in the order they were added.
 //
@@ -64,22 +66,22 @@ fn doubts_among(samples: [Id], tree: Tree, evidence: Evidence, edit budget: Budg
 
   var doubts = List<Doubt>()
   for place in samples {
-    (matches, last_covered) = reading.matches_for(tree, evidence, place, edit budget)
-    has_words_over = leaves_words_over(matches, evidence, edit budget)
-    if has_words_over or matches.any(each => each.kind == :partial_name) {
-      doubts.push(Doubt { place, matches, last_covered, has_words_over })
+    picks = reading.picks_of(tree, evidence, place, edit budget)
+    has_words_over = leaves_words_over(picks, evidence, edit budget)
+    if has_words_over or not picks.all(is_firm) {
+      doubts.push(Doubt { place, picks, has_words_over })
     }
   }
 
   doubts
 }
 
-fn leaves_words_over(matches: [Match], evidence: Evidence, edit budget: Budget) -> Bool {
-  claim if succeeds {
-    result != reading.leaves_nothing_over(matches, evidence.words)
-  }
+fn is_firm(pick: Pick) -> Bool { reading.kind_of(pick) != :partial_name }
 
-  is_matched = words_in(matches, evidence, edit budget)
+fn leaves_words_over(picks: [Pick], evidence: Evidence, edit budget: Budget) -> Bool {
+  claim if succeeds { result != reading.leaves_nothing_over(picks, evidence.words) }
+
+  is_matched = words_in(picks, evidence, edit budget)
   for at, word in evidence.words {
     if not is_matched[at] and not word.is_in_detail { return true }
   }
@@ -87,15 +89,18 @@ fn leaves_words_over(matches: [Match], evidence: Evidence, edit budget: Budget) 
   false
 }
 
-// Returns whether each of the query's words is in one of `matches`.
-fn words_in(matches: [Match], evidence: Evidence, edit budget: Budget) -> List<Bool> {
-  budget.spend(matches.size * evidence.words.size)
-  List.filled_by(evidence.words.size, at => matches.any(each => each.start <= at < each.end))
+// Returns whether each of the query's words is in one of `picks`.
+fn words_in(picks: [Pick], evidence: Evidence, edit budget: Budget) -> List<Bool> {
+  budget.spend(picks.size * evidence.words.size)
+  List.filled_by(
+    evidence.words.size,
+    at => picks.any(pick => pick.span.start <= at < pick.span.end),
+  )
 }
 
-// Whether the matches don't explain some run of the name, and no place on the path goes by it.
+// Whether the picks don't explain some run of the name, and no place on the path goes by it.
 fn Doubt.is_contradicted_by(self, name: ExactName, tree: Tree, edit budget: Budget) -> Bool {
-  budget.spend(name.runs.size * @matches.size)
+  budget.spend(name.runs.size * @picks.size)
   if name.runs.all(((start, end)) => @explains(start, end)) { return false }
 
   path = tree.path(@place)
@@ -103,27 +108,34 @@ fn Doubt.is_contradicted_by(self, name: ExactName, tree: Tree, edit budget: Budg
   not path.any(id => name.belongs_to(id))
 }
 
-// Whether a run of words lies within one match, or each of them is in a whole name or is the
+// Whether a run of words lies within one pick, or each of them is in a whole name or is the
 // number.
 fn Doubt.explains(self, start: Size, end: Size) -> Bool {
-  if @matches.any(each => each.start <= start and end <= each.end) { return true }
+  if @picks.any(pick => pick.span.start <= start and end <= pick.span.end) { return true }
 
-  // No word is in two matches, so it's enough to count them.
-  firm_words = @matches.sum(each => {
-    if each.kind == :partial_name { 0 } else { max(min(end, each.end) - max(start, each.start), 0) }
+  // No word is in two picks, so it's enough to count them.
+  firm_words = @picks.sum(pick => {
+    if is_firm(pick) {
+      max(min(end, pick.span.end) - max(start, pick.span.start), 0)
+    } else {
+      0
+    }
   })
 
   firm_words == end - start
 }
 
-// Returns the matches down to the last place that was named in full, and those down to the last
-// that was covered. Either is left out if that's all of them, since only the best places fit those
-// words as well.
-fn Doubt.parts_to_keep(self) -> List<List<Match>> {
-  last_named = @matches.last_where(each => each.kind == :whole_name)?.place
-  var ends = [last_named, @last_covered].filter_map(end => end).filter(end => end != @place)
+// Returns the picks down to the last place that was named in full, and those down to the last that
+// was covered. Either is left out if that's all of them, since only the best places fit those words
+// as well.
+fn Doubt.parts_to_keep(self) -> List<List<Pick>> {
+  var ends = [Firmness.whole, Firmness.covered]
+    .filter_map(least => reading.last_named(@picks, least))
+    .filter(end => end != reading.name_slot)
   ends.dedup()
-  ends.map(end => @matches.filter(each => each.place <= end))
+
+  // A later slot is further up the path.
+  ends.map(end => @picks.filter(pick => pick.slot >= end))
 }
 
 fn best_for(tree: Tree, evidence: Evidence, edit budget: Budget) -> List<Id> {
