@@ -1,12 +1,10 @@
 // What one query says about each place, before any places are combined.
 import ./budget { Budget }
 import ./names { Index }
+import ./scores
 import ./span { Span }
 import ./tree { Id, Range, Tree }
 import ./words { Word }
-
-// Less than a typo costs, so that "150 maple street" isn't sent to a Marple Street that has a 150.
-const number_in_range_points = 20
 
 // Stands for a list of spans. Equal lists have the same id, so places that the query says the same
 // about can be recognized.
@@ -156,7 +154,7 @@ pub fn Evidence.number_spans(self, ranges: [Range], edit budget: Budget) -> List
   var spans = List<Span>()
   for at in @number_positions {
     if @words[at].number is some(number) and ranges.any(range => range.contains(number)) {
-      spans.push(Span { start: at, end: at + 1, points: number_in_range_points })
+      spans.push(Span { start: at, end: at + 1, points: scores.number_in_range })
     }
   }
 
@@ -181,7 +179,7 @@ spec fn Evidence.numbers_among(self, positions: [Size], ranges: [Range]) -> List
   at = positions.last() else return []
   earlier = @numbers_among(positions[..positions.size - 1], ranges)
   if not @is_in_range(at, ranges) { return earlier }
-  earlier + [Span { start: at, end: at + 1, points: number_in_range_points }]
+  earlier + [Span { start: at, end: at + 1, points: scores.number_in_range }]
 }
 
 // Where the numbers are, among the first `count` words.

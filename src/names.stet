@@ -2,18 +2,13 @@
 import ./budget { Budget, TooMuchWork }
 import ./filler
 import ./keys
-import ./pairing { Assignment, Pairing }
-import ./span { Firmness, Span }
+import ./pairing { Assignment }
+import ./scores
+import ./span { Firmness, Pairing, Span }
 import ./spelling { Likeness, Spelling }
 import ./tree { Id }
 import ./vocabulary { Vocabulary }
 import ./words { Word }
-
-// A number says less than a word does, since many places share it.
-const number_in_name_points = 30
-const in_order_bonus = 5
-const partial_name_penalty = 10
-const spacing_penalty = 15
 
 // Where some adjacent words of the query start and end.
 type Run = (Size, Size)
@@ -180,7 +175,7 @@ fn spans_of(
     }
   }
 
-  pairings.sort_by(each => (each.position, -each.likeness.points))
+  pairings.sort_by(each => (each.position, -scores.for_likeness(each.likeness)))
   choices = pairings.chunks_by(each => each.position)
 
   var spans = List<Span>()
@@ -211,11 +206,14 @@ fn add_spans(
     budget.spend(at)
     if not assignment.chosen.any(each => each.likeness.stands_alone) { continue }
 
-    end = start + at + 1
-    points = points_for(assignment.chosen, query)
     firmness = firmness_of(assignment.chosen, name_size)
-    earned = if firmness == :partial { points_as_part(query[start..end], points) } else { points }
-    spans.push(Span { start, end, points: earned, firmness })
+    points = if firmness == :partial {
+      scores.for_part_of_name(assignment.chosen, query)
+    } else {
+      scores.for_all_of_name(assignment.chosen, query)
+    }
+
+    spans.push(Span { start, end: start + at + 1, points, firmness })
   }
 }
 
@@ -224,28 +222,12 @@ fn firmness_of(pairings: [Pairing], name_size: Size) -> Firmness {
   if pairings.any(each => each.likeness.names_in_full) { :whole } else { :covered }
 }
 
-fn points_for(pairings: [Pairing], query: [Word]) -> Int {
-  var points = 0
-  for at, each in pairings {
-    points += word_points(query[each.position], each.likeness)
-    if at > 0 and pairings[at - 1].offset + 1 == each.offset { points += in_order_bonus }
-  }
-
-  points
-}
-
-// The "st" of "main st" has to earn less as a part of St. Louis than it does beside Main Street.
-fn points_as_part(typed: [Word], points: Int) -> Int {
-  is_weak = typed is [word] and spelling.looks_abbreviated(word.key)
-  (if is_weak { Likeness.abbreviation.points } else { points }) - partial_name_penalty
-}
-
 // Returns the names that a span spells out in full, but with other gaps, as "newyork" does.
 fn Index.respaced_names(self, query: [Word], edit budget: Budget) -> Map<NameId, List<Span>> {
   var found = Map<NameId, List<Span>>()
   @each_spelled_out(query, edit budget, (id, start, end, has_same_gaps) => {
     if not has_same_gaps {
-      points = query[start..end].sum(word => word_points(word, :same)) - spacing_penalty
+      points = scores.for_other_gaps(query[start..end])
       found.get_or_insert(id, []).push(Span { start, end, points, firmness: :whole })
     }
   })
@@ -366,8 +348,4 @@ fn Index.each_spelled_out(
       }
     }
   }
-}
-
-fn word_points(word: Word, likeness: Likeness) -> Int {
-  if word.is_number() { number_in_name_points } else { likeness.points }
 }

@@ -1,12 +1,10 @@
 // Gives each word of a span a different word of one name, for the most points.
 import ./budget { Budget }
-import ./spelling { Likeness }
+import ./scores
+import ./span { Pairing }
 
 // Trying a pairing makes a new list, which costs far more than a comparison.
 const steps_per_try = 20
-
-// The query's word at `position` could stand for a name's word at `offset`.
-pub data Pairing { position: Size, offset: Size, likeness: Likeness }
 
 // `chosen` has a pairing for each word of a span so far, and no other choice of them is closer.
 pub type Assignment { pub readonly chosen: List<Pairing>, is_taken: List<Bool> }
@@ -20,7 +18,7 @@ pub fn Assignment.new(name_size: Size) -> Assignment {
 pub fn Assignment.add_word(edit self, choices: [[Pairing]], edit budget: Budget) -> Bool {
   own = choices[@chosen.size]
   if own.first_where(each => not @is_taken[each.offset]) is some(free)
-      and free.likeness.points == own[0].likeness.points {
+      and scores.for_likeness(free.likeness) == scores.for_likeness(own[0].likeness) {
     @chosen.push(free)
     @is_taken[free.offset] = true
     return true
@@ -67,4 +65,6 @@ fn is_better(a: [Pairing], b: [Pairing]) -> Bool {
   (-points_of(a), a.map(each => each.offset)) < (-points_of(b), b.map(each => each.offset))
 }
 
-fn points_of(pairings: [Pairing]) -> Int { pairings.sum(each => each.likeness.points) }
+fn points_of(pairings: [Pairing]) -> Int {
+  pairings.sum(each => scores.for_likeness(each.likeness))
+}

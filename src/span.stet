@@ -1,4 +1,5 @@
 // A run of the query's words that fits one place, and how well it does.
+import ./spelling { Likeness }
 
 // How firmly some words name a place, from the least to the most.
 pub type Firmness =
@@ -12,3 +13,6 @@ pub fn Firmness.is_at_least(self, other: Firmness) -> Bool { Int(self) >= Int(ot
 // It has the words from `start` up to but not including `end`.
 pub data Span { start: Size, end: Size, points: Int, firmness: Firmness = :unnamed }
   where start < end and points > 0
+
+// The query's word at `position` could stand for a name's word at `offset`.
+pub data Pairing { position: Size, offset: Size, likeness: Likeness }

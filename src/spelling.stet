@@ -7,14 +7,14 @@ import unicode
 //
 // A long prefix lacks so few letters that it could be a typo. A short one, such as "san", may well
 // belong to some other name, so it's too little to name a place in full.
-pub table Likeness | points: Int | stands_alone: Bool | names_in_full: Bool {
-  same             | 100         | true               | true
-  long_prefix      | 70          | true               | true
-  one_typo         | 70          | true               | true
-  short_prefix     | 70          | true               | false
-  two_typos        | 50          | true               | true
-  abbreviation     | 40          | false              | false
-  bare_letter      | 40          | false              | false
+pub table Likeness | stands_alone: Bool | names_in_full: Bool {
+  same             | true               | true
+  long_prefix      | true               | true
+  one_typo         | true               | true
+  short_prefix     | true               | false
+  two_typos        | true               | true
+  abbreviation     | false              | false
+  bare_letter      | false              | false
 }
 
 const shortest_prefix = 3

@@ -1,3 +1,4 @@
+import ./scores
 import /tests/plain_scores
 
 fn compare(typed: Str, known: Str) -> Likeness? { likeness(Spelling(typed), Spelling(known)) }
@@ -54,7 +55,8 @@ test "words earn what the table of scores says, on both sides of each limit on s
   all = all_words(["a", "b", "c"], 4)[1..].map(word => "{before}{word}{after}")
   for typed in all {
     for known in all {
-      expect (compare(typed, known)?.points else 0) == plain_scores.word_points(typed, known)
+      points = compare(typed, known).map(each => scores.for_likeness(each)) else 0
+      expect points == plain_scores.word_points(typed, known)
     }
   }
 }
