@@ -1,5 +1,6 @@
 // Finds the labels in a query and the values that they own, as in "apt 5".
 import ./budget { Budget }
+import ./exact
 import ./names { Index }
 import ./vocabulary { Vocabulary }
 import ./words { Word }
@@ -19,7 +20,7 @@ pub fn mark(query: [Word], index: Index, edit budget: Budget) -> Marked {
 
   values = value_positions(query, index.vocabulary)
   budget.spend(values.size)
-  in_names = index.inside_names(query, values, edit budget)
+  in_names = exact.inside_names(index, query, values, edit budget)
 
   var marked = List<Word>(), details = List<Detail>()
   for count, at in values {

@@ -1,5 +1,6 @@
 // What one query says about each place, before any places are combined.
 import ./budget { Budget }
+import ./mentions
 import ./names { Index }
 import ./scores
 import ./span { Span }
@@ -24,7 +25,7 @@ pub fn Evidence.new(tree: Tree, index: Index, query: [Word], edit budget: Budget
 
   var evidence = Evidence.without_names(tree, query)
   var ids = Map<List<Span>, ListId>()
-  index.each_mention(query, edit budget, (places, spans, edit rest) => {
+  mentions.each_mention(index, query, edit budget, (places, spans, edit rest) => {
     allowed = spans.filter(span => words.are_outside_details(query[span.start..span.end]))
     if not allowed.is_empty() { evidence.add_mention(places, allowed, edit ids, edit rest) }
   })

@@ -1,7 +1,8 @@
 // Finds the places that a query may mean, though they aren't among the best.
 import ./budget { Budget }
 import ./evidence { Evidence }
-import ./names { ExactName, Index }
+import ./exact { ExactName }
+import ./names { Index }
 import ./ranking
 import ./reading
 import ./selection { Pick }
@@ -36,7 +37,7 @@ pub fn outside(
   if doubts.is_empty() { return [] }
 
   var rivals = Set<Id>()
-  for name in index.exact_names(evidence.words, edit budget) {
+  for name in exact.names_in(index, evidence.words, edit budget) {
     if doubts.any(doubt => doubt.is_contradicted_by(name, tree, edit budget)) {
       budget.spend(name.places.sum(ids => ids.size))
       for ids in name.places { rivals.extend(ids) }

@@ -8,7 +8,7 @@ fn spans(name: Str, query: Str) -> Text {
   index.add(name, places.add(name, none, none, []) catch _ { panic("a root is never refused") })
   typed = words.split(query)
   var found = List<Span>(), budget = Budget(100_000_000)
-  index.each_mention(typed, edit budget, (_, each_spans, edit _) => found.extend(each_spans))
+  each_mention(index, typed, edit budget, (_, each_spans, edit _) => found.extend(each_spans))
   found
     .map(span => {
       text = typed[span.start..span.end].map(word => word.text).join(" ")
@@ -57,7 +57,7 @@ test "places with the same name are listed together, once each" {
   index.add("?", second)
 
   var listed = List<List<Id>>(), budget = Budget(100)
-  index.each_mention(words.split("st paul ?"), edit budget, (ids, _, edit _) => listed.push(ids))
+  each_mention(index, words.split("st paul ?"), edit budget, (ids, _, edit _) => listed.push(ids))
   expect listed == [[first, second]]
 }
 
