@@ -9,6 +9,7 @@
 pub module
 
 import ./src/budget { Budget }
+import ./src/confidence
 import ./src/details
 import ./src/evidence { Evidence }
 import ./src/filler
@@ -17,7 +18,6 @@ import ./src/numbers
 import ./src/questions
 import ./src/ranking { Ranking }
 import ./src/reading
-import ./src/rivals
 import ./src/tree { Tree }
 import ./src/vocabulary
 import ./src/words
@@ -293,8 +293,8 @@ fn Hierarchy.answer_for(
       reading.is_best_reading(top, @tree, spans)
         and rests_on(result, top, spans.words)
         and any settled: Id? {
-          is_settled(settled, result.best, top, @tree)
-            and is_held_back(result.confident, result.rivals, settled, @tree)
+          confidence.is_settled(settled, result.best, top, @tree)
+            and confidence.is_held_back(result.confident, result.rivals, settled, @tree)
         }
     }
   }
@@ -348,17 +348,11 @@ fn Hierarchy.answer_for(
   top = readings[0].candidate
   prove best.first() == top.place and reading.is_best_reading(top, @tree, found)
   prove reading.lies_on_one_path(top, @tree)
-  proof tree.path_holds_its_end(@tree, top.path)
-  settled = if best.size > 1 { @tree.shared_ancestor(best) } else { readings[0].trusted }
-  prove if settled is some(outer) {
-    every id in best { @tree.holds(outer, id) }
-  }
-
+  settled = confidence.settled_by(best, readings[0], @tree)
   samples = searched.filter(each => each.score == first.score).map(each => each.place)
   prove every id in samples { best.has(id) }
-  (confident, others) = @held_back(settled, samples, found, edit budget)
+  (confident, others) = confidence.held_back(settled, samples, @tree, @index, found, edit budget)
 
-  prove is_settled(settled, best, top, @tree)
   prove top.unused == reading.left_over(found.words, top.matches)
   prove identical(found, @evidence_for(query, old budget))
   prove every each in candidates { best.has(each.place) or each.score < candidates[0].score }
@@ -373,39 +367,6 @@ fn Hierarchy.answer_for(
     question: none,
     details: marked.details,
   }
-}
-
-// Returns the confident answer and the rivals. `samples` stands for all the best places.
-fn Hierarchy.held_back(
-  self,
-  settled: Id?,
-  samples: [Id],
-  found: Evidence,
-  edit budget: Budget,
-) -> (Id?, List<Id>) {
-  claim if succeeds { is_held_back(result.0, result.1, settled, @tree) }
-  claim if succeeds and every id in samples { reading.uses_every_word_firmly(@tree, found, id) } {
-    result.1.is_empty()
-  }
-
-  claim if succeeds and result.0 is some(confident) {
-    (every id in result.1 { @tree.holds(confident, id) })
-      and settled is some(place)
-      and every id: Id {
-        if @tree.holds(place, id) { @tree.holds(confident, id) }
-      }
-  }
-
-  place = settled else return (none, [])
-  others = rivals.outside(place, samples, @tree, @index, found, edit budget)
-  shared = @tree.shared_ancestor(others + [place]) else return (none, others)
-  prove every id: Id {
-    if @tree.holds(place, id) { @tree.holds(shared, id) }
-  } by {
-    tree.holds_what_is_inside(@tree, shared, place, id)
-  }
-
-  (shared, others)
 }
 
 // The next three are steps of `resolve`, in a form that claims can call.
@@ -513,33 +474,4 @@ spec fn rests_on(answer: Answer, top: Candidate, query: [words.Word]) -> Bool {
     and (answer.candidates.is_empty() or answer.candidates[0] == top)
     and answer.unused == top.unused
     and answer.unused == reading.left_over(query, top.matches)
-}
-
-// Whether `place` is what the best places settle, before any rival is counted.
-spec fn is_settled(place: Id?, best: [Id], top: Candidate, tree: Tree) -> Bool {
-  opaque
-
-  if best.size > 1 { is_shared_ancestor(place, best, tree) } else { reading.is_trusted(place, top) }
-}
-
-// Whether the confident answer has gone up from `settled` just far enough to hold the rivals.
-spec fn is_held_back(confident: Id?, others: [Id], settled: Id?, tree: Tree) -> Bool {
-  opaque
-
-  place = settled else return confident is none and others.is_empty()
-  tree.lie_outside(others, place)
-    and is_shared_ancestor(confident, others + [place], tree)
-    and (confident == settled or not others.is_empty())
-}
-
-// Whether `place` is the deepest one that holds all of `ids`, and is none only if no place does.
-spec fn is_shared_ancestor(place: Id?, ids: [Id], tree: Tree) -> Bool {
-  (if place is some(shared) {
-    every id in ids { tree.holds(shared, id) }
-  })
-    and every other: Id {
-      if every id in ids { tree.holds(other, id) } {
-        place is some(shared) and tree.holds(other, shared)
-      }
-    }
 }
