@@ -9,14 +9,14 @@
 pub module
 
 import ./src/budget { Budget }
-import ./src/confidence
 import ./src/details
 import ./src/evidence { Evidence }
 import ./src/filler
+import ./src/findings { Findings }
 import ./src/names { Index }
 import ./src/numbers
 import ./src/questions
-import ./src/ranking { Ranking }
+import ./src/ranking
 import ./src/reading
 import ./src/tree { Tree }
 import ./src/vocabulary
@@ -154,7 +154,7 @@ pub fn Hierarchy.resolve(self, query: Str, options: Options = Options {}) -> Ans
 
   claim if succeeds {
     rest = @sift(query)
-    marked = @evidence_for(rest.kept, Budget(options.max_steps)).words
+    marked = @evidence_for(rest.kept, options).words
     details.are_marked(result.details, marked)
       and every candidate in result.candidates { accounts_for(candidate, marked, rest.positions) }
   }
@@ -173,12 +173,11 @@ pub fn Hierarchy.resolve(self, query: Str, options: Options = Options {}) -> Ans
     }
   }
 
-  // It's the answer for the query without its filler, so `answer_for`'s claims carry over.
+  // It's what is found for the query without its filler, so the claims of `find` carry over.
   claim if succeeds {
     rest = @sift(query)
-    bare = @bare_answer(rest.kept, options.max_candidates, options.max_steps)
-    question = @question(result.best, options.max_choices)
-    is_moved(result, Answer { ..bare, question }, rest.positions)
+    is_moved(result, @findings_for(rest.kept, options), rest.positions)
+      and result.question == @question(result.best, options.max_choices)
   }
 
   // Whatever the scores mean, the confident answer never rules out a candidate that none outscores.
@@ -204,16 +203,20 @@ pub fn Hierarchy.resolve(self, query: Str, options: Options = Options {}) -> Ans
   texts = typed.map(word => word.text)
   sifted = filler.sift(typed, @index.vocabulary)
   var budget = Budget(options.max_steps)
-  var answer = @answer_for(sifted.kept, options.max_candidates, edit budget)
+  var found = findings.find(@tree, @index, sifted.kept, options.max_candidates, edit budget)
   budget.spend(sifted.ignored.size)
 
-  spec bare = answer
-  for edit candidate in answer.candidates {
+  spec spans = @evidence_for(sifted.kept, options)
+  proof ranking.others_are_outscored(
+    found.candidates, found.best, options.max_candidates, @tree, spans,
+  )
+  spec bare = found
+  for edit candidate in found.candidates {
     candidate.matches = candidate.matches.map(each => moved_to(sifted.positions, each))
   }
 
-  spec read = @evidence_for(sifted.kept, Budget(options.max_steps)).words
-  prove every at, candidate in answer.candidates {
+  spec read = spans.words
+  prove every at, candidate in found.candidates {
     accounts_for(candidate, read, sifted.positions)
   } by {
     moving_leaves_the_same_over(
@@ -224,8 +227,18 @@ pub fn Hierarchy.resolve(self, query: Str, options: Options = Options {}) -> Ans
     )
   }
 
-  question = @question(answer.best, options.max_choices)
-  Answer { ..answer, words: texts, question, ignored: sifted.ignored }
+  question = @question(found.best, options.max_choices)
+  Answer {
+    words: texts,
+    candidates: take found.candidates,
+    unused: take found.unused,
+    best: take found.best,
+    confident: found.confident,
+    rivals: take found.rivals,
+    question,
+    ignored: sifted.ignored,
+    details: take found.details,
+  }
 }
 
 fn moved_to(positions: [Size], found: Match) -> Match {
@@ -250,148 +263,22 @@ pub proof fn limit_changes_only_the_question(places: Hierarchy, query: Str, opti
   }
 }
 
-// Resolves a query that has no filler, and leaves the question to its caller.
-fn Hierarchy.answer_for(
-  self,
-  query: [words.Word],
-  max_candidates: Size,
-  edit budget: Budget,
-) -> Answer {
-  proved require every word in query { not word.is_in_detail }
-  claim if succeeds {
-    marked = @evidence_for(query, old budget).words
-    marked.size == query.size
-      and details.sets_values_aside(marked, query, @index.vocabulary)
-      and details.are_marked(result.details, marked)
-  }
-
-  claim if succeeds {
-    spans = @evidence_for(query, old budget)
-    every candidate in result.candidates { reading.is_well_formed(candidate, @tree, spans.words) }
-  }
-
-  // Given the spans that were found for each name, every score is the most that its place can earn,
-  // no better place is left out, and `best` has all the ties. Finding the spans is only tested.
-  claim if succeeds {
-    spans = @evidence_for(query, old budget)
-    (every candidate in result.candidates { reading.is_best_reading(candidate, @tree, spans) })
-      and ranking.lists_the_best(result.candidates, max_candidates, @tree, spans)
-      and ranking.has_just_the_best(result.best, @tree, spans)
-  }
-
-  claim if succeeds { result.words == query.map(word => word.text) }
-  claim if succeeds and result.best.is_empty() {
-    result.unused == reading.left_over(@evidence_for(query, old budget).words, [])
-      and result.confident is none
-      and result.rivals.is_empty()
-  }
-
-  // The answer rests on a best reading of the top place, even if no candidates are listed.
-  claim if succeeds and not result.best.is_empty() {
-    spans = @evidence_for(query, old budget)
-    any top: Candidate {
-      reading.is_best_reading(top, @tree, spans)
-        and rests_on(result, top, spans.words)
-        and any settled: Id? {
-          confidence.is_settled(settled, result.best, top, @tree)
-            and confidence.is_held_back(result.confident, result.rivals, settled, @tree)
-        }
-    }
-  }
-
-  // Whatever the scores mean, the confident answer never rules out a candidate that none outscores.
-  claim if succeeds and result.confident is some(confident) {
-    every candidate in result.candidates {
-      @tree.holds(confident, candidate.place)
-        or any other in result.candidates { other.score > candidate.score }
-    }
-  }
-
-  // The confident answer never leaves out one of the best places, or one of their rivals.
-  claim if succeeds and result.confident is some(confident) {
-    (every id in result.best { @tree.holds(confident, id) })
-      and every id in result.rivals { @tree.holds(confident, id) }
-  }
-
-  // Only a word that's left over, or is taken for part of a name, can make a rival.
-  claim if succeeds {
-    spans = @evidence_for(query, old budget)
-    if every id in result.best { reading.uses_every_word_firmly(@tree, spans, id) } {
-      result.rivals.is_empty()
-    }
-  }
-
-  marked = details.mark(query, @index, edit budget)
-  found = Evidence(@tree, @index, marked.words, edit budget)
-  Ranking { places: ranked, searched } = ranking.rank(@tree, found, edit budget)
-
-  // The answer rests on the first place, so that's read even if no candidates are listed.
-  readings = ranked.first_items(max(max_candidates, 1))
-    .map(each => reading.read_as(@tree, found, each.place, edit budget))
-  candidates = readings.first_items(max_candidates).map(each => each.candidate)
-  proof ranking.first_places_are_best(candidates, max_candidates, ranked, @tree, found)
-  best = ranking.tied_for_first(ranked)
-  proof ranking.ties_fit_best(best, ranked, @tree, found)
-
-  typed = found.words.map(word => word.text)
-  first = ranked.first() else return Answer {
-    words: typed,
-    candidates,
-    unused: reading.unused_words(found.words, []),
-    best,
-    confident: none,
-    rivals: [],
-    question: none,
-    details: marked.details,
-  }
-
-  top = readings[0].candidate
-  prove best.first() == top.place and reading.is_best_reading(top, @tree, found)
-  prove reading.lies_on_one_path(top, @tree)
-  settled = confidence.settled_by(best, readings[0], @tree)
-  samples = searched.filter(each => each.score == first.score).map(each => each.place)
-  prove every id in samples { best.has(id) }
-  (confident, others) = confidence.held_back(settled, samples, @tree, @index, found, edit budget)
-
-  prove top.unused == reading.left_over(found.words, top.matches)
-  prove identical(found, @evidence_for(query, old budget))
-  prove every each in candidates { best.has(each.place) or each.score < candidates[0].score }
-
-  Answer {
-    words: typed,
-    candidates,
-    unused: top.unused,
-    best,
-    confident,
-    rivals: others,
-    question: none,
-    details: marked.details,
-  }
-}
-
 // The next three are steps of `resolve`, in a form that claims can call.
 fn Hierarchy.sift(self, query: Str) -> filler.Sifted {
   filler.sift(words.split(query), @index.vocabulary)
 }
 
-fn Hierarchy.bare_answer(
-  self,
-  query: [words.Word],
-  max_candidates: Size,
-  max_steps: Size,
-) -> Answer {
+fn Hierarchy.findings_for(self, query: [words.Word], options: Options) -> Findings {
   proved require every word in query { not word.is_in_detail }
 
-  var budget = Budget(max_steps)
-  @answer_for(query, max_candidates, edit budget)
+  var budget = Budget(options.max_steps)
+  findings.find(@tree, @index, query, options.max_candidates, edit budget)
 }
 
-fn Hierarchy.evidence_for(self, query: [words.Word], start: Budget) -> Evidence {
+fn Hierarchy.evidence_for(self, query: [words.Word], options: Options) -> Evidence {
   proved require every word in query { not word.is_in_detail }
 
-  var budget = copy start
-  marked = details.mark(query, @index, edit budget)
-  Evidence(@tree, @index, marked.words, edit budget)
+  findings.evidence_for(@tree, @index, query, Budget(options.max_steps))
 }
 
 // Whether only `words`, `ignored` and the positions of matches may differ.
@@ -408,11 +295,15 @@ spec fn differ_only_in_question(a: Answer, b: Answer) -> Bool {
   a == Answer { ..b, question: a.question }
 }
 
-// Whether `answer` is `bare` with its words moved to `positions`.
-spec fn is_moved(answer: Answer, bare: Answer, positions: [Size]) -> Bool {
-  say_the_same(answer, bare) and every at, candidate in answer.candidates {
-    are_moved(candidate.matches, bare.candidates[at].matches, positions)
-  }
+// Whether `answer` has what was `found`, with its words moved to `positions`.
+spec fn is_moved(answer: Answer, found: Findings, positions: [Size]) -> Bool {
+  (answer.unused, answer.best, answer.details) == (found.unused, found.best, found.details)
+    and (answer.confident, answer.rivals) == (found.confident, found.rivals)
+    and answer.candidates.size == found.candidates.size
+    and every at, candidate in answer.candidates {
+      candidate == Candidate { ..found.candidates[at], matches: candidate.matches }
+        and are_moved(candidate.matches, found.candidates[at].matches, positions)
+    }
 }
 
 spec fn are_moved(matches: [Match], bare: [Match], positions: [Size]) -> Bool {
@@ -467,11 +358,4 @@ proof fn moving_leaves_the_same_over(
   if marked.size > 0 {
     moving_leaves_the_same_over(marked[..marked.size - 1], positions, matches, bare)
   }
-}
-
-spec fn rests_on(answer: Answer, top: Candidate, query: [words.Word]) -> Bool {
-  answer.best.first() == top.place
-    and (answer.candidates.is_empty() or answer.candidates[0] == top)
-    and answer.unused == top.unused
-    and answer.unused == reading.left_over(query, top.matches)
 }

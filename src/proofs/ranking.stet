@@ -62,3 +62,15 @@ pub proof fn first_places_are_best(
   claim every at, each in candidates { each.score == ranked[at].score }
   claim lists_the_best(candidates, limit, tree, evidence)
 }
+
+pub proof fn others_are_outscored(
+  candidates: [Candidate],
+  best: [Id],
+  limit: Size,
+  tree: Tree,
+  evidence: Evidence,
+) {
+  require lists_the_best(candidates, limit, tree, evidence), has_just_the_best(best, tree, evidence)
+  require every each in candidates { reading.is_best_reading(each, tree, evidence) }
+  claim every each in candidates { best.has(each.place) or each.score < candidates[0].score }
+}
