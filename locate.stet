@@ -8,6 +8,8 @@
 
 pub module
 
+part src/proofs/locate
+
 import ./src/budget { Budget }
 import ./src/details
 import ./src/evidence { Evidence }
@@ -18,6 +20,7 @@ import ./src/numbers
 import ./src/questions
 import ./src/ranking
 import ./src/reading
+import ./src/renumbering
 import ./src/tree { Tree }
 import ./src/vocabulary
 import ./src/words
@@ -155,8 +158,9 @@ pub fn Hierarchy.resolve(self, query: Str, options: Options = Options {}) -> Ans
   claim if succeeds {
     rest = @sift(query)
     marked = @evidence_for(rest.kept, options).words
-    details.are_marked(result.details, marked)
-      and every candidate in result.candidates { accounts_for(candidate, marked, rest.positions) }
+    details.are_marked(result.details, marked) and every candidate in result.candidates {
+      renumbering.accounts_for(candidate, marked, rest.positions)
+    }
   }
 
   // A label's value is never put in a range, even if it's no detail.
@@ -210,27 +214,14 @@ pub fn Hierarchy.resolve(self, query: Str, options: Options = Options {}) -> Ans
   proof ranking.others_are_outscored(
     found.candidates, found.best, options.max_candidates, @tree, spans,
   )
-  spec bare = found
-  for edit candidate in found.candidates {
-    candidate.matches = candidate.matches.map(each => moved_to(sifted.positions, each))
-  }
-
-  spec read = spans.words
-  prove every at, candidate in found.candidates {
-    accounts_for(candidate, read, sifted.positions)
-  } by {
-    moving_leaves_the_same_over(
-      read,
-      sifted.positions,
-      candidate.matches,
-      bare.candidates[at].matches,
-    )
-  }
+  spec bare = found.candidates
+  candidates = renumbering.renumber(take found.candidates, sifted.positions)
+  proof renumbering.words_stay_accounted_for(candidates, bare, spans.words, sifted.positions)
 
   question = @question(found.best, options.max_choices)
   Answer {
     words: texts,
-    candidates: take found.candidates,
+    candidates,
     unused: take found.unused,
     best: take found.best,
     confident: found.confident,
@@ -238,124 +229,5 @@ pub fn Hierarchy.resolve(self, query: Str, options: Options = Options {}) -> Ans
     question,
     ignored: sifted.ignored,
     details: take found.details,
-  }
-}
-
-fn moved_to(positions: [Size], found: Match) -> Match {
-  Match { ..found, start: positions[found.start], end: positions[found.end - 1] + 1 }
-}
-
-// Queries that differ only in filler get the same answer, apart from where their words are. Filler
-// counts toward max_steps, so one of them may be refused.
-pub proof fn filler_changes_nothing(places: Hierarchy, one: Str, other: Str, options: Options) {
-  require filler.without_filler(words.split(one), places.index.vocabulary)
-    == filler.without_filler(words.split(other), places.index.vocabulary)
-  claim if places.resolve(one, options) succeeds and places.resolve(other, options) succeeds {
-    say_the_same(places.resolve(one, options), places.resolve(other, options))
-  }
-}
-
-// A limit on choices changes nothing in an answer but its question.
-pub proof fn limit_changes_only_the_question(places: Hierarchy, query: Str, options: Options) {
-  spec unlimited = Options { ..options, max_choices: none }
-  claim if places.resolve(query, options) succeeds and places.resolve(query, unlimited) succeeds {
-    differ_only_in_question(places.resolve(query, options), places.resolve(query, unlimited))
-  }
-}
-
-// The next three are steps of `resolve`, in a form that claims can call.
-fn Hierarchy.sift(self, query: Str) -> filler.Sifted {
-  filler.sift(words.split(query), @index.vocabulary)
-}
-
-fn Hierarchy.findings_for(self, query: [words.Word], options: Options) -> Findings {
-  proved require every word in query { not word.is_in_detail }
-
-  var budget = Budget(options.max_steps)
-  findings.find(@tree, @index, query, options.max_candidates, edit budget)
-}
-
-fn Hierarchy.evidence_for(self, query: [words.Word], options: Options) -> Evidence {
-  proved require every word in query { not word.is_in_detail }
-
-  findings.evidence_for(@tree, @index, query, Budget(options.max_steps))
-}
-
-// Whether only `words`, `ignored` and the positions of matches may differ.
-spec fn say_the_same(a: Answer, b: Answer) -> Bool {
-  (a.unused, a.best, a.confident, a.rivals) == (b.unused, b.best, b.confident, b.rivals)
-    and (a.question, a.details) == (b.question, b.details)
-    and a.candidates.size == b.candidates.size
-    and every at, candidate in a.candidates {
-      candidate == Candidate { ..b.candidates[at], matches: candidate.matches }
-    }
-}
-
-spec fn differ_only_in_question(a: Answer, b: Answer) -> Bool {
-  a == Answer { ..b, question: a.question }
-}
-
-// Whether `answer` has what was `found`, with its words moved to `positions`.
-spec fn is_moved(answer: Answer, found: Findings, positions: [Size]) -> Bool {
-  (answer.unused, answer.best, answer.details) == (found.unused, found.best, found.details)
-    and (answer.confident, answer.rivals) == (found.confident, found.rivals)
-    and answer.candidates.size == found.candidates.size
-    and every at, candidate in answer.candidates {
-      candidate == Candidate { ..found.candidates[at], matches: candidate.matches }
-        and are_moved(candidate.matches, found.candidates[at].matches, positions)
-    }
-}
-
-spec fn are_moved(matches: [Match], bare: [Match], positions: [Size]) -> Bool {
-  matches.size == bare.size and every at, each in matches {
-    (each.place, each.kind) == (bare[at].place, bare[at].kind)
-      and positions.get(bare[at].start) == each.start
-      and positions.get(bare[at].end - 1) is some(last)
-      and each.end == last + 1
-  }
-}
-
-// Whether each of the `marked` words, which are at `positions`, is just one of in a detail, matched
-// and unused, and every match begins and ends on one of them.
-spec fn accounts_for(candidate: Candidate, marked: [words.Word], positions: [Size]) -> Bool {
-  marked.size == positions.size
-    and (every each in candidate.matches {
-      positions.has(each.start) and any last in positions { each.end == last + 1 }
-    })
-    and (every at, word in marked {
-      not (word.is_in_detail and is_matched(positions[at], candidate.matches))
-    })
-    and candidate.unused == left_over_at(marked, positions, candidate.matches)
-}
-
-spec fn is_matched(position: Int, matches: [Match]) -> Bool {
-  any each in matches { each.start <= position < each.end }
-}
-
-spec fn left_over_at(marked: [words.Word], positions: [Size], matches: [Match]) -> [Text] {
-  last = marked.last() else return []
-  earlier = left_over_at(marked[..marked.size - 1], positions, matches)
-  is_used =
-    last.is_in_detail or (positions.get(marked.size - 1) is some(at) and is_matched(at, matches))
-  if is_used { earlier } else { earlier + [last.text] }
-}
-
-proof fn moving_leaves_the_same_over(
-  marked: [words.Word],
-  positions: [Size],
-  matches: [Match],
-  bare: [Match],
-) {
-  require are_moved(matches, bare, positions), marked.size <= positions.size
-  require every i, at in positions {
-    every j in 0..i { positions[j] < at }
-  }
-
-  claim every i, at in positions { is_matched(at, matches) == is_matched(i, bare) }
-  claim left_over_at(marked, positions, matches) == reading.left_over(marked, bare)
-  decreases marked.size
-
-  if marked.size > 0 {
-    moving_leaves_the_same_over(marked[..marked.size - 1], positions, matches, bare)
   }
 }

@@ -279,7 +279,7 @@ pub spec fn uses_no_word_twice(candidate: Candidate) -> Bool {
   }
 }
 
-spec fn matches_no_detail(candidate: Candidate, query: [Word]) -> Bool {
+pub spec fn matches_no_detail(candidate: Candidate, query: [Word]) -> Bool {
   every each in candidate.matches {
     every at, word in query { not (word.is_in_detail and each.start <= at < each.end) }
   }

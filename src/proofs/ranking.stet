@@ -72,5 +72,12 @@ pub proof fn others_are_outscored(
 ) {
   require lists_the_best(candidates, limit, tree, evidence), has_just_the_best(best, tree, evidence)
   require every each in candidates { reading.is_best_reading(each, tree, evidence) }
-  claim every each in candidates { best.has(each.place) or each.score < candidates[0].score }
+  claim every each in candidates { best.has(each.place) or each.score < candidates[0].score } by {
+    prove reading.has_score(tree, evidence, each.place, each.score)
+    prove every other: Ranked {
+      if reading.has_score(tree, evidence, other.place, other.score) {
+        other.score <= candidates[0].score
+      }
+    }
+  }
 }
