@@ -26,6 +26,8 @@ pub fn Evidence.new(tree: Tree, index: Index, query: [Word], edit budget: Budget
   var evidence = Evidence.without_names(tree, query)
   var ids = Map<List<Span>, ListId>()
   mentions.each_mention(index, query, edit budget, (places, spans, edit rest) => {
+    // A detail's words resemble no name by themselves, but they can still spell one with other
+    // gaps, as "apt b" does Aptb.
     allowed = spans.filter(span => words.are_outside_details(query[span.start..span.end]))
     if not allowed.is_empty() { evidence.add_mention(places, allowed, edit ids, edit rest) }
   })

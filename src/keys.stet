@@ -34,7 +34,7 @@ fn without_case_or_accents(text: Str) -> Text {
   text_search.fold(unicode.fold_full(unicode.nfkc(text)))
 }
 
-// Puts an apostrophe after each number, or folding would turn "10²" into "102".
+// Puts an apostrophe after each number, or "10²" would get the key "102".
 fn with_numbers_closed(word: [Char]) -> Text {
   var text = ""
   for at, c in word {

@@ -21,7 +21,8 @@ fn Positions.open_to(self, likeness: Likeness) -> [Size] {
 type Hit { positions: [Size], likeness: Likeness }
 
 // Calls `visit` with the places that go by a name and the spans of `query` that resemble it, for
-// each name that has such spans. A name may be visited more than once.
+// each name that has such spans. A name may be visited more than once. Only a span with other gaps
+// can have a detail's words in it.
 pub fn each_mention(
   index: Index,
   query: [Word],

@@ -42,7 +42,7 @@ fn starts_with_number(chars: [Char]) -> Bool {
   is_numeral(chars.get(if chars.first() == '.' { 1 } else { 0 }) else ' ')
 }
 
-// This reads the word as it was typed, since folding it can make digits that weren't there.
+// This reads the word as it was typed, since making its key can add digits.
 pub fn whole_number(word: [Char]) -> Int? {
   claim if result is some(number) { spells(word, number) }
   claim if result is none {

@@ -6,17 +6,17 @@ import ./span { Pairing }
 // Trying a pairing makes a new list, which costs far more than a comparison.
 const steps_per_try = 20
 
-// `chosen` has a pairing for each word of a span so far, and no other choice of them is closer.
+// `chosen` has a pairing for each word of a span so far, and no other set of them is closer.
 pub type Assignment { pub readonly chosen: List<Pairing>, is_taken: List<Bool> }
 
 pub fn Assignment.new(name_size: Size) -> Assignment {
   Assignment { chosen: [], is_taken: List.filled(name_size, false) }
 }
 
-// Adds the span's next word, or returns false if there's no way to fit it in. `choices` has the
+// Adds the span's next word, or returns false if there's no way to fit it in. `by_word` has the
 // pairings for each word from the span's first on, the closest first and then in the name's order.
-pub fn Assignment.add_word(edit self, choices: [[Pairing]], edit budget: Budget) -> Bool {
-  own = choices[@chosen.size]
+pub fn Assignment.add_word(edit self, by_word: [[Pairing]], edit budget: Budget) -> Bool {
+  own = by_word[@chosen.size]
   if own.first_where(each => not @is_taken[each.offset]) is some(free)
       and scores.for_likeness(free.likeness) == scores.for_likeness(own[0].likeness) {
     @chosen.push(free)
@@ -25,14 +25,14 @@ pub fn Assignment.add_word(edit self, choices: [[Pairing]], edit budget: Budget)
   }
 
   // An earlier word is in the way, as "w" is if it has taken Washington in "w washington ave".
-  @chosen = rearranged(@chosen, choices, edit budget) else return false
+  @chosen = rearranged(@chosen, by_word, edit budget) else return false
   for each in @chosen { @is_taken[each.offset] = true }
   true
 }
 
 // Returns the best pairings for one more word than `chosen` has. That word may displace another,
 // which may displace a third, until one of them takes a word of the name that was free.
-fn rearranged(chosen: [Pairing], choices: [[Pairing]], edit budget: Budget) -> List<Pairing>? {
+fn rearranged(chosen: [Pairing], by_word: [[Pairing]], edit budget: Budget) -> List<Pairing>? {
   var best: List<Pairing>? = none
 
   // For each word that can be displaced, this has the best pairings of all the others.
@@ -40,19 +40,19 @@ fn rearranged(chosen: [Pairing], choices: [[Pairing]], edit budget: Budget) -> L
   best_without[chosen.size] = copy chosen
   displaced.push_back(chosen.size)
   while displaced.pop_front() is some(word) {
-    budget.spend(choices[word].size * (chosen.size + steps_per_try))
-    for choice in choices[word] {
+    budget.spend(by_word[word].size * (chosen.size + steps_per_try))
+    for pairing in by_word[word] {
       var next = copy best_without[word]
-      next.insert(word, choice)
-      rival = next.find_where(each => each.offset == choice.offset and each != choice) else {
+      next.insert(word, pairing)
+      holder = next.find_where(each => each.offset == pairing.offset and each != pairing) else {
         if best is not some(known) or is_better(next, known) { best = next }
         continue
       }
 
-      _ = next.remove(rival)
-      if best_without.get(rival) is not some(known) or is_better(next, known) {
-        best_without[rival] = next
-        displaced.push_back(rival)
+      _ = next.remove(holder)
+      if best_without.get(holder) is not some(known) or is_better(next, known) {
+        best_without[holder] = next
+        displaced.push_back(holder)
       }
     }
   }

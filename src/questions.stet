@@ -43,7 +43,7 @@ pub fn best_question(tree: Tree, ids: [Id], max_choices: Size?) -> Question? {
   level = try levels.min_by(each => (places_left(group_sizes[each], ids.size, max_choices), each))
   choices = choices_by(tree, ids, holders_at(tree, steps, level), edit replies)
   if choices.size < 2 { return none }
-  Question { level, choices: folded(choices, ids, max_choices) }
+  Question { level, choices: within_limit(choices, ids, max_choices) }
 }
 
 // Returns each place that's on a path to one of `ids`, just once and after its parent.
@@ -114,7 +114,7 @@ fn choices_by(tree: Tree, ids: [Id], holders: Map<Id, Id>, edit replies: Replies
 }
 
 // If there are too many `choices`, the last that fits and all after it become the other choice.
-fn folded(take choices: List<Choice>, ids: [Id], max_choices: Size?) -> List<Choice> {
+fn within_limit(take choices: List<Choice>, ids: [Id], max_choices: Size?) -> List<Choice> {
   proved require shares_out(choices, ids) and is_largest_first(choices)
   proved require every choice in choices { not choice.is_other }
   proved require if max_choices is some(limit) { limit >= 2 }
@@ -133,7 +133,7 @@ fn folded(take choices: List<Choice>, ids: [Id], max_choices: Size?) -> List<Cho
 
   rest = choices.split_off(limit - 1)
   other = other_choice(rest, ids)
-  proof folding_shares_out(choices, rest, other, ids)
+  proof other_choice_shares_out(choices, rest, other, ids)
   choices.push(other)
   choices
 }
@@ -232,7 +232,7 @@ spec fn has_places_of(other: Choice, rest: [Choice], ids: [Id]) -> Bool {
   }
 }
 
-proof fn folding_shares_out(shown: [Choice], rest: [Choice], other: Choice, ids: [Id]) {
+proof fn other_choice_shares_out(shown: [Choice], rest: [Choice], other: Choice, ids: [Id]) {
   require shares_out(shown + rest, ids), rest.size > 0, has_places_of(other, rest, ids)
   claim shares_out(shown + [other], ids)
 

@@ -35,59 +35,63 @@ pub fn best_picks(slots: [List<Span>], leading: Size, edit budget: Budget) -> Li
   ceilings = ceilings_of(slots, starting_at)
   var open: Frontier = Map(), ending_at = List.filled(starting_at.size + 1, Frontier())
   open[[]] = []
-  proof all_rivals_start_covered(slots, leading, open)
-  for position, choices in starting_at {
+  proof all_challengers_start_covered(slots, leading, open)
+  for position, offers in starting_at {
     invariant is_allowed(slots, leading, best) and are_sound(slots, ending_at)
     invariant is_sound(slots, open, position)
-    invariant every rival: Rival {
-      if rival.beats(best, slots, leading) { rival.is_followed(open, ending_at, position) }
+    invariant every challenger: Challenger {
+      if challenger.beats(best, slots, leading) {
+        challenger.is_followed(open, ending_at, position)
+      }
     }
 
     keep_all(edit open, replace(edit ending_at[position], Map()))
     prove is_sound(slots, open, position)
-    prove every rival: Rival {
-      if rival.beats(best, slots, leading) {
-        rival.is_covered(open, position) or rival.is_awaited(ending_at, position + 1)
+    prove every challenger: Challenger {
+      if challenger.beats(best, slots, leading) {
+        challenger.is_covered(open, position) or challenger.is_awaited(ending_at, position + 1)
       }
     }
 
-    budget.spend(open.size * (choices.size + 1))
+    budget.spend(open.size * (offers.size + 1))
     for _, picks in open {
       invariant is_allowed(slots, leading, best) and are_sound(slots, ending_at)
-      invariant every rival: Rival {
-        if rival.beats(best, slots, leading) {
-          rival.is_followed(open, ending_at, position + 1)
-            or any filled, each in open { _rest.has(filled) and rival.is_matched(each, position) }
+      invariant every challenger: Challenger {
+        if challenger.beats(best, slots, leading) {
+          challenger.is_followed(open, ending_at, position + 1) or any filled, each in open {
+            _rest.has(filled) and challenger.is_matched(each, position)
+          }
         }
       }
 
-      proof ceilings_bound_rivals(slots, leading, ceilings, picks, position)
+      proof ceilings_bound_challengers(slots, leading, ceilings, picks, position)
       if ceilings.most_from(picks, position) <= total(best) { continue }
-      try_choices(
+      try_offers(
         proof_only(slots),
         proof_only(position),
         picks,
-        choices,
+        offers,
         leading,
         edit best,
         edit ending_at,
         edit budget,
       )
-      proof rivals_pass_the_word(slots, leading, best, starting_at, ending_at, picks, position)
+      proof challengers_pass_the_word(slots, leading, best, starting_at, ending_at, picks, position)
     }
   }
 
-  proof no_rival_passes_the_end(slots, starting_at)
+  proof no_challenger_passes_the_end(slots, starting_at)
   proof unbeaten_is_best(slots, leading, best)
   best
 }
 
-// Adds each of a word's choices to `picks`, and keeps those that improve on what's known.
-fn try_choices(
+// `offers` has the picks that start at one word. Adds each of them to `picks`, and keeps the
+// results that improve on what's known.
+fn try_offers(
   slots: ProofOnly<List<List<Span>>>,
   position: ProofOnly<Int>,
   picks: [Pick],
-  choices: [Pick],
+  offers: [Pick],
   leading: Size,
   edit best: List<Pick>,
   edit ending_at: List<Frontier>,
@@ -95,28 +99,26 @@ fn try_choices(
 ) {
   proved require is_allowed(slots, leading, best) and are_sound(slots, ending_at)
   proved require is_selection(slots, picks) and every pick in picks { pick.span.end <= position }
-  proved require every choice in choices {
-    is_offered(slots, choice) and choice.span.start == position
-  }
+  proved require every offer in offers { is_offered(slots, offer) and offer.span.start == position }
 
   claim is_allowed(slots, leading, best) and are_sound(slots, ending_at)
   claim points_of(best) >= points_of(old best) and improves_on(old ending_at, ending_at)
   claim if succeeds {
-    follows_rivals(slots, leading, best, ending_at, picks, choices)
+    follows_challengers(slots, leading, best, ending_at, picks, offers)
   }
 
-  for at, choice in choices {
+  for at, offer in offers {
     invariant is_allowed(slots, leading, best) and are_sound(slots, ending_at)
     invariant points_of(best) >= points_of(old best) and improves_on(old ending_at, ending_at)
-    invariant follows_rivals(slots, leading, best, ending_at, picks, choices[..at])
+    invariant follows_challengers(slots, leading, best, ending_at, picks, offers[..at])
 
-    longer = with_pick(picks, choice) else continue
-    proof longer_picks_keep_up(slots, leading, picks, choice, longer)
-    prove is_selection(slots, longer) and every pick in longer { pick.span.end <= choice.span.end }
+    longer = with_pick(picks, offer) else continue
+    proof longer_picks_keep_up(slots, leading, picks, offer, longer)
+    prove is_selection(slots, longer) and every pick in longer { pick.span.end <= offer.span.end }
     budget.spend(longer.size * steps_per_kept_pick)
     if is_led(longer, leading) and total(longer) > total(best) { best = longer }
-    keep_best(edit ending_at[choice.span.end], longer)
-    prove is_sound(slots, ending_at[choice.span.end], choice.span.end)
+    keep_best(edit ending_at[offer.span.end], longer)
+    prove is_sound(slots, ending_at[offer.span.end], offer.span.end)
   }
 }
 
@@ -173,7 +175,7 @@ fn ceilings_of(slots: [List<Span>], starting_at: [List<Pick>]) -> Ceilings {
 
   per_slot = slots.map(spans => spans.max_by(span => span.points)?.points else 0)
   var from_word = List.filled(starting_at.size + 1, 0)
-  for position, choices in reverse starting_at {
+  for position, offers in reverse starting_at {
     invariant every at in position + 1..from_word.size { from_word[at - 1] >= from_word[at] }
     invariant every pick: Pick {
       if is_offered(slots, pick) and pick.span.start >= position {
@@ -182,12 +184,12 @@ fn ceilings_of(slots: [List<Span>], starting_at: [List<Pick>]) -> Ceilings {
     }
 
     var most = from_word[position + 1]
-    for at, choice in choices {
-      invariant every pick in choices[..at] {
+    for at, offer in offers {
+      invariant every pick in offers[..at] {
         pick.span.end < from_word.size and most >= pick.span.points + from_word[pick.span.end]
       }
 
-      most = max(most, choice.span.points + from_word[choice.span.end])
+      most = max(most, offer.span.points + from_word[offer.span.end])
     }
 
     from_word[position] = most
@@ -204,16 +206,16 @@ fn Ceilings.most_from(self, picks: [Pick], position: Size) -> Int {
   total(picks) + min(free_slots, @from_word[position])
 }
 
-fn keep_all(edit frontier: Frontier, arrivals: Frontier) {
+fn keep_all(edit frontier: Frontier, archallengers: Frontier) {
   proved require is_keyed_by_slots(frontier)
   claim is_keyed_by_slots(frontier)
   claim every filled, kept in frontier {
-    (old frontier).get(filled) == kept or any _, picks in arrivals { picks == kept }
+    (old frontier).get(filled) == kept or any _, picks in archallengers { picks == kept }
   }
 
-  claim covers_all(frontier, old frontier) and covers_all(frontier, arrivals)
+  claim covers_all(frontier, old frontier) and covers_all(frontier, archallengers)
 
-  for _, picks in arrivals { keep_best(edit frontier, picks) }
+  for _, picks in archallengers { keep_best(edit frontier, picks) }
 }
 
 fn keep_best(edit frontier: Frontier, picks: [Pick]) {

@@ -79,7 +79,7 @@ fn check_refused(places: Hierarchy, query: Str, limit: Duration = longest_query)
 }
 
 // Checks a question that has too many choices, and how many places its other choice is left with.
-fn check_folded(places: Hierarchy, query: Str, max_choices: Size, level: Size, left: Size) {
+fn check_other_choice(places: Hierarchy, query: Str, max_choices: Size, level: Size, left: Size) {
   answer = answered(places, query, Options { max_choices })
   question = answer.question else fail WrongAnswer { query, found: "no question" }
   others = question.choices.filter(choice => choice.is_other).sum(choice => choice.places.size)
@@ -116,8 +116,8 @@ fn check_wide_tree() {
   check(places, "zzz avenue spr illinois", "Utopia > Illinois", 21)
 
   // Three of the 50 states are shown.
-  check_folded(places, "42 main street", max_choices: 4, level: 1, left: 9400)
-  check_folded(places, "1", max_choices: 4, level: 1, left: 940_000)
+  check_other_choice(places, "42 main street", max_choices: 4, level: 1, left: 9400)
+  check_other_choice(places, "1", max_choices: 4, level: 1, left: 940_000)
 
   var rng = random.new(2)
   _ = answered(places, List.filled_by(50, _ => made_up_name(edit rng)).join(" ") + " street 12 400")
@@ -201,8 +201,8 @@ fn check_many_choices() {
   var places = Hierarchy.new()
   for at in 0..1_000_000 { _ = places.add("Box b{at}") }
 
-  check_folded(places, "box", max_choices: 2, level: 0, left: 999_999)
-  check_folded(places, "box", max_choices: 999_999, level: 0, left: 2)
+  check_other_choice(places, "box", max_choices: 2, level: 0, left: 999_999)
+  check_other_choice(places, "box", max_choices: 999_999, level: 0, left: 2)
 }
 
 fn check_deep_tree() {
@@ -240,7 +240,7 @@ fn check_many_doubts() {
   var places = Hierarchy.new()
   root = places.add("Utopia")
   for at in 0..200 { _ = places.add("Oak Avenue", places.add("t{at}", root)) }
-  for _ in 0..1_000_000 { _ = places.add("Filler", root) }
+  for _ in 0..1_000_000 { _ = places.add("Unmentioned", root) }
 
   towns = List.filled_by(200, at => "t{at}")
   check(places, "{towns[..3].join(" ")} avenue", "Utopia", 3)

@@ -101,7 +101,7 @@ test "each ranking of the trusted words counts toward the limit" {
   var places = Hierarchy.new()
   root = places.add("Root")
   for at in 0..40 { _ = places.add("Oak Avenue", places.add("t{at}", root)) }
-  for _ in 0..5000 { _ = places.add("Filler", root) }
+  for _ in 0..5000 { _ = places.add("Unmentioned", root) }
 
   // Each town's avenue ties, and trusts a different word.
   query = List.filled_by(40, at => "t{at}").join(" ") + " avenue"

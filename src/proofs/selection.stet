@@ -1,18 +1,19 @@
 // Why the sweep finds the most points.
 //
-// Take any selection that beats the best one so far, and call it a rival. The sweep always holds
-// some picks that match it, which means that they'd do at least as well if they went on as the
-// rival does. No rival has a pick left after the last word, so by then there are no rivals.
+// Take any selection that beats the best one so far, and call it a challenger. The sweep always
+// holds some picks that match it, which means that they'd do at least as well if they went on as
+// the challenger does. None has a pick left after the last word, so by then there are none.
 part of selection
 
-data Rival { picks: List<Pick>, leading: Size }
+data Challenger { picks: List<Pick>, leading: Size }
 
-spec fn Rival.beats(self, best: [Pick], slots: [List<Span>], leading: Int) -> Bool {
+spec fn Challenger.beats(self, best: [Pick], slots: [List<Span>], leading: Int) -> Bool {
   @leading == leading and is_allowed(slots, leading, @picks) and points_of(@picks) > points_of(best)
 }
 
-// Whether the rival has picks from `position` on, and `held` could add those and do as well as it.
-spec fn Rival.is_matched(self, held: [Pick], position: Int) -> Bool {
+// Whether the challenger has picks from `position` on, and `held` could add those and do as well as
+// it.
+spec fn Challenger.is_matched(self, held: [Pick], position: Int) -> Bool {
   opaque
 
   (any pick in @picks { pick.span.start >= position })
@@ -24,32 +25,32 @@ spec fn Rival.is_matched(self, held: [Pick], position: Int) -> Bool {
       or any pick in @picks { pick.span.start >= position and pick.slot < @leading })
 }
 
-spec fn Rival.is_covered(self, frontier: Frontier, position: Int) -> Bool {
+spec fn Challenger.is_covered(self, frontier: Frontier, position: Int) -> Bool {
   any _, held in frontier { @is_matched(held, position) }
 }
 
-// Whether the sweep will come to picks that match the rival, at `position` or later.
-spec fn Rival.is_awaited(self, ending_at: [Frontier], position: Int) -> Bool {
+// Whether the sweep will come to picks that match the challenger, at `position` or later.
+spec fn Challenger.is_awaited(self, ending_at: [Frontier], position: Int) -> Bool {
   any end, frontier in ending_at { end >= position and @is_covered(frontier, end) }
 }
 
-spec fn Rival.is_followed(self, open: Frontier, ending_at: [Frontier], position: Int) -> Bool {
+spec fn Challenger.is_followed(self, open: Frontier, ending_at: [Frontier], position: Int) -> Bool {
   @is_covered(open, position) or @is_awaited(ending_at, position)
 }
 
-// Whether the frontier matches every rival that `held` does.
+// Whether the frontier matches every challenger that `held` does.
 spec fn covers(frontier: Frontier, held: [Pick]) -> Bool {
-  every rival: Rival {
+  every challenger: Challenger {
     every position: Size {
-      if rival.is_matched(held, position) { rival.is_covered(frontier, position) }
+      if challenger.is_matched(held, position) { challenger.is_covered(frontier, position) }
     }
   }
 }
 
 spec fn covers_all(frontier: Frontier, other: Frontier) -> Bool {
-  every rival: Rival {
+  every challenger: Challenger {
     every position: Size {
-      if rival.is_covered(other, position) { rival.is_covered(frontier, position) }
+      if challenger.is_covered(other, position) { challenger.is_covered(frontier, position) }
     }
   }
 }
@@ -59,23 +60,23 @@ spec fn improves_on(earlier: [Frontier], ending_at: [Frontier]) -> Bool {
     and every end, frontier in ending_at { covers_all(frontier, earlier[end]) }
 }
 
-// Whether each rival that `held` matches, and that goes on with one of `choices`, is matched again
-// where that choice ends.
-spec fn follows_rivals(
+// Whether each challenger that `held` matches, and that goes on with one of `offers`, is matched
+// again where that offer ends.
+spec fn follows_challengers(
   slots: [List<Span>],
   leading: Int,
   best: [Pick],
   ending_at: [Frontier],
   held: [Pick],
-  choices: [Pick],
+  offers: [Pick],
 ) -> Bool {
-  every choice in choices {
-    every rival: Rival {
-      if rival.beats(best, slots, leading)
-          and rival.is_matched(held, choice.span.start)
-          and rival.picks.has(choice) {
-        choice.span.end < ending_at.size
-          and rival.is_covered(ending_at[choice.span.end], choice.span.end)
+  every offer in offers {
+    every challenger: Challenger {
+      if challenger.beats(best, slots, leading)
+          and challenger.is_matched(held, offer.span.start)
+          and challenger.picks.has(offer) {
+        offer.span.end < ending_at.size
+          and challenger.is_covered(ending_at[offer.span.end], offer.span.end)
       }
     }
   }
@@ -107,8 +108,8 @@ spec fn lists_by_start(slots: [List<Span>], starting_at: [List<Pick>]) -> Bool {
 }
 
 spec fn has_only_offers(slots: [List<Span>], starting_at: [List<Pick>]) -> Bool {
-  every start, choices in starting_at {
-    every pick in choices { is_offered(slots, pick) and pick.span.start == start }
+  every start, offers in starting_at {
+    every pick in offers { is_offered(slots, pick) and pick.span.start == start }
   }
 }
 
@@ -155,11 +156,11 @@ spec fn allows_for(from_word: [Int], span: Span) -> Bool {
     and from_word[span.start] >= span.points + from_word[span.end]
 }
 
-proof fn all_rivals_start_covered(slots: [List<Span>], leading: Size, open: Frontier) {
+proof fn all_challengers_start_covered(slots: [List<Span>], leading: Size, open: Frontier) {
   require open.get([]) is some(held) and held.is_empty()
-  claim every rival: Rival {
-    if rival.leading == leading and is_allowed(slots, leading, rival.picks) {
-      rival.is_covered(open, 0)
+  claim every challenger: Challenger {
+    if challenger.leading == leading and is_allowed(slots, leading, challenger.picks) {
+      challenger.is_covered(open, 0)
     }
   }
 }
@@ -172,20 +173,21 @@ proof fn longer_picks_keep_up(
   longer: [Pick],
 ) {
   require adds(held, pick, longer)
-  claim every rival: Rival {
-    if rival.leading == leading
-        and is_allowed(slots, leading, rival.picks)
-        and rival.is_matched(held, pick.span.start)
-        and rival.picks.has(pick) {
-      rival.is_matched(longer, pick.span.end)
-        or (points_of(longer) >= points_of(rival.picks)
+  claim every challenger: Challenger {
+    if challenger.leading == leading
+        and is_allowed(slots, leading, challenger.picks)
+        and challenger.is_matched(held, pick.span.start)
+        and challenger.picks.has(pick) {
+      challenger.is_matched(longer, pick.span.end)
+        or (points_of(longer) >= points_of(challenger.picks)
           and any each in longer { each.slot < leading })
     }
   }
 }
 
-// A rival either leaves the word at `position` alone, or takes one of the choices that were tried.
-proof fn rivals_pass_the_word(
+// A challenger either leaves the word at `position` alone, or takes one of the offers that were
+// tried.
+proof fn challengers_pass_the_word(
   slots: [List<Span>],
   leading: Size,
   best: [Pick],
@@ -195,23 +197,25 @@ proof fn rivals_pass_the_word(
   position: Size,
 ) {
   require lists_by_start(slots, starting_at), position < starting_at.size
-  require follows_rivals(slots, leading, best, ending_at, held, starting_at[position])
-  claim every rival: Rival {
-    if rival.beats(best, slots, leading) and rival.is_matched(held, position) {
-      rival.is_matched(held, position + 1) or rival.is_awaited(ending_at, position + 1)
+  require follows_challengers(slots, leading, best, ending_at, held, starting_at[position])
+  claim every challenger: Challenger {
+    if challenger.beats(best, slots, leading) and challenger.is_matched(held, position) {
+      challenger.is_matched(held, position + 1) or challenger.is_awaited(ending_at, position + 1)
     }
   } by {
-    if rival.picks.first_where(each => each.span.start == position) is some(pick) {
+    if challenger.picks.first_where(each => each.span.start == position) is some(pick) {
       prove is_listed(starting_at, pick)
     }
   }
 }
 
-proof fn no_rival_passes_the_end(slots: [List<Span>], starting_at: [List<Pick>]) {
+proof fn no_challenger_passes_the_end(slots: [List<Span>], starting_at: [List<Pick>]) {
   require lists_by_start(slots, starting_at)
-  claim every rival: Rival {
+  claim every challenger: Challenger {
     every frontier: Frontier {
-      if is_selection(slots, rival.picks) { not rival.is_covered(frontier, starting_at.size) }
+      if is_selection(slots, challenger.picks) {
+        not challenger.is_covered(frontier, starting_at.size)
+      }
     }
   }
 }
@@ -277,7 +281,7 @@ spec fn Ceilings.bound(self, held: [Pick], position: Int) -> Int {
   points_of(held) + min(@all_slots - ceiling_of(@per_slot, held), @from_word.get(position) else 0)
 }
 
-proof fn ceilings_bound_rivals(
+proof fn ceilings_bound_challengers(
   slots: [List<Span>],
   leading: Size,
   ceilings: Ceilings,
@@ -287,20 +291,22 @@ proof fn ceilings_bound_rivals(
   require ceilings.are_valid(slots),
     is_selection(slots, held),
     0 <= position < ceilings.from_word.size
-  claim every rival: Rival {
-    if is_allowed(slots, leading, rival.picks) and rival.is_matched(held, position) {
-      points_of(rival.picks) <= ceilings.bound(held, position)
+  claim every challenger: Challenger {
+    if is_allowed(slots, leading, challenger.picks) and challenger.is_matched(held, position) {
+      points_of(challenger.picks) <= ceilings.bound(held, position)
     }
   } by {
-    words_bound_points(slots, ceilings.from_word, rival.picks, position)
-    slots_bound_points(ceilings.per_slot, held, rival.picks, position, slots.size)
+    words_bound_points(slots, ceilings.from_word, challenger.picks, position)
+    slots_bound_points(ceilings.per_slot, held, challenger.picks, position, slots.size)
   }
 }
 
 proof fn unbeaten_is_best(slots: [List<Span>], leading: Size, best: [Pick]) {
   require is_allowed(slots, leading, best),
-    every rival: Rival { not rival.beats(best, slots, leading) }
+    every challenger: Challenger { not challenger.beats(best, slots, leading) }
   claim is_best(slots, leading, best)
 
-  prove every picks: List<Pick> { not Rival { picks, leading }.beats(best, slots, leading) }
+  prove every picks: List<Pick> {
+    not Challenger { picks, leading }.beats(best, slots, leading)
+  }
 }
