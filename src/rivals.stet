@@ -109,18 +109,14 @@ fn Doubt.is_contradicted_by(self, name: ExactName, tree: Tree, edit budget: Budg
   not path.any(id => name.belongs_to(id))
 }
 
-// Whether a run of words lies within one pick, or each of them is in a whole name or is the
-// number.
+// Whether a run of words lies within one pick, or each of them is in a whole name or is the number.
 fn Doubt.explains(self, start: Size, end: Size) -> Bool {
   if @picks.any(pick => pick.span.start <= start and end <= pick.span.end) { return true }
 
   // No word is in two picks, so it's enough to count them.
   firm_words = @picks.sum(pick => {
-    if is_firm(pick) {
-      max(min(end, pick.span.end) - max(start, pick.span.start), 0)
-    } else {
-      0
-    }
+    shared = min(end, pick.span.end) - max(start, pick.span.start)
+    if is_firm(pick) { max(shared, 0) } else { 0 }
   })
 
   firm_words == end - start
