@@ -136,12 +136,7 @@ fn add_spans(
     if not assignment.chosen.any(each => each.likeness.stands_alone) { continue }
 
     firmness = firmness_of(assignment.chosen, name_size)
-    points = if firmness == :partial {
-      scores.for_part_of_name(assignment.chosen, query)
-    } else {
-      scores.for_all_of_name(assignment.chosen, query)
-    }
-
+    points = scores.for_span(assignment.chosen, firmness, query)
     spans.push(Span { start, end: start + at + 1, points, firmness })
   }
 }

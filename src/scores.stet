@@ -1,9 +1,10 @@
 // What a span earns. This is all of README.md's table of points, in the same order.
-import ./span { Pairing }
+import arrays
+import ./span { Firmness, Pairing }
 import ./spelling { Likeness }
 import ./words { Word }
 
-pub table for_likeness(likeness: Likeness) -> Int {
+table points_of(likeness: Likeness) -> Int {
   :same                                      => 100
   :long_prefix or :short_prefix or :one_typo => 70
   :two_typos                                 => 50
@@ -23,20 +24,23 @@ const neighbor_bonus = 5
 const partial_name_penalty = 10
 const other_gaps_penalty = 15
 
+// Pairing a span's words asks this in its inner loop, where an array is faster than the table.
+pub fn for_likeness(likeness: Likeness) -> Int { points_by_likeness[Int(likeness)] }
+
+const points_by_likeness = arrays.map(Likeness.all, points_of)
+
 // `pairings` has one for each of a span's words, in order.
-pub fn for_all_of_name(pairings: [Pairing], query: [Word]) -> Int {
+pub fn for_span(pairings: [Pairing], firmness: Firmness, query: [Word]) -> Int {
   var points = 0
   for at, each in pairings {
     points += for_word(query[each.position], each.likeness)
     if at > 0 and pairings[at - 1].offset + 1 == each.offset { points += neighbor_bonus }
   }
 
-  points
-}
+  if firmness != :partial { return points }
 
-pub fn for_part_of_name(pairings: [Pairing], query: [Word]) -> Int {
   is_weak = pairings is [only] and spelling.looks_abbreviated(query[only.position].key)
-  (if is_weak { lone_short_word } else { for_all_of_name(pairings, query) }) - partial_name_penalty
+  (if is_weak { lone_short_word } else { points }) - partial_name_penalty
 }
 
 pub fn for_other_gaps(typed: [Word]) -> Int {
