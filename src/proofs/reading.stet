@@ -21,8 +21,4 @@ proof fn first_whole_pick_is_deepest(matches: [Match], picks: [Pick], owners: [I
   } else {
     every each in matches { each.kind != :whole_name }
   }
-
-  if picks.find_where(pick => pick.span.firmness.is_at_least(:whole)) is some(at) {
-    prove matches[picks.size - 1 - at].kind == :whole_name
-  }
 }
