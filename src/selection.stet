@@ -206,16 +206,16 @@ fn Ceilings.most_from(self, picks: [Pick], position: Size) -> Int {
   total(picks) + min(free_slots, @from_word[position])
 }
 
-fn keep_all(edit frontier: Frontier, archallengers: Frontier) {
+fn keep_all(edit frontier: Frontier, arrivals: Frontier) {
   proved require is_keyed_by_slots(frontier)
   claim is_keyed_by_slots(frontier)
   claim every filled, kept in frontier {
-    (old frontier).get(filled) == kept or any _, picks in archallengers { picks == kept }
+    (old frontier).get(filled) == kept or any _, picks in arrivals { picks == kept }
   }
 
-  claim covers_all(frontier, old frontier) and covers_all(frontier, archallengers)
+  claim covers_all(frontier, old frontier) and covers_all(frontier, arrivals)
 
-  for _, picks in archallengers { keep_best(edit frontier, picks) }
+  for _, picks in arrivals { keep_best(edit frontier, picks) }
 }
 
 fn keep_best(edit frontier: Frontier, picks: [Pick]) {
