@@ -1,5 +1,4 @@
 // What a span earns. This is all of README.md's table of points, in the same order.
-import arrays
 import ./span { Firmness, Pairing }
 import ./spelling { Likeness }
 import ./words { Word }
@@ -24,10 +23,10 @@ const neighbor_bonus = 5
 const partial_name_penalty = 10
 const other_gaps_penalty = 15
 
-// Pairing a span's words asks this in its inner loop, where an array is faster than the table.
+// Pairing a span's words asks this in its inner loop, where a list is faster than the table.
 pub fn for_likeness(likeness: Likeness) -> Int { points_by_likeness[Int(likeness)] }
 
-const points_by_likeness = arrays.map(Likeness.all, points_of)
+const points_by_likeness: List<Int> = Likeness.all.map(points_of)
 
 // `pairings` has one for each of a span's words, in order.
 pub fn for_span(pairings: [Pairing], firmness: Firmness, query: [Word]) -> Int {
